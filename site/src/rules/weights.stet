@@ -1,0 +1,108 @@
+// The scoring weights, and how the others give way when one of them moves.
+
+pub table Criterion | label: Str {
+  price             | "Price"
+  cleaning          | "Cleaning plan"
+  fleet             | "Green fleet"
+  jobs              | "Local jobs"
+}
+
+pub type Percent = Int where 0 <= it <= 100
+
+// One percentage for each criterion, in the order of their table.
+type Percents = [Percent; 4]
+
+pub type Weights {
+  percents: Percents,
+  locks: [Bool; 4],
+  // While one weight is moved again and again, as it is in a drag, the others keep the proportions
+  // that they had when it began. Otherwise rounding would wear them away, and 100% would erase
+  // them.
+  moving: Criterion?,
+  proportions: Percents,
+}
+  claim total(@percents) == 100
+
+fn total(percents: Percents) -> Int { percents[0] + percents[1] + percents[2] + percents[3] }
+
+pub fn Weights.new(price: Percent, cleaning: Percent, fleet: Percent, jobs: Percent) -> Weights {
+  require price + cleaning + fleet + jobs == 100
+
+  percents: Percents = [price, cleaning, fleet, jobs]
+  Weights { percents, locks: [false; 4], moving: none, proportions: percents }
+}
+
+pub fn Weights.percent(self, criterion: Criterion) -> Percent { @percents[Int(criterion)] }
+
+pub fn Weights.is_locked(self, criterion: Criterion) -> Bool { @locks[Int(criterion)] }
+
+pub fn Weights.toggle_lock(edit self, criterion: Criterion) {
+  claim every other: Criterion { @percent(other) == old @percent(other) }
+  claim every other: Criterion {
+    (@is_locked(other) != old @is_locked(other)) == (other == criterion)
+  }
+
+  @locks[Int(criterion)] = not @is_locked(criterion)
+  @moving = none
+}
+
+// What the unlocked weights have between them, which is the most that any of them can take.
+pub fn Weights.unlocked_total(self) -> Percent {
+  @unlocked(:price) + @unlocked(:cleaning) + @unlocked(:fleet) + @unlocked(:jobs)
+}
+
+fn Weights.unlocked(self, criterion: Criterion) -> Percent {
+  if @is_locked(criterion) { 0 } else { @percent(criterion) }
+}
+
+// The last unlocked weight can't move either, since no other could make up the difference.
+pub fn Weights.can_move(self, criterion: Criterion) -> Bool {
+  not @is_locked(criterion) and Criterion.all.any(other => @gives_way(other, criterion))
+}
+
+fn Weights.gives_way(self, other: Criterion, moved: Criterion) -> Bool {
+  other != moved and not @is_locked(other)
+}
+
+// Sets a weight as near to `wanted` as the locks allow. The other unlocked ones share what's left.
+pub fn Weights.moved(self, criterion: Criterion, wanted: Percent) -> Weights {
+  claim every other: Criterion { result.is_locked(other) == @is_locked(other) }
+  claim every other: Criterion {
+    if @is_locked(other) { result.percent(other) == @percent(other) }
+  }
+
+  claim if @can_move(criterion) {
+    result.percent(criterion) == min(wanted, @unlocked_total())
+  } else {
+    result == self
+  }
+
+  if not @can_move(criterion) { return self }
+  proportions = if @moving == criterion { @proportions } else { @percents }
+  var percents: Percents = [@locked(:price), @locked(:cleaning), @locked(:fleet), @locked(:jobs)]
+  percents[Int(criterion)] = min(wanted, @unlocked_total())
+
+  sharers = Criterion.all.filter(other => @gives_way(other, criterion))
+  while total(percents) < 100 {
+    percents[Int(next_in_line(sharers, proportions, percents))] += 1
+  }
+
+  Weights { percents, locks: @locks, moving: criterion, proportions }
+}
+
+fn Weights.locked(self, criterion: Criterion) -> Percent {
+  if @is_locked(criterion) { @percent(criterion) } else { 0 }
+}
+
+// Points are handed out one at a time by the Sainte-Laguë method, as seats are in an election.
+// Unlike rounding, that never makes one weight step backwards while the rest are growing. Weights
+// that all began at nothing take turns.
+fn next_in_line(sharers: [Criterion], proportions: Percents, given: Percents) -> Criterion {
+  require not sharers.is_empty()
+  claim sharers.has(result)
+
+  sharers.max_by(sharer => {
+    (proportion, points) = (proportions[Int(sharer)], given[Int(sharer)])
+    (proportion * 1_000_000 / (2 * points + 1), -points)
+  }) else panic("there's always a sharer")
+}

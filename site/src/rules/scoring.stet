@@ -1,0 +1,94 @@
+// Which bids are scored, and what each one scores.
+import ./bid { Bid, Price, Quality, Requirement, max_price }
+import ./weights { Weights }
+
+// What a price is scored against.
+pub table Method | label: Str {
+  lowest_bid     | "Lowest bid"
+  fixed_budget   | "Fixed budget"
+}
+
+// All that the buyer publishes.
+pub data Scheme { weights: Weights, method: Method, budget: Price }
+
+pub type Exclusion = sitting_out | failed(Requirement) | over_budget
+
+// Why a bid isn't scored, or none if it is.
+pub fn Scheme.exclusion(self, bid: Bid) -> Exclusion? {
+  if Requirement.all.first_where(it => not bid.meets(it)) is some(unmet) { return :failed(unmet) }
+  if @method == :fixed_budget and bid.price > @budget { return :over_budget }
+  if bid.is_sitting_out { :sitting_out } else { none }
+}
+
+pub fn Scheme.admits(self, bid: Bid) -> Bool {
+  spec is_compliant = every requirement: Requirement { bid.meets(requirement) }
+  spec is_affordable = @method == :lowest_bid or bid.price <= @budget
+  claim result == (is_compliant and is_affordable and not bid.is_sitting_out)
+
+  @exclusion(bid) is none
+}
+
+// The lowest price among the admitted bids. If there are none, nothing is scored against it.
+pub fn Scheme.lowest_price(self, bids: [Bid]) -> Price {
+  claim every bid in bids {
+    if @admits(bid) { result <= bid.price }
+  }
+
+  claim result == max_price or any bid in bids { @admits(bid) and bid.price == result }
+
+  var lowest: Price = max_price
+  for bid in bids {
+    if @admits(bid) and bid.price < lowest { lowest = bid.price }
+  }
+
+  lowest
+}
+
+// Tenths of a point. A mark out of 10 times a percentage is always a whole number of them.
+pub type Tenths = Int where 0 <= it <= 1000
+
+pub fn Scheme.tenths_for(self, bid: Bid, quality: Quality) -> Tenths {
+  claim result <= 10 * @weights.percent(quality.criterion)
+
+  @weights.percent(quality.criterion) * bid.mark(quality)
+}
+
+pub fn Scheme.quality_tenths(self, bid: Bid) -> Tenths {
+  claim result <= 10 * (100 - @weights.percent(:price))
+
+  @tenths_for(bid, :cleaning) + @tenths_for(bid, :fleet) + @tenths_for(bid, :jobs)
+}
+
+pub type Numerator = Int where 0 <= it <= 2000 * max_price
+
+// A score in tenths of a point, kept as a fraction so that rounding never decides who wins.
+pub data Score { numerator: Numerator, denominator: Price }
+
+pub fn Score.exceeds(self, other: Score) -> Bool {
+  @numerator * other.denominator > other.numerator * @denominator
+}
+
+pub fn Score.rounded_tenths(self) -> Int { (2 * @numerator + @denominator) / (2 * @denominator) }
+
+// The score of an admitted bid. It sees nothing of the other bids but their lowest price.
+pub fn Scheme.score(self, bid: Bid, lowest: Price) -> Score {
+  // Nobody scores more than 100 points.
+  claim if lowest <= bid.price { result.numerator <= 1000 * result.denominator }
+
+  (share, whole) = @price_share(bid.price, lowest)
+  numerator = @quality_tenths(bid) * whole + 10 * @weights.percent(:price) * share
+  Score { numerator, denominator: whole }
+}
+
+// The fraction of the price points that a price earns.
+fn Scheme.price_share(self, price: Price, lowest: Price) -> (Int, Price) {
+  match @method {
+    :lowest_bid => (lowest, price)
+    :fixed_budget => (max(@budget - price, 0), @budget)
+  }
+}
+
+// The score of one bid among these, or none if it isn't admitted.
+pub fn Scheme.score_among(self, bids: [Bid], bid: Bid) -> Score? {
+  if @admits(bid) { @score(bid, @lowest_price(bids)) } else { none }
+}

@@ -1,0 +1,67 @@
+part of ranking
+
+pub proof fn scores_are_ordered(a: Score, b: Score, c: Score) {
+  require not b.exceeds(a) and not c.exceeds(b)
+  claim not c.exceeds(a)
+  claim if a.exceeds(b) or b.exceeds(c) { a.exceeds(c) }
+}
+
+proof fn beating_is_transitive(a: Standing, b: Standing, c: Standing) {
+  require a.beats(b) and b.beats(c)
+  claim a.beats(c)
+
+  scores_are_ordered(a.score, b.score, c.score)
+}
+
+// The best admitted bid among the first `count`, or -1 if there's none.
+spec fn best_of(scheme: Scheme, bids: [Bid], lowest: Price, count: Int) -> Int {
+  require 0 <= count <= bids.size
+  claim -1 <= result < count
+  claim if result >= 0 { scheme.admits(bids[result]) }
+  claim every other in 0..count {
+    if other != result and scheme.admits(bids[other]) {
+      result >= 0
+        and standing(scheme, bids[result], result, lowest)
+          .beats(standing(scheme, bids[other], other, lowest))
+    }
+  }
+
+  if count == 0 { return -1 }
+  last = count - 1
+  best = best_of(scheme, bids, lowest, last)
+  if not scheme.admits(bids[last]) { return best }
+  if best < 0 { return last }
+  challenger = standing(scheme, bids[last], last, lowest)
+  leader = standing(scheme, bids[best], best, lowest)
+  if leader.beats(challenger) { return best }
+  prove every other in 0..last {
+    rival = standing(scheme, bids[other], other, lowest)
+    if leader.beats(rival) { challenger.beats(rival) }
+  } by {
+    rival = standing(scheme, bids[other], other, lowest)
+    if leader.beats(rival) { beating_is_transitive(challenger, leader, rival) }
+  }
+
+  last
+}
+
+proof fn some_bid_is_first(scheme: Scheme, bids: [Bid]) {
+  claim if any bid in bids { scheme.admits(bid) } {
+    any at in 0..bids.size { is_first(scheme, bids, at) }
+  }
+
+  best = best_of(scheme, bids, scheme.lowest_price(bids), bids.size)
+  prove if best >= 0 { is_first(scheme, bids, best) }
+}
+
+pub proof fn an_excluded_bid_changes_nothing(
+  scheme: Scheme,
+  bids: [Bid],
+  removed: Int,
+  rest: [Bid],
+) {
+  require 0 <= removed < bids.size and not scheme.admits(bids[removed])
+  require rest == bids.without(removed)
+  claim scheme.lowest_price(rest) == scheme.lowest_price(bids)
+  claim winner(scheme, bids) == position_before_removal(winner(scheme, rest), removed)
+}

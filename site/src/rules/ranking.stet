@@ -1,0 +1,89 @@
+// Who comes first. Bids are known by their positions in the list.
+import ./bid { Bid, Price, Requirement }
+import ./scoring { Scheme, Score }
+
+part proofs/ranking
+
+// All that decides a bid's place.
+pub data Standing { score: Score, price: Price, position: Int }
+
+// The tie rule: equal scores go to the cheaper bid, and then to the one that's listed first.
+pub fn Standing.beats(self, other: Standing) -> Bool {
+  if @score.exceeds(other.score) { return true }
+  if other.score.exceeds(@score) { return false }
+  if @price != other.price { @price < other.price } else { @position < other.position }
+}
+
+pub fn standing(scheme: Scheme, bid: Bid, position: Int, lowest: Price) -> Standing {
+  Standing { score: scheme.score(bid, lowest), price: bid.price, position }
+}
+
+// What it means to win: the bid is admitted, and it beats every other admitted bid.
+pub spec fn is_first(scheme: Scheme, bids: [Bid], at: Int) -> Bool {
+  lowest = scheme.lowest_price(bids)
+  0 <= at < bids.size and scheme.admits(bids[at]) and every other in 0..bids.size {
+    if other != at and scheme.admits(bids[other]) {
+      standing(scheme, bids[at], at, lowest).beats(standing(scheme, bids[other], other, lowest))
+    }
+  }
+}
+
+// A bid's place, counting from 1, or none if it isn't admitted.
+pub fn place(scheme: Scheme, bids: [Bid], at: Int) -> Int? {
+  require 0 <= at < bids.size
+  claim (result is none) == not scheme.admits(bids[at])
+  claim (result == 1) == is_first(scheme, bids, at)
+
+  if not scheme.admits(bids[at]) { return none }
+  lowest = scheme.lowest_price(bids)
+  own = standing(scheme, bids[at], at, lowest)
+  var ahead = 0
+  for other, rival in bids {
+    if other == at or not scheme.admits(rival) { continue }
+    if not own.beats(standing(scheme, rival, other, lowest)) { ahead += 1 }
+  }
+
+  ahead + 1
+}
+
+pub fn winner(scheme: Scheme, bids: [Bid]) -> Int? {
+  claim every at in 0..bids.size { (result == at) == is_first(scheme, bids, at) }
+  claim (result is none) == every bid in bids { not scheme.admits(bid) }
+
+  // A bid that fails a mandatory requirement never wins.
+  claim if result is some(at) {
+    0 <= at < bids.size and every requirement: Requirement { bids[at].meets(requirement) }
+  }
+
+  for at in 0..bids.size {
+    if place(scheme, bids, at) == 1 { return at }
+  }
+
+  proof some_bid_is_first(scheme, bids)
+  none
+}
+
+// A bid that fails a mandatory requirement might as well never have been sent.
+pub proof fn a_failed_bid_changes_nothing(
+  scheme: Scheme,
+  bids: [Bid],
+  failed: Int,
+  unmet: Requirement,
+  rest: [Bid],
+) {
+  require 0 <= failed < bids.size and not bids[failed].meets(unmet)
+  require rest == bids.without(failed)
+  claim every bid in rest {
+    scheme.score_among(bids, bid) == scheme.score_among(rest, bid)
+  }
+
+  claim winner(scheme, bids) == position_before_removal(winner(scheme, rest), failed)
+
+  an_excluded_bid_changes_nothing(scheme, bids, failed, rest)
+}
+
+// Where a bid stood in the list before the one at `removed` was taken out.
+pub spec fn position_before_removal(position: Int?, removed: Int) -> Int? {
+  at = try position
+  if at < removed { at } else { at + 1 }
+}

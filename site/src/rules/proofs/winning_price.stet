@@ -1,0 +1,53 @@
+part of winning_price
+
+// A winner that cuts its price still wins, which is why a binary search finds the winning price.
+proof fn a_price_cut_never_loses(scheme: Scheme, bids: [Bid], at: Int, high: Price, low: Price) {
+  require 0 <= at < bids.size and low <= high
+  claim if wins_at(scheme, bids, at, high) { wins_at(scheme, bids, at, low) }
+
+  before = bids.with_item_at(at, Bid { ..bids[at], price: high })
+  after = bids.with_item_at(at, Bid { ..bids[at], price: low })
+  if not is_first(scheme, before, at) { return }
+
+  was_lowest = scheme.lowest_price(before)
+  lowest = scheme.lowest_price(after)
+  prove scheme.admits(after[at])
+  prove lowest == min(was_lowest, low)
+  prove every other in 0..bids.size {
+    if other != at and scheme.admits(after[other]) {
+      standing(scheme, after[at], at, lowest).beats(standing(scheme, after[other], other, lowest))
+    }
+  } by {
+    if other != at and scheme.admits(after[other]) {
+      (own_before, own_after) =
+        (scheme.score(before[at], was_lowest), scheme.score(after[at], lowest))
+      (rival_before, rival_after) =
+        (scheme.score(before[other], was_lowest), scheme.score(after[other], lowest))
+      own_score_never_falls(scheme, before[at], after[at], was_lowest, lowest)
+      rival_score_never_rises(scheme, bids[other], was_lowest, lowest)
+      ranking.scores_are_ordered(own_after, own_before, rival_before)
+      ranking.scores_are_ordered(own_after, rival_before, rival_after)
+    }
+  }
+
+  prove is_first(scheme, after, at)
+}
+
+proof fn own_score_never_falls(
+  scheme: Scheme,
+  before: Bid,
+  after: Bid,
+  was_lowest: Price,
+  lowest: Price,
+) {
+  require after.marks == before.marks and after.price <= before.price
+  require was_lowest <= before.price and lowest == min(was_lowest, after.price)
+  claim not scheme.score(before, was_lowest).exceeds(scheme.score(after, lowest))
+
+  prove scheme.quality_tenths(after) == scheme.quality_tenths(before)
+}
+
+proof fn rival_score_never_rises(scheme: Scheme, rival: Bid, was_lowest: Price, lowest: Price) {
+  require lowest <= was_lowest
+  claim not scheme.score(rival, lowest).exceeds(scheme.score(rival, was_lowest))
+}

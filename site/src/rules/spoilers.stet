@@ -1,0 +1,60 @@
+// Losing bids whose mere presence decides who wins.
+import ./bid { Bid }
+import ./ranking { is_first, position_before_removal, winner }
+import ./scoring { Scheme }
+
+// If the losing bid at `loser` hadn't been sent, the one at `instead` would have won.
+pub data Spoiler { loser: Int, instead: Int }
+
+pub fn winner_without(scheme: Scheme, bids: [Bid], removed: Int) -> Int? {
+  require 0 <= removed < bids.size
+  claim result == position_before_removal(winner(scheme, bids.without(removed)), removed)
+
+  var rest: List<Bid> = bids
+  _ = rest.remove(removed)
+  at = try winner(scheme, rest)
+  if at < removed { at } else { at + 1 }
+}
+
+pub spec fn is_spoiler(scheme: Scheme, bids: [Bid], spoiler: Spoiler) -> Bool {
+  first = winner(scheme, bids)
+  0 <= spoiler.loser < bids.size
+    and first != spoiler.loser
+    and first != spoiler.instead
+    and winner_without(scheme, bids, spoiler.loser) == spoiler.instead
+}
+
+pub fn find_spoilers(scheme: Scheme, bids: [Bid]) -> List<Spoiler> {
+  claim every spoiler: Spoiler { result.has(spoiler) == is_spoiler(scheme, bids, spoiler) }
+
+  first = winner(scheme, bids)
+  var found = List<Spoiler>()
+  for loser in 0..bids.size {
+    invariant every spoiler in found { is_spoiler(scheme, bids, spoiler) }
+    invariant every spoiler: Spoiler {
+      if spoiler.loser < loser and is_spoiler(scheme, bids, spoiler) { found.has(spoiler) }
+    }
+
+    if first == loser { continue }
+    instead = winner_without(scheme, bids, loser) else continue
+    if first != instead { found.push(Spoiler { loser, instead }) }
+  }
+
+  found
+}
+
+// The warning blames the spoiler for setting the lowest price, and offers a fixed budget as the
+// cure. Both are always right.
+pub proof fn a_spoiler_sets_the_lowest_price(scheme: Scheme, bids: [Bid], spoiler: Spoiler) {
+  require is_spoiler(scheme, bids, spoiler)
+  claim scheme.method == :lowest_bid
+  claim scheme.admits(bids[spoiler.loser])
+  claim bids[spoiler.loser].price == scheme.lowest_price(bids)
+
+  rest = bids.without(spoiler.loser)
+  first = winner(scheme, bids) else return
+  if scheme.method == :fixed_budget or scheme.lowest_price(rest) == scheme.lowest_price(bids) {
+    prove is_first(scheme, bids, first)
+    prove is_first(scheme, rest, if first < spoiler.loser { first } else { first - 1 })
+  }
+}

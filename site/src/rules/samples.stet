@@ -1,6 +1,7 @@
 // The made-up tender that the page opens with. Its numbers are chosen so that each compliant firm
 // wins at some price weight, and so that the cheap one decides the result without winning.
 import ./bid { Bid }
+import ./rehearsal { Rehearsal }
 import ./scoring { Scheme }
 import ./weights { Weights }
 
@@ -41,3 +42,5 @@ pub const bids: List<Bid> = [
     requirements_met: [false, true],
   },
 ]
+
+pub const opening = Rehearsal { scheme, bids }

@@ -1,0 +1,39 @@
+// A scheme with its bids, and how each of them fares.
+import ./bid { Bid, Price, Quality }
+import ./ranking
+import ./scoring { Exclusion, Scheme, Score }
+import ./weights { Criterion }
+import ./winning_price { winning_price }
+
+pub data Rehearsal { scheme: Scheme, bids: List<Bid> }
+
+// All that a card has to say about its bid. One that's excluded has no score and no place.
+pub data Outcome {
+  bid: Bid,
+  exclusion: Exclusion?,
+  score: Score?,
+  tenths: Map<Criterion, Int>,
+  place: Int?,
+  winning_price: Price?,
+}
+
+pub fn Rehearsal.outcomes(self) -> List<Outcome> {
+  List.filled_by(@bids.size, at => Outcome {
+    bid: @bids[at],
+    exclusion: @scheme.exclusion(@bids[at]),
+    score: @scheme.score_among(@bids, @bids[at]),
+    tenths: @breakdown(@bids[at]),
+    place: ranking.place(@scheme, @bids, at),
+    winning_price: winning_price(@scheme, @bids, at),
+  })
+}
+
+// The tenths of a point that each criterion gives. Only price's are rounded, so they always add up
+// to the score that's shown.
+fn Rehearsal.breakdown(self, bid: Bid) -> Map<Criterion, Int> {
+  var tenths = Map<Criterion, Int>()
+  score = @scheme.score_among(@bids, bid) else return tenths
+  tenths[:price] = score.rounded_tenths() - @scheme.quality_tenths(bid)
+  for quality in Quality.all { tenths[quality.criterion] = @scheme.tenths_for(bid, quality) }
+  tenths
+}

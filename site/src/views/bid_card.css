@@ -1,0 +1,60 @@
+.bid {
+  display: flex;
+  flex-direction: column;
+  gap: 0.75rem;
+  min-width: 0;
+  padding: 0 0.85rem 0.9rem;
+  border: 2px solid var(--outline);
+  border-radius: 18px;
+  background: var(--surface);
+  transition: box-shadow 0.2s;
+}
+
+.winner { box-shadow: 0 0 0 5px var(--bidder); }
+.excluded { border-style: dashed; }
+
+header {
+  display: grid;
+  grid-template-columns: 1fr auto;
+  align-items: start;
+  margin-inline: -0.85rem;
+  padding: 0.75rem 0.85rem 0.6rem;
+  border-radius: 16px 16px 0 0;
+  background: var(--bidder);
+  color: var(--navy);
+}
+
+.excluded header { background: color-mix(in srgb, var(--bidder) 45%, #ece9e4); }
+
+.place {
+  justify-self: start;
+  padding: 0.15rem 0.6rem;
+  border-radius: 1rem;
+  background: #fffb;
+  font-size: 0.8rem;
+  font-weight: 700;
+  white-space: nowrap;
+}
+
+.winner .place { background: var(--navy); color: #fff; }
+
+.identity { grid-column: 1 / -1; font-size: 0.85rem; }
+.name { font: 800 1.2rem/1.3 var(--font-heading); }
+
+.score { display: grid; gap: 0.35rem; font-size: 0.85rem; }
+.score strong { font: 800 1.9rem/1 var(--font-heading); }
+
+/* The tags are all one height, so that the controls below hold still while the words change. */
+.price-tag {
+  display: grid;
+  align-content: space-between;
+  gap: 0.4rem;
+  min-height: 8.1rem;
+  padding: 0.6rem 0.7rem 0.7rem;
+  border-radius: 12px;
+  background: color-mix(in srgb, var(--bidder) 24%, var(--surface));
+  font-size: 0.82rem;
+}
+
+.excluded .price-tag { background: color-mix(in srgb, var(--track) 55%, var(--surface)); }
+.price-tag strong { display: block; font: 800 1.4rem/1.3 var(--font-heading); }

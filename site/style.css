@@ -20,6 +20,7 @@
 html, body { background: var(--paper); color: var(--ink); }
 h1, h2, h3 { font-weight: 800; }
 h1, h2, h3, p { margin: 0; }
+h2 { font-size: 1.15rem; }
 .muted { color: var(--soft-ink); }
 
 .panel {
@@ -47,3 +48,34 @@ h1, h2, h3, p { margin: 0; }
 /* A hundred points, split among the criteria. */
 .bar { display: flex; height: 0.7rem; overflow: hidden; border-radius: 1rem; background: var(--track); }
 .bar > span { background: var(--criterion); box-shadow: inset -1.5px 0 var(--surface); }
+
+/* A slider is filled, as far as --filled, with the color of its criterion. */
+input[type="range"] {
+  width: 100%;
+  height: 1.5rem;
+  min-height: 0;
+  margin: 0;
+  background: linear-gradient(to right, var(--criterion) var(--filled), var(--track) 0) center / 100% 6px no-repeat;
+  appearance: none;
+  cursor: pointer;
+}
+
+input[type="range"]:disabled { opacity: 0.4; cursor: not-allowed; }
+
+input[type="range"]::-webkit-slider-thumb {
+  width: var(--thumb, 1.3rem);
+  height: var(--thumb, 1.3rem);
+  border: 2.5px solid var(--navy);
+  border-radius: 50%;
+  background: #fff;
+  appearance: none;
+}
+
+input[type="range"]::-moz-range-thumb {
+  box-sizing: border-box;
+  width: var(--thumb, 1.3rem);
+  height: var(--thumb, 1.3rem);
+  border: 2.5px solid var(--navy);
+  border-radius: 50%;
+  background: #fff;
+}

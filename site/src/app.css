@@ -4,4 +4,11 @@ header { display: flex; flex-wrap: wrap; align-items: center; gap: 0.5rem 0.9rem
 .title { flex: 1 1 14rem; }
 h1 { font-size: 1.6rem; line-height: 1.2; }
 
+main, .controls, .results { display: grid; grid-template-columns: minmax(0, 1fr); align-items: start; gap: 1.1rem; }
+
+@media (min-width: 52rem) {
+  main { grid-template-columns: 19rem minmax(0, 1fr); }
+  .controls { position: sticky; top: 0.75rem; max-height: calc(100dvh - 1.5rem); overflow-y: auto; }
+}
+
 .bids { display: grid; grid-template-columns: repeat(auto-fill, minmax(13.2rem, 1fr)); gap: 1rem; }

@@ -1,5 +1,6 @@
 import ./state
 import ./views/bid_card { BidCard }
+import ./views/weights_panel { WeightsPanel }
 
 view Page() {
   <div class="page">
@@ -13,9 +14,14 @@ view Page() {
       </div>
     </header>
     <main>
-      <section class="bids" aria-label="Bids">
-        for at, outcome in state.outcomes key at { <BidCard outcome={outcome}/> }
-      </section>
+      <div class="controls">
+        <WeightsPanel/>
+      </div>
+      <div class="results">
+        <section class="bids" aria-label="Bids">
+          for at, outcome in state.outcomes key at { <BidCard outcome={outcome}/> }
+        </section>
+      </div>
     </main>
   </div>
 }

@@ -1,0 +1,14 @@
+import icons { Icon }
+import ../rules/weights { Criterion }
+
+// It has the color of its criterion's part of each bar, so it's their legend too.
+pub view CriterionIcon(criterion: Criterion) {
+  <span class="criterion-{criterion.name}">
+    match criterion {
+      :price => <Icon name={icons.pound_sterling}/>
+      :cleaning => <Icon name={icons.sparkles}/>
+      :fleet => <Icon name={icons.leaf}/>
+      :jobs => <Icon name={icons.users}/>
+    }
+  </span>
+}

@@ -1,0 +1,72 @@
+import icons { Icon }
+import ../rules/weights { Criterion }
+import ../state
+import ./criterion_icon { CriterionIcon }
+
+live weights = state.current.scheme.weights
+
+pub view WeightsPanel() {
+  <section class="panel weights" aria-labelledby="weights-title">
+    <header>
+      <h2 id="weights-title">"Your weights"</h2>
+      <p class="muted total">"{Criterion.all.sum(it => @weights.percent(it))}% in all"</p>
+    </header>
+    <div class="bar" aria-hidden="true">
+      for criterion in Criterion.all {
+        <span
+          class="criterion-{criterion.name}"
+          style.width="{@weights.percent(criterion)}%"
+        ></span>
+      }
+    </div>
+    for criterion in Criterion.all { <Weight criterion={criterion}/> }
+    <p class="muted hint">{@hint}</p>
+  </section>
+}
+
+live hint: Text = match Criterion.all.count(it => not @weights.is_locked(it)) {
+  0 | 1 => "A weight can only move if another gives way, so leave at least two unlocked."
+  2 | 3 => "The unlocked weights have {@weights.unlocked_total()}% to share between them."
+  else => "Move one and the others give way. Lock any that you've settled on."
+}
+
+view Weight(criterion: Criterion) {
+  live percent: Int = @weights.percent(criterion)
+  live is_locked = @weights.is_locked(criterion)
+  live is_stuck = not @weights.can_move(criterion)
+
+  fn move(wanted: Int) { state.move_weight(criterion, wanted.clamp(0, 100)) }
+
+  <div class="weight criterion-{criterion.name}">
+    <CriterionIcon criterion={criterion}/>
+    <label for="percent-{criterion.name}">{criterion.label}</label>
+    <input
+      id="percent-{criterion.name}"
+      class="percent"
+      inputmode="numeric"
+      aria-label="{criterion.label} weight in percent"
+      disabled={@is_stuck}
+      value={@percent}
+      on.change={move(value)}
+    />
+    <span aria-hidden="true">"%"</span>
+    <button
+      class="icon ghost lock"
+      aria-label="Lock {criterion.label}"
+      aria-pressed={@is_locked}
+      on.click={state.toggle_lock(criterion)}
+    >
+      <Icon name={if @is_locked { icons.lock } else { icons.lock_open }}/>
+    </button>
+    <input
+      type="range"
+      min="0"
+      max="100"
+      aria-label="{criterion.label} weight"
+      style.--filled="{@percent}%"
+      disabled={@is_stuck}
+      value={@percent}
+      on.input={move(value)}
+    />
+  </div>
+}

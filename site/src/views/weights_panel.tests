@@ -1,0 +1,49 @@
+import test_tabs { open_tab }
+import ../reading { percents, places, price_tags, scores, winning_prices }
+
+with test_tabs
+
+test "moving a weight moves the others, and rescores the cards" {
+  tab = open_tab("/")
+  tab.type("Price weight", "60")
+  expect percents(tab) == ["60", "20", "10", "10"] and tab.is_visible("100% in all")
+  expect scores(tab) == ["74.0", "68.4", "73.7", "–"]
+  expect places(tab) == ["Winner", "3rd", "2nd", "Ruled out"]
+}
+
+test "a locked weight holds, and a slider stops where the locks say" {
+  tab = open_tab("/")
+  tab.click("Lock Cleaning plan")
+  expect tab.is_disabled("Cleaning plan weight")
+    and tab.is_disabled("Cleaning plan weight in percent")
+  tab.type("Price weight", "90")
+  tab.type("Price weight", "95")
+  expect percents(tab) == ["70", "30", "0", "0"] and tab.value("Price weight") == "70"
+  expect tab.is_visible("The unlocked weights have 70% to share between them.")
+}
+
+test "the last unlocked weight can't be moved until another is freed" {
+  tab = open_tab("/")
+  for label in ["Cleaning plan", "Green fleet", "Local jobs"] { tab.click("Lock {label}") }
+  expect tab.is_disabled("Price weight")
+  tab.click("Lock Local jobs")
+  tab.type("Price weight", "50")
+  expect percents(tab) == ["50", "30", "15", "5"]
+}
+
+test "a typed weight is kept within range, and nonsense changes nothing" {
+  tab = open_tab("/")
+  tab.type("Price weight in percent", "lots")
+  tab.press("tab")
+  expect percents(tab) == ["40", "30", "15", "15"]
+  tab.type("Price weight in percent", "250")
+  tab.press("enter")
+  expect percents(tab) == ["100", "0", "0", "0"]
+}
+
+test "the cards say when price can't decide" {
+  tab = open_tab("/")
+  tab.type("Price weight", "0")
+  expect winning_prices(tab) == ["No price wins", "Any price", "No price wins", "No price wins"]
+  expect price_tags(tab)[0].ends_with("Even at £1 it wouldn't come first.")
+}

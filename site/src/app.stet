@@ -1,3 +1,4 @@
+import widgets/toasts
 import ./state
 import ./views/bid_card { BidCard }
 import ./views/weights_panel { WeightsPanel }
@@ -19,9 +20,10 @@ view Page() {
       </div>
       <div class="results">
         <section class="bids" aria-label="Bids">
-          for at, outcome in state.outcomes key at { <BidCard outcome={outcome}/> }
+          for at, outcome in state.outcomes key at { <BidCard at={at} outcome={outcome}/> }
         </section>
       </div>
     </main>
+    <toasts.ToastList/>
   </div>
 }

@@ -1,4 +1,5 @@
 // The rehearsal that's on the screen, and every way to change it.
+import ./rules/bid { Mark, Price, Quality, Requirement }
 import ./rules/samples
 import ./rules/weights { Criterion, Percent }
 
@@ -10,3 +11,19 @@ pub fn move_weight(criterion: Criterion, percent: Percent) {
 }
 
 pub fn toggle_lock(criterion: Criterion) { @current.scheme.weights.toggle_lock(criterion) }
+
+pub fn rename(at: Int, name: Str) { @current.bids[at].name = name }
+
+pub fn set_price(at: Int, price: Price) { @current.bids[at].price = price }
+
+pub fn try_winning_price(at: Int) {
+  @current.bids[at].price = @outcomes[at].winning_price else return
+}
+
+pub fn set_mark(at: Int, quality: Quality, mark: Mark) {
+  @current.bids[at].marks[Int(quality)] = mark
+}
+
+pub fn set_requirement(at: Int, requirement: Requirement, is_met: Bool) {
+  @current.bids[at].requirements_met[Int(requirement)] = is_met
+}

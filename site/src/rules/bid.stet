@@ -37,3 +37,8 @@ pub data Bid {
 pub fn Bid.mark(self, quality: Quality) -> Mark { @marks[Int(quality)] }
 
 pub fn Bid.meets(self, requirement: Requirement) -> Bool { @requirements_met[Int(requirement)] }
+
+// The name to call it by, even while its name is blank.
+pub fn Bid.title(self) -> Text {
+  if @name.is_blank() { "The {@color.name} firm" } else { @name.trim() }
+}

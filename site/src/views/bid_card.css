@@ -39,7 +39,23 @@ header {
 .winner .place { background: var(--navy); color: #fff; }
 
 .identity { grid-column: 1 / -1; font-size: 0.85rem; }
-.name { font: 800 1.2rem/1.3 var(--font-heading); }
+
+.name {
+  width: calc(100% + 0.6rem);
+  height: 1.8rem;
+  min-height: 0;
+  margin-inline: -0.3rem;
+  padding: 0 0.3rem;
+  border: 0;
+  background: none;
+  box-shadow: none;
+  color: inherit;
+  font: 800 1.2rem var(--font-heading);
+  text-overflow: ellipsis;
+}
+
+.name:hover, .name:focus { background: #fff9; }
+.name::placeholder { color: inherit; opacity: 0.7; }
 
 .score { display: grid; gap: 0.35rem; font-size: 0.85rem; }
 .score strong { font: 800 1.9rem/1 var(--font-heading); }

@@ -1,27 +1,38 @@
 import ../rules/rehearsal { Outcome }
 import ../rules/weights { Criterion }
+import ../state
 import ../words/card
+import ./bid_form { BidForm }
 import ./sweeper { Sweeper }
 
-pub view BidCard(outcome: Outcome) {
+pub view BidCard(at: Int, outcome: Outcome) {
   live bid = outcome.bid
 
   <article
     class="bid color-{@bid.color.name}"
     class.winner={outcome.place == 1}
     class.excluded={outcome.place is none}
-    aria-label={@bid.name}
+    aria-label={@bid.title()}
   >
     <header>
       <span class="place">{card.place(outcome)}</span>
       <Sweeper outcome={outcome}/>
       <div class="identity">
-        <h3 class="name">{@bid.name}</h3>
+        <input
+          class="name"
+          aria-label="Name of bidder {at + 1}"
+          maxlength="24"
+          autocomplete="off"
+          placeholder={@bid.title()}
+          value={@bid.name}
+          on.input={state.rename(at, value)}
+        />
         <p>{@bid.character}</p>
       </div>
     </header>
     <ScoreBar outcome={outcome}/>
-    <WinningPrice outcome={outcome}/>
+    <WinningPrice outcome={outcome} on.accept={state.try_winning_price(at)}/>
+    <BidForm at={at} outcome={outcome}/>
   </article>
 }
 
@@ -42,10 +53,20 @@ view ScoreBar(outcome: Outcome) {
   </div>
 }
 
-view WinningPrice(outcome: Outcome) {
+view WinningPrice(outcome: Outcome, on.accept) {
   live tag = card.price_tag(outcome)
 
   <div class="price-tag">
     <p>"{@tag.lead} " <strong>{@tag.amount}</strong> " {@tag.note}"</p>
+    if outcome.winning_price is some(price) {
+      <button
+        class="small"
+        aria-label="Try this price for {outcome.bid.title()}"
+        aria-disabled={price == outcome.bid.price}
+        on.click={on.accept()}
+      >
+        "Try this price"
+      </button>
+    }
   </div>
 }

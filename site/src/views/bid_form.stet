@@ -1,0 +1,64 @@
+// The lower half of a card, where the bid can be changed.
+import ../rules/bid { Mark, Quality, Requirement }
+import ../rules/rehearsal { Outcome }
+import ../rules/weights { Criterion }
+import ../state
+import ../words/card
+import ./criterion_icon { CriterionIcon }
+import ./price_field { PriceField }
+
+pub view BidForm(at: Int, outcome: Outcome) {
+  live bid = outcome.bid
+
+  <div class="form">
+    <Heading criterion={:price} outcome={outcome}/>
+    <PriceField
+      label="{@bid.title()} price"
+      price={@bid.price}
+      on.change={state.set_price(at, value)}
+    />
+    for quality in Quality.all {
+      mark = @bid.mark(quality)
+      <Heading criterion={quality.criterion} outcome={outcome} mark={mark}/>
+      <input
+        type="range"
+        min="0"
+        max="10"
+        class="criterion-{quality.criterion.name}"
+        aria-label="{@bid.title()} mark for {quality.criterion.label}"
+        style.--filled="{10 * mark}%"
+        value={mark}
+        on.input={state.set_mark(at, quality, value)}
+      />
+    }
+    <div class="requirements" role="group" aria-label="Mandatory requirements">
+      <p class="muted" aria-hidden="true">"Must have"</p>
+      for requirement in Requirement.all {
+        <label class.danger={not @bid.meets(requirement)}>
+          <input
+            type="checkbox"
+            aria-label="{@bid.title()} has {requirement.label}"
+            checked={@bid.meets(requirement)}
+            on.change={state.set_requirement(at, requirement, checked)}
+          />
+          {requirement.label}
+        </label>
+      }
+    </div>
+  </div>
+}
+
+view Heading(criterion: Criterion, outcome: Outcome, mark: Mark? = none) {
+  <p class="heading">
+    <CriterionIcon criterion={criterion}/>
+    <span>
+      {criterion.label}
+      if mark is some(given) { <b class="mark">" {given}/10"</b> }
+    </span>
+    if outcome.tenths.get(criterion) is some(tenths) {
+      <span class="muted points" title="Points from {criterion.label}">
+        "+{card.points(tenths)}"
+      </span>
+    }
+  </p>
+}

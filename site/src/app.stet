@@ -1,6 +1,7 @@
 import widgets/toasts
 import ./state
 import ./views/bid_card { BidCard }
+import ./views/method_panel { MethodPanel }
 import ./views/weights_panel { WeightsPanel }
 
 view Page() {
@@ -17,6 +18,7 @@ view Page() {
     <main>
       <div class="controls">
         <WeightsPanel/>
+        <MethodPanel/>
       </div>
       <div class="results">
         <section class="bids" aria-label="Bids">

@@ -1,6 +1,7 @@
 // The rehearsal that's on the screen, and every way to change it.
 import ./rules/bid { Mark, Price, Quality, Requirement }
 import ./rules/samples
+import ./rules/scoring { Method }
 import ./rules/weights { Criterion, Percent }
 
 pub var current = samples.opening
@@ -11,6 +12,10 @@ pub fn move_weight(criterion: Criterion, percent: Percent) {
 }
 
 pub fn toggle_lock(criterion: Criterion) { @current.scheme.weights.toggle_lock(criterion) }
+
+pub fn set_method(method: Method) { @current.scheme.method = method }
+
+pub fn set_budget(budget: Price) { @current.scheme.budget = budget }
 
 pub fn rename(at: Int, name: Str) { @current.bids[at].name = name }
 

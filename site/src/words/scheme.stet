@@ -1,0 +1,14 @@
+// A scheme, in the words that a tender notice would use.
+import ../rules/money { pounds }
+import ../rules/scoring { Scheme }
+
+pub fn price_rule(scheme: Scheme) -> Text {
+  points = scheme.weights.percent(:price).with_noun("price point", "price points")
+  match scheme.method {
+    :lowest_bid =>
+      "The lowest valid bid earns the full {points}. One that costs twice as much earns half."
+    :fixed_budget => "A bid earns the same share of the {points} as it saves of the {pounds(scheme.budget)} budget. One that costs more is ruled out."
+  }
+}
+
+pub const tie_rule = "Equal scores go to the cheaper bid, and then to the one listed first."

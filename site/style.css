@@ -79,3 +79,6 @@ input[type="range"]::-moz-range-thumb {
   border-radius: 50%;
   background: #fff;
 }
+
+button.small { border: 1.5px solid var(--outline); background: var(--surface); color: var(--ink); font-weight: 600; }
+button.small:hover { background: var(--track); }

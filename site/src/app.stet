@@ -1,6 +1,7 @@
 import widgets/toasts
 import ./state
 import ./views/bid_card { BidCard }
+import ./views/findings { Findings }
 import ./views/method_panel { MethodPanel }
 import ./views/weights_panel { WeightsPanel }
 
@@ -21,6 +22,7 @@ view Page() {
         <MethodPanel/>
       </div>
       <div class="results">
+        <Findings/>
         <section class="bids" aria-label="Bids">
           for at, outcome in state.outcomes key at { <BidCard at={at} outcome={outcome}/> }
         </section>

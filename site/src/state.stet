@@ -2,10 +2,14 @@
 import ./rules/bid { Mark, Price, Quality, Requirement }
 import ./rules/samples
 import ./rules/scoring { Method }
+import ./rules/spoilers { find_spoilers }
 import ./rules/weights { Criterion, Percent }
 
 pub var current = samples.opening
 pub live outcomes = @current.outcomes()
+
+// There's never more than one, as spoilers.stet proves.
+pub live spoiler = find_spoilers(@current.scheme, @current.bids).first()
 
 pub fn move_weight(criterion: Criterion, percent: Percent) {
   @current.scheme.weights = @current.scheme.weights.moved(criterion, percent)
@@ -31,4 +35,8 @@ pub fn set_mark(at: Int, quality: Quality, mark: Mark) {
 
 pub fn set_requirement(at: Int, requirement: Requirement, is_met: Bool) {
   @current.bids[at].requirements_met[Int(requirement)] = is_met
+}
+
+pub fn set_sitting_out(at: Int, is_sitting_out: Bool) {
+  @current.bids[at].is_sitting_out = is_sitting_out
 }

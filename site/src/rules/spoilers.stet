@@ -50,11 +50,24 @@ pub proof fn a_spoiler_sets_the_lowest_price(scheme: Scheme, bids: [Bid], spoile
   claim scheme.method == :lowest_bid
   claim scheme.admits(bids[spoiler.loser])
   claim bids[spoiler.loser].price == scheme.lowest_price(bids)
+  claim scheme.lowest_price(bids.without(spoiler.loser)) != scheme.lowest_price(bids)
 
   rest = bids.without(spoiler.loser)
   first = winner(scheme, bids) else return
   if scheme.method == :fixed_budget or scheme.lowest_price(rest) == scheme.lowest_price(bids) {
     prove is_first(scheme, bids, first)
     prove is_first(scheme, rest, if first < spoiler.loser { first } else { first - 1 })
+  }
+}
+
+// So one warning is always enough.
+pub proof fn there_is_at_most_one_spoiler(scheme: Scheme, bids: [Bid], a: Spoiler, b: Spoiler) {
+  require is_spoiler(scheme, bids, a) and is_spoiler(scheme, bids, b)
+  claim a == b
+
+  a_spoiler_sets_the_lowest_price(scheme, bids, a)
+  a_spoiler_sets_the_lowest_price(scheme, bids, b)
+  prove if a.loser != b.loser {
+    bids.without(a.loser)[if b.loser < a.loser { b.loser } else { b.loser - 1 }] == bids[b.loser]
   }
 }

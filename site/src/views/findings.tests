@@ -1,0 +1,62 @@
+import test_tabs { BrowserTab, css, open_tab }
+import ../reading { places, scores }
+
+with test_tabs
+
+fn result(tab: BrowserTab) -> List<Text> { tab.texts(css(".result h2, .result p")) }
+fn also_rans(tab: BrowserTab) -> List<Text> { tab.texts(css(".also-rans h2, .also-rans p")) }
+
+test "the result says what the weights pay over the cheapest valid bid" {
+  tab = open_tab("/")
+  expect result(tab) == [
+    "Gleam & Co wins at £1,150,000 a year",
+    "Your weights would pay £510,000 more than the cheapest valid bid, from Penny Sweep. "
+      + "It beats Brook & Sons by 74.8 points to 73.3.",
+  ]
+  tab.type("Price weight", "80")
+  expect result(tab)[1].starts_with("No valid bid is cheaper")
+}
+
+test "the result explains scores that look level" {
+  tab = open_tab("/")
+  tab.click("Try this price for Brook & Sons")
+  expect result(tab)[1].ends_with("It beats Gleam & Co by less than a tenth of a point.")
+  tab.click("Try this price for Penny Sweep")
+  expect result(tab)[1].ends_with("It ties with Gleam & Co, and wins because it's cheaper.")
+  tab.type("Price weight", "100")
+  tab.type("Brook & Sons price", "244375")
+  expect result(tab)[1].ends_with("It ties with Brook & Sons, and wins because it's listed first.")
+}
+
+test "there may be one valid bid, or none" {
+  tab = open_tab("/")
+  for name in ["Penny Sweep", "Gleam & Co"] { tab.click("{name} has Liability insurance") }
+  expect result(tab) == ["Brook & Sons wins at £860,000 a year", "It's the only valid bid."]
+  tab.click("Brook & Sons has Liability insurance")
+  expect result(tab)[0] == "Nobody wins"
+}
+
+test "the warning about an also-ran comes true when it sits out" {
+  tab = open_tab("/")
+  warning = also_rans(tab)
+  expect warning == [
+    "Penny Sweep loses, yet decides who wins",
+    "Without it, Brook & Sons would win instead of Gleam & Co. "
+      + "That's because every price is scored against its £640,000.",
+  ]
+
+  tab.click("See it without them")
+  expect places(tab) == ["Sitting out", "2nd", "Winner", "Ruled out"]
+  expect scores(tab) == ["–", "82.4", "83.5", "–"]
+  tab.click("Bring back Penny Sweep")
+  expect also_rans(tab) == warning
+}
+
+test "a fixed budget clears the warning" {
+  tab = open_tab("/")
+  tab.click("Try a fixed budget")
+  expect also_rans(tab) == [
+    "No also-ran decides who wins",
+    "Take away any one losing bidder, and Brook & Sons still wins.",
+  ]
+}

@@ -10,5 +10,3 @@ main, .controls, .results { display: grid; grid-template-columns: minmax(0, 1fr)
   main { grid-template-columns: 19rem minmax(0, 1fr); }
   .controls { position: sticky; top: 0.75rem; max-height: calc(100dvh - 1.5rem); overflow-y: auto; }
 }
-
-.bids { display: grid; grid-template-columns: repeat(auto-fill, minmax(13.2rem, 1fr)); gap: 1rem; }

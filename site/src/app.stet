@@ -1,6 +1,5 @@
 import widgets/toasts
-import ./state
-import ./views/bid_card { BidCard }
+import ./views/bids { Bids }
 import ./views/findings { Findings }
 import ./views/method_panel { MethodPanel }
 import ./views/weights_panel { WeightsPanel }
@@ -23,9 +22,7 @@ view Page() {
       </div>
       <div class="results">
         <Findings/>
-        <section class="bids" aria-label="Bids">
-          for at, outcome in state.outcomes key at { <BidCard at={at} outcome={outcome}/> }
-        </section>
+        <Bids/>
       </div>
     </main>
     <toasts.ToastList/>

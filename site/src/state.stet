@@ -7,6 +7,7 @@ import ./rules/weights { Criterion, Percent }
 
 pub var current = samples.opening
 pub live outcomes = @current.outcomes()
+pub live newcomer = samples.newcomer(@current.bids)
 
 // There's never more than one, as spoilers.stet proves.
 pub live spoiler = find_spoilers(@current.scheme, @current.bids).first()
@@ -40,3 +41,7 @@ pub fn set_requirement(at: Int, requirement: Requirement, is_met: Bool) {
 pub fn set_sitting_out(at: Int, is_sitting_out: Bool) {
   @current.bids[at].is_sitting_out = is_sitting_out
 }
+
+pub fn add_bid() { @current.bids.push(@newcomer else return) }
+
+pub fn remove_bid(at: Int) { _ = @current.bids.remove(at) }

@@ -5,7 +5,10 @@ import ./scoring { Exclusion, Scheme, Score }
 import ./weights { Criterion }
 import ./winning_price { winning_price }
 
-pub data Rehearsal { scheme: Scheme, bids: List<Bid> }
+// There's a color for each of them.
+pub const max_bids = 8
+
+pub data Rehearsal { scheme: Scheme, bids: List<Bid> where it.size <= max_bids }
 
 // All that a card has to say about its bid. One that's excluded has no score and no place.
 pub data Outcome {

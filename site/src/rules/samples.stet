@@ -1,7 +1,7 @@
 // The made-up tender that the page opens with. Its numbers are chosen so that each compliant firm
 // wins at some price weight, and so that the cheap one decides the result without winning.
 import ./bid { Bid }
-import ./rehearsal { Rehearsal }
+import ./rehearsal { Rehearsal, max_bids }
 import ./scoring { Scheme }
 import ./weights { Weights }
 
@@ -44,3 +44,40 @@ pub const bids: List<Bid> = [
 ]
 
 pub const opening = Rehearsal { scheme, bids }
+
+const reserves: List<Bid> = [
+  Bid {
+    name: "Volt Clean",
+    character: "The all-electric one",
+    color: :blue,
+    price: 990_000,
+    marks: [7, 10, 5],
+  },
+  Bid {
+    name: "Kerb Co-op",
+    character: "The social enterprise",
+    color: :pink,
+    price: 780_000,
+    marks: [5, 5, 10],
+  },
+  Bid {
+    name: "OmniServe",
+    character: "The national giant",
+    color: :teal,
+    price: 820_000,
+    marks: [8, 6, 2],
+  },
+  Bid {
+    name: "Rock Bottom",
+    character: "The loss leader",
+    color: :orange,
+    price: 450_000,
+    marks: [2, 1, 1],
+  },
+]
+
+// The first firm whose color isn't in use.
+pub fn newcomer(present: [Bid]) -> Bid? {
+  if present.size >= max_bids { return none }
+  (bids + reserves).first_where(firm => not present.any(it => it.color == firm.color))
+}

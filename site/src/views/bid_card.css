@@ -38,7 +38,9 @@ header {
 
 .winner .place { background: var(--navy); color: #fff; }
 
-.identity { grid-column: 1 / -1; font-size: 0.85rem; }
+.identity { position: relative; grid-column: 1 / -1; padding-inline-end: 1.9rem; font-size: 0.85rem; }
+.more { position: absolute; right: -0.4rem; bottom: -0.2rem; color: inherit; }
+.more:hover, .more[aria-expanded="true"] { background: #fff9; }
 
 .name {
   width: calc(100% + 0.6rem);

@@ -1,3 +1,6 @@
+import icons { Icon }
+import widgets/menus
+import ../rules/bid { Bid }
 import ../rules/rehearsal { Outcome }
 import ../rules/weights { Criterion }
 import ../state
@@ -28,12 +31,23 @@ pub view BidCard(at: Int, outcome: Outcome) {
           on.input={state.rename(at, value)}
         />
         <p>{@bid.character}</p>
+        <CardMenu at={at} bid={@bid}/>
       </div>
     </header>
     <ScoreBar outcome={outcome}/>
     <WinningPrice outcome={outcome} on.accept={state.try_winning_price(at)}/>
     <BidForm at={at} outcome={outcome}/>
   </article>
+}
+
+view CardMenu(at: Int, bid: Bid) {
+  <menus.Menu class="icon ghost more" aria-label="More for {bid.title()}">
+    view label() { <Icon name={icons.ellipsis}/> }
+    <menus.MenuItem on.click={state.set_sitting_out(at, not bid.is_sitting_out)}>
+      if bid.is_sitting_out { "Bring back" } else { "Sit out" }
+    </menus.MenuItem>
+    <menus.MenuItem on.click={state.remove_bid(at)}>"Remove"</menus.MenuItem>
+  </menus.Menu>
 }
 
 view ScoreBar(outcome: Outcome) {

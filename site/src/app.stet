@@ -1,11 +1,19 @@
 import widgets/toasts
+import ./state
 import ./views/bids { Bids }
 import ./views/findings { Findings }
 import ./views/method_panel { MethodPanel }
+import ./views/toolbar { Toolbar, run_shortcut }
 import ./views/weights_panel { WeightsPanel }
 
 view Page() {
-  <div class="page">
+  // A field sends `change` when a drag or a burst of typing is over.
+  <div
+    class="page"
+    on.keydown={run_shortcut(event)}
+    on.change={state.settle()}
+    on.focusout={state.settle()}
+  >
     <header>
       <img src="/icon.svg" alt="" width="44" height="44"/>
       <div class="title">
@@ -14,6 +22,7 @@ view Page() {
           "Try your street cleaning weights on made-up bids, and see what they'd pay for before you publish."
         </p>
       </div>
+      <Toolbar/>
     </header>
     <main>
       <div class="controls">

@@ -1,5 +1,7 @@
 // The rehearsal that's on the screen, and every way to change it.
+import extra/undo { History }
 import ./rules/bid { Mark, Price, Quality, Requirement }
+import ./rules/rehearsal { Rehearsal }
 import ./rules/samples
 import ./rules/scoring { Method }
 import ./rules/spoilers { find_spoilers }
@@ -12,36 +14,77 @@ pub live newcomer = samples.newcomer(@current.bids)
 // There's never more than one, as spoilers.stet proves.
 pub live spoiler = find_spoilers(@current.scheme, @current.bids).first()
 
-pub fn move_weight(criterion: Criterion, percent: Percent) {
-  @current.scheme.weights = @current.scheme.weights.moved(criterion, percent)
+// The rehearsal as it was before the drag or the typing that's under way.
+var settled = @current
+var history = History<Rehearsal>.new()
+
+pub live can_undo = @current != @settled or @history.can_undo()
+pub live can_redo = @current == @settled and @history.can_redo()
+
+// Makes one of a run of changes, such as a drag's, which Undo takes back together.
+fn adjust(make_change: fn(edit Rehearsal)) { make_change(edit @current) }
+
+// Ends a run of changes.
+pub fn settle() {
+  if @current != @settled { @history.record(@settled) }
+  @settled = @current
 }
 
-pub fn toggle_lock(criterion: Criterion) { @current.scheme.weights.toggle_lock(criterion) }
+// Makes a change that's a step of its own.
+fn change(make_change: fn(edit Rehearsal)) {
+  settle()
+  adjust(make_change)
+  settle()
+}
 
-pub fn set_method(method: Method) { @current.scheme.method = method }
+pub fn undo() {
+  settle()
+  @history.undo(edit @settled)
+  @current = @settled
+}
 
-pub fn set_budget(budget: Price) { @current.scheme.budget = budget }
+pub fn redo() {
+  settle()
+  @history.redo(edit @settled)
+  @current = @settled
+}
 
-pub fn rename(at: Int, name: Str) { @current.bids[at].name = name }
+pub fn start_over() { change(it => it = samples.opening) }
 
-pub fn set_price(at: Int, price: Price) { @current.bids[at].price = price }
+pub fn move_weight(criterion: Criterion, percent: Percent) {
+  adjust(it => it.scheme.weights = it.scheme.weights.moved(criterion, percent))
+}
+
+pub fn toggle_lock(criterion: Criterion) { change(it => it.scheme.weights.toggle_lock(criterion)) }
+
+pub fn set_method(method: Method) { change(it => it.scheme.method = method) }
+
+pub fn set_budget(budget: Price) { adjust(it => it.scheme.budget = budget) }
+
+pub fn rename(at: Int, name: Str) { adjust(it => it.bids[at].name = name) }
+
+pub fn set_price(at: Int, price: Price) { adjust(it => it.bids[at].price = price) }
 
 pub fn try_winning_price(at: Int) {
-  @current.bids[at].price = @outcomes[at].winning_price else return
+  price = @outcomes[at].winning_price else return
+  change(it => it.bids[at].price = price)
 }
 
 pub fn set_mark(at: Int, quality: Quality, mark: Mark) {
-  @current.bids[at].marks[Int(quality)] = mark
+  adjust(it => it.bids[at].marks[Int(quality)] = mark)
 }
 
 pub fn set_requirement(at: Int, requirement: Requirement, is_met: Bool) {
-  @current.bids[at].requirements_met[Int(requirement)] = is_met
+  change(it => it.bids[at].requirements_met[Int(requirement)] = is_met)
 }
 
 pub fn set_sitting_out(at: Int, is_sitting_out: Bool) {
-  @current.bids[at].is_sitting_out = is_sitting_out
+  change(it => it.bids[at].is_sitting_out = is_sitting_out)
 }
 
-pub fn add_bid() { @current.bids.push(@newcomer else return) }
+pub fn add_bid() {
+  bid = @newcomer else return
+  change(it => it.bids.push(bid))
+}
 
-pub fn remove_bid(at: Int) { _ = @current.bids.remove(at) }
+pub fn remove_bid(at: Int) { change(it => _ = it.bids.remove(at)) }

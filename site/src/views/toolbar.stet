@@ -1,0 +1,34 @@
+import icons { Icon }
+import widgets/shortcuts { Command }
+import ../state
+
+type Step = undo | redo
+
+const commands: List<Command<Step>> = [
+  Command { id: Step.undo, label: "Undo", keys: "mod+z" },
+  Command { id: Step.redo, label: "Redo", keys: "mod+shift+z" },
+]
+
+var listener = shortcuts.Listener()
+
+pub fn run_shortcut(key: KeyEvent) {
+  step = @listener.press(key, commands) else return
+  match step {
+    :undo => state.undo()
+    :redo => state.redo()
+  }
+}
+
+pub view Toolbar() {
+  <div class="row toolbar" style.--gap="0.1rem">
+    <button class="ghost" disabled={not state.can_undo} on.click={state.undo()}>
+      <Icon name={icons.undo_2}/>"Undo"
+    </button>
+    <button class="ghost" disabled={not state.can_redo} on.click={state.redo()}>
+      <Icon name={icons.redo_2}/>"Redo"
+    </button>
+    <button class="ghost" on.click={state.start_over()}>
+      <Icon name={icons.rotate_ccw}/>"Start over"
+    </button>
+  </div>
+}

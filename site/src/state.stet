@@ -1,4 +1,5 @@
 // The rehearsal that's on the screen, and every way to change it.
+import storage
 import extra/undo { History }
 import ./rules/bid { Mark, Price, Quality, Requirement }
 import ./rules/rehearsal { Rehearsal }
@@ -7,7 +8,9 @@ import ./rules/scoring { Method }
 import ./rules/spoilers { find_spoilers }
 import ./rules/weights { Criterion, Percent }
 
-pub var current = samples.opening
+live saved = storage.slot("rehearsal", samples.opening, on.outside_change: follow_other_tab())
+
+pub var current: Rehearsal = @saved.value
 pub live outcomes = @current.outcomes()
 pub live newcomer = samples.newcomer(@current.bids)
 
@@ -22,7 +25,10 @@ pub live can_undo = @current != @settled or @history.can_undo()
 pub live can_redo = @current == @settled and @history.can_redo()
 
 // Makes one of a run of changes, such as a drag's, which Undo takes back together.
-fn adjust(make_change: fn(edit Rehearsal)) { make_change(edit @current) }
+fn adjust(make_change: fn(edit Rehearsal)) {
+  make_change(edit @current)
+  @saved.set(@current)
+}
 
 // Ends a run of changes.
 pub fn settle() {
@@ -40,13 +46,20 @@ fn change(make_change: fn(edit Rehearsal)) {
 pub fn undo() {
   settle()
   @history.undo(edit @settled)
-  @current = @settled
+  adjust(it => it = copy @settled)
 }
 
 pub fn redo() {
   settle()
   @history.redo(edit @settled)
-  @current = @settled
+  adjust(it => it = copy @settled)
+}
+
+// The history goes, or Undo would erase the other tab's work.
+fn follow_other_tab() {
+  @current = @saved.value
+  @settled = @current
+  @history.clear()
 }
 
 pub fn start_over() { change(it => it = samples.opening) }

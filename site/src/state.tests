@@ -43,3 +43,40 @@ test "starting over can be undone, and a new change ends Redo" {
   tab.type("Price weight", "10")
   expect tab.is_disabled("Redo")
 }
+
+test "a reload keeps the weights, the locks, the method and the bids" {
+  tab = open_tab("/")
+  tab.click("Lock Green fleet")
+  tab.type("Price weight", "55")
+  tab.click("Fixed budget")
+  tab.type("Brook & Sons price", "1300000")
+  tab.reload()
+  expect percents(tab) == ["55", "20", "15", "10"] and tab.is_disabled("Green fleet weight")
+  expect places(tab) == ["2nd", "Winner", "Over budget", "Ruled out"]
+}
+
+test "what's undone stays undone after a reload" {
+  tab = open_tab("/")
+  tab.click("Add a bidder")
+  tab.click("Undo")
+  tab.reload()
+  expect places(tab).size == 4
+}
+
+test "two tabs share one rehearsal, and neither undoes the other's work" {
+  (first, second) = (open_tab("/"), open_tab("/"))
+  first.type("Brook & Sons price", "700000")
+  second.type("Price weight", "60")
+  second.type("Brook & Sons price", "900000")
+  expect percents(first) == ["60", "20", "10", "10"]
+  expect first.value("Brook & Sons price") == "900,000" and first.is_disabled("Undo")
+}
+
+test "saved weights that don't add up are never shown" {
+  tab = open_tab("/")
+  tab.type("Price weight", "60")
+  text = tab.stored(:local, "rehearsal") else panic("it was saved")
+  tab.store(:local, "rehearsal", text.replace("[60,20,", "[61,20,"))
+  tab.reload()
+  expect percents(tab) == ["40", "30", "15", "15"]
+}

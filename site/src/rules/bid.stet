@@ -1,4 +1,5 @@
 // What an imaginary bidder offers.
+import json { Json }
 import ./weights { Criterion }
 
 // Prices are in whole pounds a year. The limit lets two scores be compared exactly in 64 bits.
@@ -33,6 +34,8 @@ pub data Bid {
   // The buyer has set this bid aside, to see what happens without it.
   is_sitting_out: Bool = false,
 }
+
+pub Bid is Json
 
 pub fn Bid.mark(self, quality: Quality) -> Mark { @marks[Int(quality)] }
 

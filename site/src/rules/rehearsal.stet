@@ -1,4 +1,5 @@
 // A scheme with its bids, and how each of them fares.
+import json { Json }
 import ./bid { Bid, Price, Quality }
 import ./ranking
 import ./scoring { Exclusion, Scheme, Score }
@@ -9,6 +10,7 @@ import ./winning_price { winning_price }
 pub const max_bids = 8
 
 pub data Rehearsal { scheme: Scheme, bids: List<Bid> where it.size <= max_bids }
+pub Rehearsal is Json
 
 // All that a card has to say about its bid. One that's excluded has no score and no place.
 pub data Outcome {

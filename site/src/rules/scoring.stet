@@ -1,4 +1,5 @@
 // Which bids are scored, and what each one scores.
+import json { Json }
 import ./bid { Bid, Price, Quality, Requirement, max_price }
 import ./weights { Weights }
 
@@ -10,6 +11,7 @@ pub table Method | label: Str {
 
 // All that the buyer publishes.
 pub data Scheme { weights: Weights, method: Method, budget: Price }
+pub Scheme is Json
 
 pub type Exclusion = sitting_out | failed(Requirement) | over_budget
 

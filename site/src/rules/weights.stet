@@ -1,4 +1,5 @@
 // The scoring weights, and how the others give way when one of them moves.
+import json { Json }
 
 pub table Criterion | label: Str {
   price             | "Price"
@@ -22,6 +23,8 @@ pub type Weights {
   proportions: Percents,
 }
   claim total(@percents) == 100
+
+pub Weights is Json
 
 fn total(percents: Percents) -> Int { percents[0] + percents[1] + percents[2] + percents[3] }
 

@@ -1,10 +1,12 @@
 import widgets/toasts
+import widgets/tooltips
 import ./state
 import ./views/bids { Bids }
 import ./views/findings { Findings }
 import ./views/method_panel { MethodPanel }
 import ./views/toolbar { Toolbar, run_shortcut }
 import ./views/weights_panel { WeightsPanel }
+import ./views/what_if { WhatIf }
 
 view Page() {
   // A field sends `change` when a drag or a burst of typing is over.
@@ -32,8 +34,10 @@ view Page() {
       <div class="results">
         <Findings/>
         <Bids/>
+        <WhatIf/>
       </div>
     </main>
     <toasts.ToastList/>
+    <tooltips.Tooltips/>
   </div>
 }

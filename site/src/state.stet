@@ -72,6 +72,13 @@ pub fn toggle_lock(criterion: Criterion) { change(it => it.scheme.weights.toggle
 
 pub fn set_method(method: Method) { change(it => it.scheme.method = method) }
 
+pub fn try_price_weight(method: Method, percent: Percent) {
+  change(it => {
+    it.scheme.method = method
+    it.scheme.weights = it.scheme.weights.moved(:price, percent)
+  })
+}
+
 pub fn set_budget(budget: Price) { adjust(it => it.scheme.budget = budget) }
 
 pub fn rename(at: Int, name: Str) { adjust(it => it.bids[at].name = name) }

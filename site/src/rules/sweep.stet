@@ -1,0 +1,42 @@
+// What would happen at each place that the price slider could be moved to.
+import ./bid { Bid }
+import ./ranking { winner }
+import ./scoring { Scheme }
+import ./spoilers { find_spoilers }
+import ./weights { Percent }
+
+// The scheme at every price weight that the locks allow, from the lowest up.
+pub fn reachable(scheme: Scheme) -> List<Scheme> {
+  if not scheme.weights.can_move(:price) { return [scheme] }
+  List.filled_by(scheme.weights.unlocked_total() + 1, percent => {
+    Scheme { ..scheme, weights: scheme.weights.moved(:price, percent) }
+  })
+}
+
+// A run of price weights, including both ends, over which one bid plays the same part.
+pub data Stretch { key from: Percent, to: Percent, bid: Int }
+
+pub fn Stretch.middle(self) -> Percent { (@from + @to) / 2 }
+
+pub fn winning_stretches(scheme: Scheme, bids: [Bid]) -> List<Stretch> {
+  stretches(scheme, moved => winner(moved, bids))
+}
+
+pub fn spoiling_stretches(scheme: Scheme, bids: [Bid]) -> List<Stretch> {
+  stretches(scheme, moved => find_spoilers(moved, bids).first()?.loser)
+}
+
+fn stretches(scheme: Scheme, pick_bid: fn(Scheme) -> Int?) -> List<Stretch> {
+  var found = List<Stretch>()
+  for moved in reachable(scheme) {
+    bid = pick_bid(moved) else continue
+    percent = moved.weights.percent(:price)
+    if found.last() is some(last) and last.bid == bid and last.to == percent - 1 {
+      found[found.size - 1].to = percent
+    } else {
+      found.push(Stretch { from: percent, to: percent, bid })
+    }
+  }
+
+  found
+}

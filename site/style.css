@@ -82,3 +82,16 @@ input[type="range"]::-moz-range-thumb {
 
 button.small { border: 1.5px solid var(--outline); background: var(--surface); color: var(--ink); font-weight: 600; }
 button.small:hover { background: var(--track); }
+
+.legend { display: flex; flex-wrap: wrap; gap: 0.15rem 1.1rem; margin: 0; padding: 0; font-size: 0.85rem; list-style: none; }
+.legend li { margin: 0; }
+
+.swatch {
+  display: inline-block;
+  width: 0.85rem;
+  height: 0.85rem;
+  margin-inline-end: 0.35rem;
+  border-radius: 4px;
+  background-color: var(--bidder, #ffeedd);
+  vertical-align: -0.12rem;
+}

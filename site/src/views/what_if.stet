@@ -1,5 +1,6 @@
 import ../rules/scoring { Method }
 import ../state
+import ./price_chart { PriceChart }
 import ./winner_strip { WinnerStrip }
 
 pub view WhatIf() {
@@ -18,6 +19,10 @@ pub view WhatIf() {
         }
       </p>
     </div>
+    <PriceChart/>
     for method in Method.all { <WinnerStrip method={method}/> }
+    <small class="muted">
+      "Weights are whole percentages, so a close race can flip back and forth."
+    </small>
   </section>
 }

@@ -10,16 +10,3 @@ h3 { font-size: 0.95rem; }
 
 .hatch { background-image: repeating-linear-gradient(135deg, #9a3208 0 2px, transparent 2px 6px); }
 .marker { width: 4px; margin-left: calc(50% / 101 - 2px); border-radius: 2px; background: var(--ink); scale: 1 1.3; }
-
-ul { display: flex; flex-wrap: wrap; gap: 0.15rem 1.1rem; margin: 0; padding: 0; font-size: 0.85rem; list-style: none; }
-li { margin: 0; }
-
-.swatch {
-  display: inline-block;
-  width: 0.85rem;
-  height: 0.85rem;
-  margin-inline-end: 0.35rem;
-  border-radius: 4px;
-  background-color: var(--bidder, #ffeedd);
-  vertical-align: -0.12rem;
-}

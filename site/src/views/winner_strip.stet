@@ -47,7 +47,7 @@ pub view WinnerStrip(method: Method) {
 }
 
 view Legend(winning: List<Stretch>, spoiling: List<Stretch>) {
-  <ul>
+  <ul class="legend">
     for at in Set.of(winning.map(it => it.bid)) {
       bid = state.current.bids[at]
       <li>

@@ -1,0 +1,34 @@
+import test_tabs { BrowserTab, css, open_tab }
+
+with test_tabs
+
+fn line(tab: BrowserTab, color: Str) -> Text {
+  tab.attribute(css(".plot path.color-{color}"), "d") else ""
+}
+
+test "each line passes through its card's winning price" {
+  tab = open_tab("/")
+  expect tab.texts(css(".level")) == ["£500,000", "£1,000,000", "£1,500,000", "£2,000,000"]
+
+  // £818,915 is 59.05% of the way down from £2,000,000.
+  expect line(tab, "green").contains("L40,59.05 ")
+  expect line(tab, "violet").contains("L40,38.37 ")
+  expect line(tab, "yellow").contains("L40,87.78 ")
+  expect (tab.attribute(css(".dot.color-green"), "style") else "").contains("bottom: 40.94")
+
+  // With all the weight on price, a bid only has to undercut the rest.
+  expect line(tab, "green").ends_with("L100,68.00 ")
+    and line(tab, "yellow").ends_with("L100,57.00 ")
+}
+
+test "nothing is drawn where no price would win" {
+  tab = open_tab("/")
+  expect tab.count(css(".plot path")) == 3
+  expect line(tab, "violet").starts_with("M0,") and line(tab, "yellow").starts_with("M35,")
+}
+
+test "the lines follow the method" {
+  tab = open_tab("/")
+  tab.click("Fixed budget")
+  expect line(tab, "violet").starts_with("M0,40.00 ") and line(tab, "green").contains("L40,56.00 ")
+}

@@ -95,3 +95,7 @@ button.small:hover { background: var(--track); }
   background-color: var(--bidder, #ffeedd);
   vertical-align: -0.12rem;
 }
+
+@media print {
+  :root { --paper: #fff; }
+}

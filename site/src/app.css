@@ -10,3 +10,9 @@ main, .controls, .results { display: grid; grid-template-columns: minmax(0, 1fr)
   main { grid-template-columns: 19rem minmax(0, 1fr); }
   .controls { position: sticky; top: 0.75rem; max-height: calc(100dvh - 1.5rem); overflow-y: auto; }
 }
+
+/* A printout is just the note for councillors. */
+@media print {
+  main { display: block; }
+  .controls, .title p, header :global(.toolbar), .results > :global(:not(.briefing)) { display: none; }
+}

@@ -2,6 +2,7 @@ import widgets/toasts
 import widgets/tooltips
 import ./state
 import ./views/bids { Bids }
+import ./views/briefing_panel { BriefingPanel }
 import ./views/findings { Findings }
 import ./views/method_panel { MethodPanel }
 import ./views/toolbar { Toolbar, run_shortcut }
@@ -35,6 +36,7 @@ view Page() {
         <Findings/>
         <Bids/>
         <WhatIf/>
+        <BriefingPanel/>
       </div>
     </main>
     <toasts.ToastList/>

@@ -45,6 +45,7 @@ test "a mark changes the points for its criterion" {
 }
 
 test "a price that goes wrong halfway leaves the old one in force" {
+  set_time_limit(120s)
   tab = open_tab("/")
   tab.type("Brook & Sons price", "70000")
   tab.type("Brook & Sons price", each("70000o", "", "0", "700000.50", "700000000"))

@@ -10,7 +10,7 @@ test "the result says what the weights pay over the cheapest valid bid" {
   tab = open_tab("/")
   expect result(tab) == [
     "Gleam & Co wins at £1,150,000 a year",
-    "Your weights would pay £510,000 more than the cheapest valid bid, from Penny Sweep. "
+    "These weights would pay £510,000 more than the cheapest valid bid, from Penny Sweep. "
       + "It beats Brook & Sons by 74.8 points to 73.3.",
   ]
   tab.type("Price weight", "80")

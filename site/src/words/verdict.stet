@@ -26,7 +26,7 @@ fn premium(winner: Bid, outcomes: [Outcome]) -> Text {
     else return "No valid bid is cheaper, so you'd pay nothing extra for quality."
 
   extra = pounds(winner.price - cheapest.bid.price)
-  "Your weights would pay {extra} more than the cheapest valid bid, from {cheapest.bid.title()}."
+  "These weights would pay {extra} more than the cheapest valid bid, from {cheapest.bid.title()}."
 }
 
 fn lead(first: Outcome, second: Outcome) -> Text {

@@ -1,0 +1,85 @@
+// A note for councillors, to show, print or paste into a report.
+import fields
+import ../rules/bid { Price, Quality, max_price }
+import ../rules/mark_worth { price_with_one_more_mark }
+import ../rules/money { pounds }
+import ../rules/rehearsal { Outcome }
+import ../rules/scoring { Scheme }
+import ../rules/spoilers { Spoiler }
+import ../rules/weights { Criterion }
+import ./card
+import ./scheme { price_rule, tie_rule }
+import ./verdict
+
+pub data Briefing {
+  rules: Text,
+  worth_lead: Text,
+  worths: List<Worth>,
+  rows: List<Row>,
+  findings: List<Text>,
+}
+
+pub data Worth { key criterion: Criterion, amount: Text }
+
+pub data Row { id: Int, bidder: Text, place: Text, price: Text, score: Text, winning_price: Text }
+pub Row is fields.Fields
+
+pub fn Briefing.new(chosen: Scheme, outcomes: [Outcome], spoiler: Spoiler?) -> Briefing {
+  weights = Criterion.all.map(it => "{it.label.lower_ascii()} {chosen.weights.percent(it)}%")
+  lowest = outcomes.filter(it => it.exclusion is none).map(it => it.bid.price).min()
+  findings = [verdict.result(outcomes), verdict.also_rans(outcomes, spoiler)]
+  Briefing {
+    rules: "The weights are: {weights.join(", ")}. {price_rule(chosen)} {tie_rule}",
+    worth_lead: worth_lead(lowest),
+    worths: if lowest is some(price) {
+      Quality.all.map(it => worth(chosen, price, it))
+    } else {
+      []
+    },
+    rows: ranked_rows(outcomes),
+    findings: findings.map(it => "{it.headline}. {it.detail}"),
+  }
+}
+
+fn worth_lead(lowest: Price?) -> Text {
+  price = lowest else return "With no valid bid, there's nothing to measure a mark against."
+  "Take two bids that are alike, one of them at {pounds(price)} a year. "
+    + "For just one more mark out of 10, the other could charge this much extra and still beat it:"
+}
+
+fn worth(chosen: Scheme, price: Price, quality: Quality) -> Worth {
+  highest = price_with_one_more_mark(chosen, price, quality) else panic("it wins at the same price")
+  amount: Text = if highest == max_price { "Any amount" } else { pounds(highest - price) }
+  Worth { criterion: quality.criterion, amount }
+}
+
+fn ranked_rows(outcomes: [Outcome]) -> List<Row> {
+  positions = List.filled_by(outcomes.size, at => at)
+  positions
+    .sorted_by(at => outcomes[at].place else Int.max_value())
+    .map(at => row(at, outcomes[at]))
+}
+
+fn row(id: Int, outcome: Outcome) -> Row {
+  Row {
+    id,
+    bidder: outcome.bid.title(),
+    place: card.place(outcome),
+    price: pounds(outcome.bid.price),
+    score: card.score(outcome),
+    winning_price: card.price_tag(outcome).amount,
+  }
+}
+
+pub fn Briefing.plain_text(self) -> Text {
+  worths = @worths.map(it => "\n- {it.criterion.label}: {it.amount}").join("")
+  rows = @rows.map(it => {
+    "- {it.bidder} ({it.place}). Bid: {it.price}. Score: {it.score}. "
+      + "Highest winning price: {it.winning_price}."
+  })
+
+  paragraphs: List<Text> = [@rules, @worth_lead + worths, "{trial_lead}\n{rows.join("\n")}"]
+  (paragraphs + @findings).join("\n\n")
+}
+
+pub const trial_lead = "We tried these weights on made-up bids:"

@@ -1,6 +1,6 @@
 @import "stet/look";
 
-@palette { color: #3446b5; gray: warm; buttons: ink }
+@palette { color: #3446b5; buttons: ink }
 
 :root {
   --radius: 10px;
@@ -15,6 +15,11 @@
   --surface: light-dark(#fff, #20243f);
   --outline: light-dark(var(--navy), #596093);
   --track: light-dark(#ebe8e0, #363b60);
+
+  /* The look's fields, menus and tables take their backgrounds from these. */
+  --background: var(--surface);
+  --card: var(--surface);
+  --popover: var(--surface);
 }
 
 html, body { background: var(--paper); color: var(--ink); }
@@ -67,7 +72,7 @@ input[type="range"]::-webkit-slider-thumb {
   height: var(--thumb, 1.3rem);
   border: 2.5px solid var(--navy);
   border-radius: 50%;
-  background: #fff;
+  background: var(--primary);
   appearance: none;
 }
 
@@ -77,7 +82,7 @@ input[type="range"]::-moz-range-thumb {
   height: var(--thumb, 1.3rem);
   border: 2.5px solid var(--navy);
   border-radius: 50%;
-  background: #fff;
+  background: var(--primary);
 }
 
 button.small { border: 1.5px solid var(--outline); background: var(--surface); color: var(--ink); font-weight: 600; }
@@ -97,5 +102,5 @@ button.small:hover { background: var(--track); }
 }
 
 @media print {
-  :root { --paper: #fff; }
+  :root { --paper: #fff; color-scheme: light; }
 }

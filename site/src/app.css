@@ -6,6 +6,12 @@ h1 { font-size: 1.6rem; line-height: 1.2; }
 
 main, .controls, .results { display: grid; grid-template-columns: minmax(0, 1fr); align-items: start; gap: 1.1rem; }
 
+@media (max-width: 30rem) {
+  .page { gap: 0.6rem; padding: 0.8rem 0.8rem 2rem; }
+  h1 { font-size: 1.25rem; }
+  .title p { font-size: 0.85rem; }
+}
+
 @media (min-width: 52rem) {
   main { grid-template-columns: 19rem minmax(0, 1fr); }
   .controls { position: sticky; top: 0.75rem; max-height: calc(100dvh - 1.5rem); overflow-y: auto; }

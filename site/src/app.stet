@@ -5,6 +5,7 @@ import ./views/bids { Bids }
 import ./views/briefing_panel { BriefingPanel }
 import ./views/findings { Findings }
 import ./views/method_panel { MethodPanel }
+import ./views/scoreboard { Scoreboard }
 import ./views/toolbar { Toolbar, run_shortcut }
 import ./views/weights_panel { WeightsPanel }
 import ./views/what_if { WhatIf }
@@ -29,6 +30,7 @@ view Page() {
     </header>
     <main>
       <div class="controls">
+        <Scoreboard/>
         <WeightsPanel/>
         <MethodPanel/>
       </div>

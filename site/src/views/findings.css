@@ -1,26 +1,26 @@
-.findings { display: grid; grid-template-columns: repeat(auto-fit, minmax(min(22rem, 100%), 1fr)); gap: 1rem; }
+.findings { display: grid; grid-template-columns: repeat(auto-fit, minmax(min(21rem, 100%), 1fr)); gap: 1rem; }
+
+section.panel { display: grid; align-content: start; gap: 0.3rem; padding: 0.7rem 1rem 0.8rem; overflow-wrap: anywhere; }
+header { display: flex; align-items: center; gap: 0.6rem; }
+h2 { font-size: 1.1rem; line-height: 1.1; }
 
 /* There's always room for a warning, so that the cards hold still as one comes and goes. */
-section {
-  display: grid;
-  grid-template-columns: auto minmax(0, 1fr);
-  align-content: start;
-  gap: 0.45rem 0.8rem;
-  min-height: 8.3rem;
-  padding: 0.85rem 1rem 0.7rem;
-  overflow-wrap: anywhere;
-}
+p { min-height: 3lh; font-size: 0.88rem; line-height: 1.4; text-wrap: wrap; }
+.row { --gap: 0.4rem; min-height: 2rem; }
+.row button { height: auto; min-height: 2rem; }
 
-p { margin-top: 0.2rem; font-size: 0.88rem; line-height: 1.4; }
-.result h2 { font-size: 1.25rem; }
-.result p { font-size: 0.95rem; }
-.row { --gap: 0.4rem; grid-column: 2; }
+@media (min-width: 79rem) {
+  p { min-height: 2lh; }
+  .result h2 { font-size: 1.2rem; }
+  .result p { font-size: 1rem; }
+}
 
 .emblem {
   display: grid;
+  flex: none;
   place-items: center;
-  width: 2.6rem;
-  height: 2.6rem;
+  width: 2.5rem;
+  height: 2.5rem;
   border: 2px solid var(--navy);
   border-radius: 50%;
   background: var(--bidder, #ebe8e0);

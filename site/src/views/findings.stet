@@ -8,8 +8,7 @@ pub view Findings() {
 
   <div class="findings">
     <section class="panel result color-{@color?.name else "none"}" aria-label="Result">
-      <span class="emblem"><Icon name={icons.trophy}/></span>
-      <Words finding={verdict.result(state.outcomes)}/>
+      <Words finding={verdict.result(state.outcomes)}><Icon name={icons.trophy}/></Words>
     </section>
     <AlsoRans/>
   </div>
@@ -24,10 +23,9 @@ view AlsoRans() {
     aria-label="Also-ran check"
     tabindex="-1"
   >
-    <span class="emblem">
+    <Words finding={verdict.also_rans(state.outcomes, state.spoiler)}>
       <Icon name={if @is_spoiled { icons.triangle_alert } else { icons.check }}/>
-    </span>
-    <Words finding={verdict.also_rans(state.outcomes, state.spoiler)}/>
+    </Words>
     <div class="row">
       if state.spoiler is some(spoiler) {
         <button class="small" on.click={state.set_sitting_out(spoiler.loser, true)}>
@@ -48,9 +46,10 @@ view AlsoRans() {
   </section>
 }
 
-view Words(finding: Finding) {
-  <div>
+view Words(finding: Finding, children: view()) {
+  <header>
+    <span class="emblem">children()</span>
     <h2 aria-live="polite">{finding.headline}</h2>
-    <p>{finding.detail}</p>
-  </div>
+  </header>
+  <p>{finding.detail}</p>
 }

@@ -17,7 +17,7 @@ pub view MethodPanel() {
     </div>
     if @chosen.method == :fixed_budget {
       <label>
-        "Yearly budget"
+        <span>"Yearly budget"</span>
         <PriceField
           label="Yearly budget"
           price={@chosen.budget}

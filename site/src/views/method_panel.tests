@@ -8,7 +8,7 @@ test "a fixed budget gives different scores and a different winner" {
   tab.click("Fixed budget")
   expect scores(tab) == ["39.7", "54.2", "54.8", "–"]
   expect winning_prices(tab) == ["£185,000", "£1,129,999", "£880,000", "No price wins"]
-  expect tab.has_text(css(".rule"), "of the 40 price points as it saves of the £1,200,000 budget")
+  expect tab.has_text(css(".rule"), "the £1,200,000 budget earns a tenth of the 40 price points")
   tab.click("Lowest bid")
   expect scores(tab) == ["61.0", "74.8", "73.3", "–"]
 }

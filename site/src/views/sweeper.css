@@ -1,5 +1,5 @@
 svg {
-  width: 6rem;
+  width: var(--sweeper-width, 6rem);
   overflow: visible;
   fill: none;
   stroke: var(--navy);

@@ -48,6 +48,11 @@ pub fn price_tag(outcome: Outcome) -> PriceTag {
   PriceTag { lead: "Still wins at up to", amount, note }
 }
 
+pub fn brief_price_tag(outcome: Outcome) -> Text {
+  highest = outcome.winning_price else return "No price wins"
+  if highest == max_price { "Wins at any price" } else { "Wins up to {pounds(highest)}" }
+}
+
 fn why_no_price(outcome: Outcome) -> Text {
   match outcome.exclusion {
     some(:failed(unmet)) => "It has no {unmet.label.lower_ascii()}, which is mandatory."

@@ -6,8 +6,9 @@ pub fn price_rule(scheme: Scheme) -> Text {
   points = scheme.weights.percent(:price).with_noun("price point", "price points")
   match scheme.method {
     :lowest_bid =>
-      "The lowest valid bid earns the full {points}. One that costs twice as much earns half."
-    :fixed_budget => "A bid earns the same share of the {points} as it saves of the {pounds(scheme.budget)} budget. One that costs more is ruled out."
+      "The lowest valid bid earns the full {points}. " + "One that costs twice as much earns half."
+    :fixed_budget => "Saving a tenth of the {pounds(scheme.budget)} budget earns a tenth of the "
+      + "{points}, and so on. A bid that's over budget is ruled out."
   }
 }
 

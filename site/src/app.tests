@@ -1,0 +1,30 @@
+import test_tabs { css, open_tab }
+
+with test_tabs
+
+test "on a phone the page fits, and a scoreboard follows the sliders" {
+  tab = open_tab("/")
+  tab.resize(390, 800)
+  expect not tab.overflows_horizontally(css("html"))
+  expect tab.texts(css(".scoreboard .color-green p")) == ["2nd · 73.3", "Wins up to £818,915"]
+  expect tab.count(css(".scoreboard .color-yellow [role=img]")) == 1
+  tab.type("Price weight", "0")
+  expect tab.texts(css(".scoreboard .color-green p")) == ["2nd · 72.5", "No price wins"]
+  expect tab.texts(css(".scoreboard .color-violet p")) == ["Winner · 87.5", "Wins at any price"]
+}
+
+test "the cards hold still as the warning comes and goes" {
+  set_time_limit(120s)
+  tab = open_tab("/")
+  tab.resize(each(1100, 1280, 1440), 900)
+  before = tab.bounding_box("Brook & Sons price")
+  tab.type("Price weight", "50")
+  expect tab.bounding_box("Brook & Sons price") == before
+}
+
+test "random clicking and typing never breaks the page" {
+  set_time_limit(120s)
+  tab = open_tab("/")
+  tab.run_random_steps(150)
+  expect tab.is_visible("100% in all")
+}

@@ -1,5 +1,5 @@
 // Who comes first. Bids are known by their positions in the list.
-import ./bid { Bid, Price, Requirement }
+import ./bid { Bid, Price, Quality, Requirement }
 import ./scoring { Scheme, Score }
 
 part proofs/ranking
@@ -50,6 +50,16 @@ pub fn winner(scheme: Scheme, bids: [Bid]) -> Int? {
   claim every at in 0..bids.size { (result == at) == is_first(scheme, bids, at) }
   claim (result is none) == every bid in bids { not scheme.admits(bid) }
 
+  // No admitted bid has a higher score than the winner.
+  claim if result is some(at) {
+    lowest = scheme.lowest_price(bids)
+    0 <= at < bids.size and every bid in bids {
+      if scheme.admits(bid) {
+        not scheme.score(bid, lowest).exceeds(scheme.score(bids[at], lowest))
+      }
+    }
+  }
+
   // A bid that fails a mandatory requirement never wins.
   claim if result is some(at) {
     0 <= at < bids.size and every requirement: Requirement { bids[at].meets(requirement) }
@@ -61,6 +71,22 @@ pub fn winner(scheme: Scheme, bids: [Bid]) -> Int? {
 
   proof some_bid_is_first(scheme, bids)
   none
+}
+
+// The council never pays more for nothing: a cheaper valid bid is always worse at something.
+pub proof fn a_dearer_winner_is_better_at_something(
+  scheme: Scheme,
+  bids: [Bid],
+  at: Int,
+  other: Int,
+) {
+  require winner(scheme, bids) == at and 0 <= other < bids.size
+  require scheme.admits(bids[other]) and bids[other].price < bids[at].price
+  claim any quality: Quality { bids[at].mark(quality) > bids[other].mark(quality) }
+
+  prove is_first(scheme, bids, at)
+
+  only_quality_makes_up_for_price(scheme, bids[at], bids[other], scheme.lowest_price(bids))
 }
 
 // A bid that fails a mandatory requirement might as well never have been sent.

@@ -1,10 +1,10 @@
 // A scheme with its bids, and how each of them fares.
 import json { Json }
-import ./bid { Bid, Price, Quality }
+import ./bid { Bid, Price, Quality, Requirement }
 import ./ranking
 import ./scoring { Exclusion, Scheme, Score }
 import ./weights { Criterion }
-import ./winning_price { winning_price }
+import ./winning_price { winning_price, wins_at }
 
 // There's a color for each of them.
 pub const max_bids = 8
@@ -22,15 +22,29 @@ pub data Outcome {
   winning_price: Price?,
 }
 
-pub fn Rehearsal.outcomes(self) -> List<Outcome> {
-  List.filled_by(@bids.size, at => Outcome {
+pub fn Rehearsal.outcomes(self) -> List<Outcome> { List.filled_by(@bids.size, at => @outcome(at)) }
+
+fn Rehearsal.outcome(self, at: Int) -> Outcome {
+  require 0 <= at < @bids.size
+  claim (result.place == 1) == (ranking.winner(@scheme, @bids) == at)
+
+  // The card's price is the very highest that wins, and it's missing only if none does.
+  claim every price: Price {
+    wins_at(@scheme, @bids, at, price) == (price <= (result.winning_price else 0))
+  }
+
+  claim if any requirement: Requirement { not @bids[at].meets(requirement) } {
+    result.score is none and result.place is none and result.winning_price is none
+  }
+
+  Outcome {
     bid: @bids[at],
     exclusion: @scheme.exclusion(@bids[at]),
     score: @scheme.score_among(@bids, @bids[at]),
     tenths: @breakdown(@bids[at]),
     place: ranking.place(@scheme, @bids, at),
     winning_price: winning_price(@scheme, @bids, at),
-  })
+  }
 }
 
 // The tenths of a point that each criterion gives. Only price's are rounded, so they always add up

@@ -37,6 +37,10 @@ pub fn Weights.new(price: Percent, cleaning: Percent, fleet: Percent, jobs: Perc
 
 pub fn Weights.percent(self, criterion: Criterion) -> Percent { @percents[Int(criterion)] }
 
+pub proof fn weights_make_the_whole(weights: Weights) {
+  claim Criterion.all.sum(criterion => weights.percent(criterion)) == 100
+}
+
 pub fn Weights.is_locked(self, criterion: Criterion) -> Bool { @locks[Int(criterion)] }
 
 pub fn Weights.toggle_lock(edit self, criterion: Criterion) {

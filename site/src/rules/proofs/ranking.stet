@@ -65,3 +65,14 @@ pub proof fn an_excluded_bid_changes_nothing(
   claim scheme.lowest_price(rest) == scheme.lowest_price(bids)
   claim winner(scheme, bids) == position_before_removal(winner(scheme, rest), removed)
 }
+
+proof fn only_quality_makes_up_for_price(scheme: Scheme, dear: Bid, cheap: Bid, lowest: Price) {
+  require cheap.price < dear.price
+  require scheme.score(dear, lowest).exceeds(scheme.score(cheap, lowest))
+  claim any quality: Quality { dear.mark(quality) > cheap.mark(quality) }
+
+  prove scheme.quality_tenths(dear) > scheme.quality_tenths(cheap)
+  prove dear.mark(:cleaning) > cheap.mark(:cleaning)
+    or dear.mark(:fleet) > cheap.mark(:fleet)
+    or dear.mark(:jobs) > cheap.mark(:jobs)
+}

@@ -18,8 +18,8 @@ pub type Exclusion = sitting_out | failed(Requirement) | over_budget
 // Why a bid isn't scored, or none if it is.
 pub fn Scheme.exclusion(self, bid: Bid) -> Exclusion? {
   if Requirement.all.first_where(it => not bid.meets(it)) is some(unmet) { return :failed(unmet) }
-  if @method == :fixed_budget and bid.price > @budget { return :over_budget }
-  if bid.is_sitting_out { :sitting_out } else { none }
+  if bid.is_sitting_out { return :sitting_out }
+  if @method == :fixed_budget and bid.price > @budget { :over_budget } else { none }
 }
 
 pub fn Scheme.admits(self, bid: Bid) -> Bool {

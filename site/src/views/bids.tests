@@ -43,3 +43,12 @@ test "the page carries on with no bidders" {
   tab.click("Add a bidder")
   expect places(tab) == ["Winner"] and tab.is_visible("There's no losing bidder to take away.")
 }
+
+test "a bid that's sitting out says so, even if it's over the budget too" {
+  tab = open_tab("/")
+  tab.click("More for Gleam & Co")
+  tab.click("Sit out")
+  tab.click("Fixed budget")
+  tab.type("Yearly budget", "1,000,000")
+  expect places(tab)[1] == "Sitting out"
+}

@@ -3,6 +3,8 @@ import json { Json }
 import ./bid { Bid, Price, Quality, Requirement, max_price }
 import ./weights { Weights }
 
+must not panic
+
 // What a price is scored against.
 pub table Method | label: Str {
   lowest_bid     | "Lowest bid"

@@ -72,3 +72,15 @@ test "a bidder can be renamed, and goes by its color while it has no name" {
   tab.type("Name of bidder 1", " ")
   expect tab.value("The yellow firm price") == "640,000"
 }
+
+test "one pound still decides between the largest prices" {
+  tab = open_tab("/")
+  tab.type("Price weight", "100")
+  for name in ["Penny Sweep", "Gleam & Co", "Brook & Sons"] {
+    tab.type("{name} price", "50,000,000")
+  }
+
+  expect winning_prices(tab) == ["Any price", "£49,999,999", "£49,999,999", "No price wins"]
+  tab.type("Brook & Sons price", "£49,999,999")
+  expect places(tab) == ["2nd", "3rd", "Winner", "Ruled out"]
+}

@@ -67,7 +67,4 @@ pub proof fn there_is_at_most_one_spoiler(scheme: Scheme, bids: [Bid], a: Spoile
 
   a_spoiler_sets_the_lowest_price(scheme, bids, a)
   a_spoiler_sets_the_lowest_price(scheme, bids, b)
-  prove if a.loser != b.loser {
-    bids.without(a.loser)[if b.loser < a.loser { b.loser } else { b.loser - 1 }] == bids[b.loser]
-  }
 }

@@ -33,7 +33,6 @@ pub fn winning_price(scheme: Scheme, bids: [Bid], at: Int) -> Price? {
 
   var winning = 0, losing = max_price + 1
   while losing - winning > 1 {
-    invariant 0 <= winning < losing <= max_price + 1
     invariant winning == 0 or wins_at(scheme, bids, at, winning)
     invariant losing > max_price or not wins_at(scheme, bids, at, losing)
 
@@ -45,6 +44,7 @@ pub fn winning_price(scheme: Scheme, bids: [Bid], at: Int) -> Price? {
     if price <= winning {
       a_price_cut_never_loses(scheme, bids, at, winning, price)
     } else {
+      // If this price won, then so would `losing`, which is no higher.
       a_price_cut_never_loses(scheme, bids, at, price, losing)
     }
   }

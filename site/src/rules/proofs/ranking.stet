@@ -9,8 +9,6 @@ pub proof fn scores_are_ordered(a: Score, b: Score, c: Score) {
 proof fn beating_is_transitive(a: Standing, b: Standing, c: Standing) {
   require a.beats(b) and b.beats(c)
   claim a.beats(c)
-
-  scores_are_ordered(a.score, b.score, c.score)
 }
 
 // The best admitted bid among the first `count`, or -1 if there's none.

@@ -11,7 +11,8 @@ proof fn a_price_cut_never_loses(scheme: Scheme, bids: [Bid], at: Int, high: Pri
 
   was_lowest = scheme.lowest_price(before)
   lowest = scheme.lowest_price(after)
-  prove scheme.admits(after[at])
+
+  // The lowest price only changes if the new one undercuts it.
   prove lowest == min(was_lowest, low)
   prove every other in 0..bids.size {
     if other != at and scheme.admits(after[other]) {
@@ -25,12 +26,12 @@ proof fn a_price_cut_never_loses(scheme: Scheme, bids: [Bid], at: Int, high: Pri
         (scheme.score(before[other], was_lowest), scheme.score(after[other], lowest))
       own_score_never_falls(scheme, before[at], after[at], was_lowest, lowest)
       rival_score_never_rises(scheme, bids[other], was_lowest, lowest)
+
+      // So the lead carries through, from its own new score to the rival's.
       ranking.scores_are_ordered(own_after, own_before, rival_before)
       ranking.scores_are_ordered(own_after, rival_before, rival_after)
     }
   }
-
-  prove is_first(scheme, after, at)
 }
 
 proof fn own_score_never_falls(

@@ -25,6 +25,24 @@ test "a drag that touches 100% keeps the proportions, and is one step" {
   expect percents(tab) == ["40", "30", "15", "15"] and tab.is_disabled("Undo")
 }
 
+test "each price that's entered is a step of its own" {
+  tab = open_tab("/")
+  for typed in ["700000", "750000"] {
+    tab.type("Brook & Sons price", typed)
+    tab.press("enter")
+  }
+
+  tab.click("Undo")
+  expect tab.value("Brook & Sons price") == "700,000"
+}
+
+test "each move of a slider is a step of its own" {
+  tab = open_tab("/")
+  for percent in ["60", "80"] { tab.type("Price weight", percent) }
+  tab.click("Undo")
+  expect percents(tab) == ["60", "20", "10", "10"]
+}
+
 test "typing that's abandoned leaves nothing to undo" {
   tab = open_tab("/")
   tab.type("Brook & Sons price", "7")
@@ -65,6 +83,7 @@ test "what's undone stays undone after a reload" {
 
 test "two tabs share one rehearsal, and neither undoes the other's work" {
   (first, second) = (open_tab("/"), open_tab("/"))
+  first.click("Fixed budget")
   first.type("Brook & Sons price", "700000")
   second.type("Price weight", "60")
   second.type("Brook & Sons price", "900000")

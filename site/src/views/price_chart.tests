@@ -32,3 +32,9 @@ test "the lines follow the method" {
   tab.click("Fixed budget")
   expect line(tab, "violet").starts_with("M0,40.00 ") and line(tab, "green").contains("L40,56.00 ")
 }
+
+test "the dashed line follows the price slider" {
+  tab = open_tab("/")
+  tab.type("Price weight", "70")
+  expect (tab.attribute(css(".now"), "style") else "").contains("left: 70%")
+}

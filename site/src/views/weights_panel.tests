@@ -1,4 +1,4 @@
-import test_tabs { open_tab }
+import test_tabs { css, open_tab }
 import ../reading { percents, places, price_tags, scores, winning_prices }
 
 with test_tabs
@@ -46,4 +46,12 @@ test "the cards say when price can't decide" {
   tab.type("Price weight", "0")
   expect winning_prices(tab) == ["No price wins", "Any price", "No price wins", "No price wins"]
   expect price_tags(tab)[0].ends_with("Even at £1 it wouldn't come first.")
+}
+
+test "the bar is split as the weights are" {
+  tab = open_tab("/")
+  for (name, width) in [("price", 40), ("cleaning", 30), ("fleet", 15), ("jobs", 15)] {
+    style = tab.attribute(css(".weights .bar .criterion-{name}"), "style") else ""
+    expect style.contains("width: {width}%")
+  }
 }

@@ -1,6 +1,7 @@
 // Which bids are scored, and what each one scores.
 import json { Json }
 import ./bid { Bid, Price, Quality, Requirement, max_price }
+import ./rulebook
 import ./weights { Weights }
 
 must not panic
@@ -19,6 +20,14 @@ pub type Exclusion = sitting_out | failed(Requirement) | over_budget
 
 // Why a bid isn't scored, or none if it is.
 pub fn Scheme.exclusion(self, bid: Bid) -> Exclusion? {
+  claim match result {
+    none => rulebook.is_valid(self, bid)
+    some(:failed(unmet)) => not bid.meets(unmet)
+    some(:sitting_out) => bid.is_sitting_out and rulebook.is_compliant(bid)
+    some(:over_budget) =>
+      not rulebook.is_valid(self, bid) and rulebook.is_valid(self, Bid { ..bid, price: @budget })
+  }
+
   if Requirement.all.first_where(it => not bid.meets(it)) is some(unmet) { return :failed(unmet) }
   if bid.is_sitting_out { return :sitting_out }
   if @method == :fixed_budget and bid.price > @budget { :over_budget } else { none }
@@ -72,10 +81,16 @@ pub fn Score.exceeds(self, other: Score) -> Bool {
   @numerator * other.denominator > other.numerator * @denominator
 }
 
-pub fn Score.rounded_tenths(self) -> Int { (2 * @numerator + @denominator) / (2 * @denominator) }
+pub fn Score.rounded_tenths(self) -> Int {
+  claim rulebook.rounds_to(self, result)
+
+  (2 * @numerator + @denominator) / (2 * @denominator)
+}
 
 // The score of an admitted bid. It sees nothing of the other bids but their lowest price.
 pub fn Scheme.score(self, bid: Bid, lowest: Price) -> Score {
+  claim if rulebook.is_valid(self, bid) { rulebook.is_score(self, bid, lowest, result) }
+
   // Nobody scores more than 100 points.
   claim if lowest <= bid.price { result.numerator <= 1000 * result.denominator }
 
@@ -94,5 +109,12 @@ fn Scheme.price_share(self, price: Price, lowest: Price) -> (Int, Price) {
 
 // The score of one bid among these, or none if it isn't admitted.
 pub fn Scheme.score_among(self, bids: [Bid], bid: Bid) -> Score? {
+  claim (result is not none) == rulebook.is_valid(self, bid)
+  claim if result is some(score) and bids.has(bid) {
+    lowest = @lowest_price(bids)
+    rulebook.is_lowest_valid_price(self, bids, lowest)
+      and rulebook.is_score(self, bid, lowest, score)
+  }
+
   if @admits(bid) { @score(bid, @lowest_price(bids)) } else { none }
 }

@@ -30,6 +30,9 @@ fn total(percents: Percents) -> Int { percents[0] + percents[1] + percents[2] + 
 
 pub fn Weights.new(price: Percent, cleaning: Percent, fleet: Percent, jobs: Percent) -> Weights {
   require price + cleaning + fleet + jobs == 100
+  claim result.percent(:price) == price and result.percent(:cleaning) == cleaning
+  claim result.percent(:fleet) == fleet and result.percent(:jobs) == jobs
+  claim every criterion: Criterion { not result.is_locked(criterion) }
 
   percents: Percents = [price, cleaning, fleet, jobs]
   Weights { percents, locks: [false; 4], moving: none, proportions: percents }

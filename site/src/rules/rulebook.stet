@@ -1,0 +1,42 @@
+// The rules that the buyer publishes, written a second time for claims to check the code against.
+// Nothing here may call the code that scores or ranks, or one slip would change both.
+import ./bid { Bid, Requirement }
+import ./scoring { Scheme, Score }
+
+pub spec fn is_compliant(bid: Bid) -> Bool {
+  every requirement: Requirement { bid.meets(requirement) }
+}
+
+pub spec fn is_valid(scheme: Scheme, bid: Bid) -> Bool {
+  is_affordable = scheme.method == :lowest_bid or bid.price <= scheme.budget
+  is_compliant(bid) and is_affordable and not bid.is_sitting_out
+}
+
+pub spec fn is_lowest_valid_price(scheme: Scheme, bids: [Bid], price: Int) -> Bool {
+  is_offered = any bid in bids { is_valid(scheme, bid) and bid.price == price }
+  is_undercut = any bid in bids { is_valid(scheme, bid) and bid.price < price }
+  is_offered and not is_undercut
+}
+
+// Each earns its weight × its mark ÷ 10 in points, which is its weight × its mark in tenths.
+pub spec fn tenths_for_quality(scheme: Scheme, bid: Bid) -> Int {
+  scheme.weights.percent(:cleaning) * bid.marks[0]
+    + scheme.weights.percent(:fleet) * bid.marks[1]
+    + scheme.weights.percent(:jobs) * bid.marks[2]
+}
+
+// Price earns its weight × lowest ÷ price, or its weight × (budget − price) ÷ budget. Each formula
+// is multiplied out, so that it's exact.
+pub spec fn is_score(scheme: Scheme, bid: Bid, lowest: Int, score: Score) -> Bool {
+  from_price = score.numerator - tenths_for_quality(scheme, bid) * score.denominator
+  in_full = 10 * scheme.weights.percent(:price) * score.denominator
+  match scheme.method {
+    :lowest_bid => from_price * bid.price == in_full * lowest
+    :fixed_budget => from_price * scheme.budget == in_full * (scheme.budget - bid.price)
+  }
+}
+
+// A half rounds up.
+pub spec fn rounds_to(score: Score, tenths: Int) -> Bool {
+  (2 * tenths - 1) * score.denominator <= 2 * score.numerator < (2 * tenths + 1) * score.denominator
+}

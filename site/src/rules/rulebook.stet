@@ -1,6 +1,7 @@
 // The rules that the buyer publishes, written a second time for claims to check the code against.
 // Nothing here may call the code that scores or ranks, or one slip would change both.
 import ./bid { Bid, Requirement }
+import ./ranking { Standing }
 import ./scoring { Scheme, Score }
 
 pub spec fn is_compliant(bid: Bid) -> Bool {
@@ -39,4 +40,13 @@ pub spec fn is_score(scheme: Scheme, bid: Bid, lowest: Int, score: Score) -> Boo
 // A half rounds up.
 pub spec fn rounds_to(score: Score, tenths: Int) -> Bool {
   (2 * tenths - 1) * score.denominator <= 2 * score.numerator < (2 * tenths + 1) * score.denominator
+}
+
+// The higher score is ahead. Equal scores go to the cheaper bid, and then to the one listed first.
+pub spec fn is_ahead(own: Standing, rival: Standing) -> Bool {
+  lead =
+    own.score.numerator * rival.score.denominator - rival.score.numerator * own.score.denominator
+  lead > 0
+    or (lead == 0 and own.price < rival.price)
+    or (lead == 0 and own.price == rival.price and own.position < rival.position)
 }

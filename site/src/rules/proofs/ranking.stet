@@ -11,6 +11,28 @@ proof fn beating_is_transitive(a: Standing, b: Standing, c: Standing) {
   claim a.beats(c)
 }
 
+// Whatever outranks the higher bid outranks the lower one, and so does the higher bid itself.
+proof fn more_outrank_the_lower(scheme: Scheme, bids: [Bid], higher: Int, lower: Int, count: Int) {
+  require 0 <= count <= bids.size and outranks(scheme, bids, higher, lower)
+  claim range_list(0, count).count(other => outranks(scheme, bids, other, lower))
+    >= range_list(0, count).count(other => outranks(scheme, bids, other, higher))
+      + Int(higher < count)
+
+  if count == 0 { return }
+  last = count - 1
+  more_outrank_the_lower(scheme, bids, higher, lower, last)
+  prove not outranks(scheme, bids, higher, higher)
+  if outranks(scheme, bids, last, higher) {
+    lowest = scheme.lowest_price(bids)
+    beating_is_transitive(
+      standing(scheme, bids[last], last, lowest),
+      standing(scheme, bids[higher], higher, lowest),
+      standing(scheme, bids[lower], lower, lowest),
+    )
+    prove outranks(scheme, bids, last, lower)
+  }
+}
+
 // The best admitted bid among the first `count`, or -1 if there's none.
 spec fn best_of(scheme: Scheme, bids: [Bid], lowest: Price, count: Int) -> Int {
   require 0 <= count <= bids.size
@@ -62,6 +84,14 @@ pub proof fn an_excluded_bid_changes_nothing(
   require rest == bids.without(removed)
   claim scheme.lowest_price(rest) == scheme.lowest_price(bids)
   claim winner(scheme, bids) == position_before_removal(winner(scheme, rest), removed)
+
+  // Whoever is first among the rest is still first, since every standing is as it was.
+  prove scheme.lowest_price(rest) == scheme.lowest_price(bids)
+
+  if winner(scheme, rest) is some(at) {
+    prove is_first(scheme, rest, at)
+    prove is_first(scheme, bids, if at < removed { at } else { at + 1 })
+  }
 }
 
 proof fn only_quality_makes_up_for_price(scheme: Scheme, dear: Bid, cheap: Bid, lowest: Price) {

@@ -1,10 +1,13 @@
 // A scheme with its bids, and how each of them fares.
 import json { Json }
 import ./bid { Bid, Price, Quality, Requirement }
-import ./ranking
+import ./ranking { Standing }
+import ./rulebook
 import ./scoring { Exclusion, Scheme, Score }
 import ./weights { Criterion }
 import ./winning_price { winning_price, wins_at }
+
+part proofs/rehearsal
 
 // There's a color for each of them.
 pub const max_bids = 8
@@ -22,20 +25,79 @@ pub data Outcome {
   winning_price: Price?,
 }
 
-pub fn Rehearsal.outcomes(self) -> List<Outcome> { List.filled_by(@bids.size, at => @outcome(at)) }
+pub fn Rehearsal.outcomes(self) -> List<Outcome> {
+  claim result.size == @bids.size
+  claim every at, card in result {
+    card.bid == @bids[at] and card.exclusion == @scheme.exclusion(card.bid)
+  }
+
+  // A valid bid gets the published formula's score, and is shown where its points came from.
+  claim every card in result {
+    if rulebook.is_valid(@scheme, card.bid) {
+      lowest = @scheme.lowest_price(@bids)
+      card.score is some(score)
+        and rulebook.is_lowest_valid_price(@scheme, @bids, lowest)
+        and rulebook.is_score(@scheme, card.bid, lowest, score)
+        and rulebook.is_breakdown(@scheme, card.bid, score, card.tenths)
+    } else {
+      card.score is none and card.tenths.is_empty()
+    }
+  }
+
+  // The places are in the order that the cards' own scores and prices call for.
+  claim every at, card in result {
+    every other, rival in result {
+      if card.place is some(own) and rival.place is some(theirs) {
+        (own < theirs) == is_card_ahead(result, at, other)
+      }
+    }
+  }
+
+  claim every at, card in result { card.place == ranking.place(@scheme, @bids, at) }
+  claim every at, card in result { (card.place == 1) == (ranking.winner(@scheme, @bids) == at) }
+
+  // The card's price is the very highest that wins, and it's missing only if none does.
+  claim every at, card in result {
+    every price: Price {
+      wins_at(@scheme, @bids, at, price) == (price <= (card.winning_price else 0))
+    }
+  }
+
+  claim every card in result {
+    if not rulebook.is_compliant(card.bid) {
+      card.score is none and card.place is none and card.winning_price is none
+    }
+  }
+
+  cards = List.filled_by(@bids.size, at => @outcome(at))
+  prove every at, card in cards {
+    every other, rival in cards {
+      if card.place is some(own) and rival.place is some(theirs) {
+        (own < theirs) == ranking.outranks(@scheme, @bids, at, other)
+      }
+    }
+  } by {
+    if at != other {
+      ranking.places_follow_the_standings(@scheme, @bids, at, other)
+    }
+  }
+
+  cards
+}
+
+pub spec fn is_card_ahead(cards: [Outcome], own: Int, rival: Int) -> Bool {
+  0 <= own < cards.size
+    and 0 <= rival < cards.size
+    and cards[own].score is some(own_score)
+    and cards[rival].score is some(rival_score)
+    and rulebook.is_ahead(
+      Standing { score: own_score, price: cards[own].bid.price, position: own },
+      Standing { score: rival_score, price: cards[rival].bid.price, position: rival },
+    )
+}
 
 fn Rehearsal.outcome(self, at: Int) -> Outcome {
   require 0 <= at < @bids.size
-  claim (result.place == 1) == (ranking.winner(@scheme, @bids) == at)
-
-  // The card's price is the very highest that wins, and it's missing only if none does.
-  claim every price: Price {
-    wins_at(@scheme, @bids, at, price) == (price <= (result.winning_price else 0))
-  }
-
-  claim if any requirement: Requirement { not @bids[at].meets(requirement) } {
-    result.score is none and result.place is none and result.winning_price is none
-  }
 
   Outcome {
     bid: @bids[at],
@@ -50,9 +112,26 @@ fn Rehearsal.outcome(self, at: Int) -> Outcome {
 // The tenths of a point that each criterion gives. Only price's are rounded, so they always add up
 // to the score that's shown.
 fn Rehearsal.breakdown(self, bid: Bid) -> Map<Criterion, Int> {
+  claim if @scheme.score_among(@bids, bid) is some(score) {
+    if @bids.has(bid) { rulebook.is_breakdown(@scheme, bid, score, result) }
+  } else {
+    result.is_empty()
+  }
+
   var tenths = Map<Criterion, Int>()
   score = @scheme.score_among(@bids, bid) else return tenths
   tenths[:price] = score.rounded_tenths() - @scheme.quality_tenths(bid)
-  for quality in Quality.all { tenths[quality.criterion] = @scheme.tenths_for(bid, quality) }
+  for done, quality in Quality.all {
+    invariant tenths.get(:price) == score.rounded_tenths() - @scheme.quality_tenths(bid)
+    invariant every earlier: Quality {
+      if Int(earlier) < done {
+        tenths.get(earlier.criterion) == @scheme.tenths_for(bid, earlier)
+      }
+    }
+
+    tenths[quality.criterion] = @scheme.tenths_for(bid, quality)
+  }
+
+  proof price_earns_no_more_than_its_weight(@scheme, bid, @scheme.lowest_price(@bids))
   tenths
 }

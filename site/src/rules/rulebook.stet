@@ -3,6 +3,7 @@
 import ./bid { Bid, Requirement }
 import ./ranking { Standing }
 import ./scoring { Scheme, Score }
+import ./weights { Criterion }
 
 pub spec fn is_compliant(bid: Bid) -> Bool {
   every requirement: Requirement { bid.meets(requirement) }
@@ -40,6 +41,21 @@ pub spec fn is_score(scheme: Scheme, bid: Bid, lowest: Int, score: Score) -> Boo
 // A half rounds up.
 pub spec fn rounds_to(score: Score, tenths: Int) -> Bool {
   (2 * tenths - 1) * score.denominator <= 2 * score.numerator < (2 * tenths + 1) * score.denominator
+}
+
+// The parts that a card shows add up to the score that it shows.
+pub spec fn is_breakdown(
+  scheme: Scheme,
+  bid: Bid,
+  score: Score,
+  tenths: Map<Criterion, Int>,
+) -> Bool {
+  tenths.get(:cleaning) == scheme.weights.percent(:cleaning) * bid.marks[0]
+    and tenths.get(:fleet) == scheme.weights.percent(:fleet) * bid.marks[1]
+    and tenths.get(:jobs) == scheme.weights.percent(:jobs) * bid.marks[2]
+    and tenths.get(:price) is some(from_price)
+    and 0 <= from_price <= 10 * scheme.weights.percent(:price)
+    and rounds_to(score, from_price + tenths_for_quality(scheme, bid))
 }
 
 // The higher score is ahead. Equal scores go to the cheaper bid, and then to the one listed first.

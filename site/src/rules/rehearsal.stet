@@ -5,7 +5,7 @@ import ./ranking { Standing }
 import ./rulebook
 import ./scoring { Exclusion, Scheme, Score }
 import ./weights { Criterion }
-import ./winning_price { winning_price, wins_at }
+import ./winning_price { a_failed_bid_changes_no_winning_price, winning_price, wins_at }
 
 part proofs/rehearsal
 
@@ -27,6 +27,7 @@ pub data Outcome {
 
 pub fn Rehearsal.outcomes(self) -> List<Outcome> {
   claim result.size == @bids.size
+  claim every at, card in result { identical(card, @outcome(at)) }
   claim every at, card in result {
     card.bid == @bids[at] and card.exclusion == @scheme.exclusion(card.bid)
   }
@@ -113,7 +114,8 @@ fn Rehearsal.outcome(self, at: Int) -> Outcome {
 // to the score that's shown.
 fn Rehearsal.breakdown(self, bid: Bid) -> Map<Criterion, Int> {
   claim if @scheme.score_among(@bids, bid) is some(score) {
-    if @bids.has(bid) { rulebook.is_breakdown(@scheme, bid, score, result) }
+    result.get(:price) == score.rounded_tenths() - @scheme.quality_tenths(bid)
+      and if @bids.has(bid) { rulebook.is_breakdown(@scheme, bid, score, result) }
   } else {
     result.is_empty()
   }
@@ -134,4 +136,17 @@ fn Rehearsal.breakdown(self, bid: Bid) -> Map<Criterion, Int> {
 
   proof price_earns_no_more_than_its_weight(@scheme, bid, @scheme.lowest_price(@bids))
   tenths
+}
+
+// Every other card is just as it would be had a bid that fails a requirement never been sent.
+pub proof fn a_failed_bid_changes_no_other_card(all: Rehearsal, failed: Int, rest: Rehearsal) {
+  require 0 <= failed < all.bids.size and not rulebook.is_compliant(all.bids[failed])
+  require rest.scheme == all.scheme and rest.bids == all.bids.without(failed)
+  claim rest.outcomes() == all.outcomes().without(failed)
+
+  prove every at in 0..rest.bids.size {
+    rest.outcome(at) == all.outcome(if at < failed { at } else { at + 1 })
+  } by {
+    one_card_is_unchanged(all, failed, rest, at)
+  }
 }

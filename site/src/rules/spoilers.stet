@@ -1,7 +1,10 @@
 // Losing bids whose mere presence decides who wins.
 import ./bid { Bid }
 import ./ranking { is_first, position_before_removal, winner }
+import ./rulebook
 import ./scoring { Scheme }
+
+part proofs/spoilers
 
 // If the losing bid at `loser` hadn't been sent, the one at `instead` would have won.
 pub data Spoiler { loser: Int, instead: Int }
@@ -67,4 +70,41 @@ pub proof fn there_is_at_most_one_spoiler(scheme: Scheme, bids: [Bid], a: Spoile
 
   a_spoiler_sets_the_lowest_price(scheme, bids, a)
   a_spoiler_sets_the_lowest_price(scheme, bids, b)
+}
+
+// A bid that fails a requirement neither causes a warning, nor hides one, nor is named in one.
+pub proof fn a_failed_bid_changes_no_warning(
+  scheme: Scheme,
+  bids: [Bid],
+  failed: Int,
+  rest: [Bid],
+) {
+  require 0 <= failed < bids.size and not rulebook.is_compliant(bids[failed])
+  require rest == bids.without(failed)
+
+  spec shown = find_spoilers(scheme, bids).first()
+  spec otherwise = find_spoilers(scheme, rest).first()
+  claim shown?.loser == position_before_removal(otherwise?.loser, failed)
+  claim shown?.instead == position_before_removal(otherwise?.instead, failed)
+
+  ranking.an_excluded_bid_changes_nothing(scheme, bids, failed, rest)
+  if otherwise is some(spoiler) {
+    prove is_spoiler(scheme, rest, spoiler)
+    either_may_be_taken_away_first(scheme, bids, failed, rest, spoiler.loser)
+    same = Spoiler {
+      loser: if spoiler.loser < failed { spoiler.loser } else { spoiler.loser + 1 },
+      instead: if spoiler.instead < failed { spoiler.instead } else { spoiler.instead + 1 },
+    }
+
+    prove is_spoiler(scheme, bids, same)
+    prove find_spoilers(scheme, bids).has(same)
+    if shown is some(found) { there_is_at_most_one_spoiler(scheme, bids, found, same) }
+  } else if shown is some(spoiler) {
+    a_spoiler_sets_the_lowest_price(scheme, bids, spoiler)
+    loser = if spoiler.loser < failed { spoiler.loser } else { spoiler.loser - 1 }
+    either_may_be_taken_away_first(scheme, bids, failed, rest, loser)
+    instead = winner_without(scheme, rest, loser) else return
+    prove is_spoiler(scheme, rest, Spoiler { loser, instead })
+    prove find_spoilers(scheme, rest).has(Spoiler { loser, instead })
+  }
 }

@@ -1,6 +1,7 @@
 // The highest price at which a bid would come first, if every other bid stayed as it is.
 import ./bid { Bid, Price, max_price }
 import ./ranking { is_first, place, standing, winner }
+import ./rulebook
 import ./scoring { Scheme }
 
 part proofs/winning_price

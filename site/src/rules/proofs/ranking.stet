@@ -94,6 +94,33 @@ pub proof fn an_excluded_bid_changes_nothing(
   }
 }
 
+pub proof fn an_excluded_bid_changes_no_place(
+  scheme: Scheme,
+  bids: [Bid],
+  removed: Int,
+  rest: [Bid],
+  at: Int,
+) {
+  require 0 <= removed < bids.size and not scheme.admits(bids[removed])
+  require rest == bids.without(removed) and 0 <= at < rest.size
+
+  spec was_at = if at < removed { at } else { at + 1 }
+  claim place(scheme, rest, at) == place(scheme, bids, was_at)
+
+  an_excluded_bid_changes_nothing(scheme, bids, removed, rest)
+  prove not outranks(scheme, bids, removed, was_at)
+  prove every other in 0..rest.size {
+    outranks(scheme, rest, other, at)
+      == outranks(scheme, bids, if other < removed { other } else { other + 1 }, was_at)
+  }
+
+  prove every count in 0..=bids.size {
+    range_list(0, count).count(other => outranks(scheme, bids, other, was_at))
+      == range_list(0, if count <= removed { count } else { count - 1 })
+        .count(other => outranks(scheme, rest, other, at))
+  }
+}
+
 proof fn only_quality_makes_up_for_price(scheme: Scheme, dear: Bid, cheap: Bid, lowest: Price) {
   require cheap.price < dear.price
   require scheme.score(dear, lowest).exceeds(scheme.score(cheap, lowest))

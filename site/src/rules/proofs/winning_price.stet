@@ -52,3 +52,31 @@ proof fn rival_score_never_rises(scheme: Scheme, rival: Bid, was_lowest: Price, 
   require lowest <= was_lowest
   claim not scheme.score(rival, lowest).exceeds(scheme.score(rival, was_lowest))
 }
+
+pub proof fn a_failed_bid_changes_no_winning_price(
+  scheme: Scheme,
+  bids: [Bid],
+  failed: Int,
+  rest: [Bid],
+  at: Int,
+) {
+  require 0 <= failed < bids.size and not rulebook.is_compliant(bids[failed])
+  require rest == bids.without(failed) and 0 <= at < rest.size
+
+  spec was_at = if at < failed { at } else { at + 1 }
+  claim winning_price(scheme, rest, at) == winning_price(scheme, bids, was_at)
+
+  prove every price: Price {
+    wins_at(scheme, rest, at, price) == wins_at(scheme, bids, was_at, price)
+  } by {
+    ranking.an_excluded_bid_changes_nothing(
+      scheme,
+      bids.with_item_at(was_at, Bid { ..bids[was_at], price }),
+      failed,
+      rest.with_item_at(at, Bid { ..rest[at], price }),
+    )
+  }
+
+  if winning_price(scheme, rest, at) is some(price) { prove wins_at(scheme, bids, was_at, price) }
+  if winning_price(scheme, bids, was_at) is some(price) { prove wins_at(scheme, rest, at, price) }
+}

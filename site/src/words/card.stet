@@ -1,7 +1,9 @@
 // What a card says about its bid.
-import ../rules/bid { max_price }
-import ../rules/money { pounds }
-import ../rules/rehearsal { Outcome }
+import ../rules/bid { Bid, Price, max_price }
+import ../rules/money { a_stated_price_reads_back, pounds, read_price }
+import ../rules/ranking { winner }
+import ../rules/rehearsal { Outcome, Rehearsal }
+import ../rules/winning_price { wins_at }
 
 pub fn points(tenths: Int) -> Text { "{tenths / 10}.{tenths % 10}" }
 
@@ -11,6 +13,8 @@ pub fn score(outcome: Outcome) -> Text {
 }
 
 pub fn place(outcome: Outcome) -> Text {
+  claim (result == "Winner") == (outcome.place == 1)
+
   match (outcome.place, outcome.exclusion) {
     (some(1), _) => "Winner"
     (some(2), _) => "2nd"
@@ -25,6 +29,16 @@ pub fn place(outcome: Outcome) -> Text {
 pub data PriceTag { lead: Text, amount: Text, note: Text }
 
 pub fn price_tag(outcome: Outcome) -> PriceTag {
+  claim (result.amount == "No price wins") == (outcome.winning_price is none)
+  claim (result.amount == "Any price") == (outcome.winning_price == max_price)
+  claim if outcome.winning_price is some(limit) and limit < max_price {
+    price = outcome.bid.price
+    read_price(result.amount) == limit
+      and (if price < limit { result.note == "{pounds(limit - price)} above its bid" })
+      and (if price > limit { result.note == "{pounds(price - limit)} below its bid" })
+      and (if price == limit { result.note == "A pound more and it loses" })
+  }
+
   highest = outcome.winning_price else return PriceTag {
     lead: "Out of reach",
     amount: "No price wins",
@@ -39,6 +53,7 @@ pub fn price_tag(outcome: Outcome) -> PriceTag {
     }
   }
 
+  proof a_stated_price_reads_back(highest)
   (amount, room) = (pounds(highest), highest - outcome.bid.price)
   if room < 0 {
     return PriceTag { lead: "Would win at up to", amount, note: "{pounds(-room)} below its bid" }
@@ -49,8 +64,44 @@ pub fn price_tag(outcome: Outcome) -> PriceTag {
 }
 
 pub fn brief_price_tag(outcome: Outcome) -> Text {
+  // It says what the card says.
+  spec amount = price_tag(outcome).amount
+  claim if amount == "No price wins" {
+    result == amount
+  } else if amount == "Any price" {
+    result == "Wins at any price"
+  } else {
+    result == "Wins up to {amount}"
+  }
+
   highest = outcome.winning_price else return "No price wins"
   if highest == max_price { "Wins at any price" } else { "Wins up to {pounds(highest)}" }
+}
+
+// Whatever a card says of its price comes true, from the bids all the way to the words.
+pub proof fn a_price_tag_keeps_its_word(rehearsal: Rehearsal, at: Int) {
+  require 0 <= at < rehearsal.bids.size
+
+  spec scheme = rehearsal.scheme
+  spec bids = rehearsal.bids
+  spec tag = price_tag(rehearsal.outcomes()[at])
+  claim if tag.amount == "No price wins" {
+    every price: Price { not wins_at(scheme, bids, at, price) }
+  } else if tag.amount == "Any price" {
+    every price: Price { wins_at(scheme, bids, at, price) }
+  } else {
+    read_price(tag.amount) is some(typed)
+      and every price: Price { wins_at(scheme, bids, at, price) == (price <= typed) }
+  }
+
+  claim if winner(scheme, bids) == at {
+    tag.lead == "Still wins at" or tag.lead == "Still wins at up to"
+  } else {
+    tag.lead == "Would win at up to" or tag.lead == "Out of reach"
+  }
+
+  prove bids.with_item_at(at, Bid { ..bids[at], price: bids[at].price }) == bids
+  prove wins_at(scheme, bids, at, bids[at].price) == (winner(scheme, bids) == at)
 }
 
 fn why_no_price(outcome: Outcome) -> Text {

@@ -1,6 +1,6 @@
 import widgets/toasts
 import widgets/tooltips
-import ./state
+import ./session
 import ./views/bids { Bids }
 import ./views/briefing_panel { BriefingPanel }
 import ./views/findings { Findings }
@@ -10,13 +10,27 @@ import ./views/toolbar { Toolbar, run_shortcut }
 import ./views/weights_panel { WeightsPanel }
 import ./views/what_if { WhatIf }
 
+// No other control can get around a lock, by releasing it or by bringing back other weights.
+claim never uses session.toggle_lock except [WeightsPanel]
+claim never uses session.start_over except [Toolbar]
+claim never uses session.undo except [Toolbar, run_shortcut]
+claim never uses session.redo except [Toolbar, run_shortcut]
+
+claim never uses session.overwrite except [
+  session.adjust,
+  session.toggle_lock,
+  session.start_over,
+  session.undo,
+  session.redo,
+]
+
 view Page() {
   // A field sends `change` when a drag or a burst of typing is over.
   <div
     class="page"
     on.keydown={run_shortcut(event)}
-    on.change={state.settle()}
-    on.focusout={state.settle()}
+    on.change={session.settle()}
+    on.focusout={session.settle()}
   >
     <header>
       <img src="/icon.svg" alt="" width="44" height="44"/>

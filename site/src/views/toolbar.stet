@@ -1,6 +1,6 @@
 import icons { Icon }
 import widgets/shortcuts { Command }
-import ../state
+import ../session
 
 type Step = undo | redo
 
@@ -14,20 +14,20 @@ var listener = shortcuts.Listener()
 pub fn run_shortcut(key: KeyEvent) {
   step = @listener.press(key, commands) else return
   match step {
-    :undo => state.undo()
-    :redo => state.redo()
+    :undo => session.undo()
+    :redo => session.redo()
   }
 }
 
 pub view Toolbar() {
   <div class="row toolbar" style.--gap="0.1rem">
-    <button class="ghost" disabled={not state.can_undo} on.click={state.undo()}>
+    <button class="ghost" disabled={not session.can_undo} on.click={session.undo()}>
       <Icon name={icons.undo_2}/>"Undo"
     </button>
-    <button class="ghost" disabled={not state.can_redo} on.click={state.redo()}>
+    <button class="ghost" disabled={not session.can_redo} on.click={session.redo()}>
       <Icon name={icons.redo_2}/>"Redo"
     </button>
-    <button class="ghost" on.click={state.start_over()}>
+    <button class="ghost" on.click={session.start_over()}>
       <Icon name={icons.rotate_ccw}/>"Start over"
     </button>
   </div>

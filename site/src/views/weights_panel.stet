@@ -1,5 +1,6 @@
 import icons { Icon }
 import ../rules/weights { Criterion }
+import ../session
 import ../state
 import ./criterion_icon { CriterionIcon }
 
@@ -54,7 +55,7 @@ view Weight(criterion: Criterion) {
       class="icon ghost lock"
       aria-label="Lock {criterion.label}"
       aria-pressed={@is_locked}
-      on.click={state.toggle_lock(criterion)}
+      on.click={session.toggle_lock(criterion)}
     >
       <Icon name={if @is_locked { icons.lock } else { icons.lock_open }}/>
     </button>

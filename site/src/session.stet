@@ -1,0 +1,87 @@
+// Keeps the rehearsal that's on the screen, saves it, and remembers its steps for Undo. Other files
+// can only edit it through `adjust` and `change`, where each edit is proved to respect the locks.
+import storage
+import extra/undo { History }
+import ./rules/rehearsal { Rehearsal }
+import ./rules/samples
+import ./rules/weights { Criterion, Weights }
+
+live saved = storage.slot("rehearsal", samples.opening, on.outside_change: follow_other_tab())
+
+pub var current: Rehearsal = @saved.value
+
+// The rehearsal as it was before the drag or the typing that's under way.
+var settled = @current
+var history = History<Rehearsal>.new()
+
+pub live can_undo = @current != @settled or @history.can_undo()
+pub live can_redo = @current == @settled and @history.can_redo()
+
+// Makes one of a run of changes, such as a drag's, which Undo takes back together.
+pub fn adjust(make_change: fn(edit Rehearsal)) {
+  overwrite(it => {
+    was = copy it.scheme.weights
+    make_change(edit it)
+    hold_to_locks(was, it.scheme.weights)
+  })
+}
+
+// This does nothing as the page runs, but an edit that could move a locked weight, or set or
+// release a lock, fails its proof here.
+fn hold_to_locks(was: Weights, now: Weights) {
+  proved require every criterion: Criterion {
+    now.is_locked(criterion) == was.is_locked(criterion)
+      and if was.is_locked(criterion) { now.percent(criterion) == was.percent(criterion) }
+  }
+}
+
+// This takes no notice of the locks, so it has to stay private.
+fn overwrite(make_change: fn(edit Rehearsal)) {
+  make_change(edit @current)
+  @saved.set(@current)
+}
+
+// Ends a run of changes.
+pub fn settle() {
+  if @current != @settled { @history.record(@settled) }
+  @settled = @current
+}
+
+// Makes a change that's a step of its own.
+pub fn change(make_change: fn(edit Rehearsal)) {
+  settle()
+  adjust(make_change)
+  settle()
+}
+
+pub fn undo() {
+  settle()
+  @history.undo(edit @settled)
+  overwrite(it => it = copy @settled)
+}
+
+pub fn redo() {
+  settle()
+  @history.redo(edit @settled)
+  overwrite(it => it = copy @settled)
+}
+
+// The history goes, or Undo would erase the other tab's work.
+fn follow_other_tab() {
+  @current = @saved.value
+  @settled = @current
+  @history.clear()
+}
+
+// This releases the locks too.
+pub fn start_over() {
+  settle()
+  overwrite(it => it = samples.opening)
+  settle()
+}
+
+pub fn toggle_lock(criterion: Criterion) {
+  settle()
+  overwrite(it => it.scheme.weights.toggle_lock(criterion))
+  settle()
+}

@@ -1,0 +1,145 @@
+// Undo, Redo and Start over bring back whole sets of weights, so no proof covers what they do to a
+// locked one.
+import random
+import test_tabs { BrowserTab, css, open_tab }
+import ./reading { percents, places }
+import ./rules/scoring { Method }
+import ./rules/weights { Criterion, Percent }
+
+with test_tabs
+
+fn locks(tab: BrowserTab) -> List<Criterion> {
+  Criterion.all.filter(it => tab.attribute("Lock {it.label}", "aria-pressed") == "true")
+}
+
+test "pressing a strip, and undoing and redoing that, leave a locked weight alone" {
+  tab = open_tab("/")
+  tab.click("Lock Cleaning plan")
+  tab.click("Fixed budget: try 50% on price, where Brook & Sons wins")
+  expect percents(tab) == ["50", "30", "10", "10"] and locks(tab) == [:cleaning]
+  expect places(tab)[2] == "Winner"
+  tab.click("Undo")
+  expect percents(tab) == ["40", "30", "15", "15"] and locks(tab) == [:cleaning]
+  tab.click("Redo")
+  expect percents(tab) == ["50", "30", "10", "10"] and locks(tab) == [:cleaning]
+}
+
+test "with price locked, pressing a strip only changes the method" {
+  tab = open_tab("/")
+  tab.click("Lock Price")
+  tab.click("Fixed budget: try 40% on price, where Brook & Sons wins")
+  expect percents(tab) == ["40", "30", "15", "15"] and locks(tab) == [:price]
+  expect tab.is_visible("Yearly budget")
+}
+
+test "Undo releases a lock before it moves that weight, and Redo moves it before locking it" {
+  (undo, redo) = ("ctrl+z", "ctrl+shift+z")
+  tab = open_tab("/")
+  tab.type("Price weight", "60")
+  tab.click("Lock Price")
+  tab.press(undo)
+  expect percents(tab) == ["60", "20", "10", "10"] and locks(tab) == []
+  tab.press(undo)
+  expect percents(tab) == ["40", "30", "15", "15"] and locks(tab) == []
+  tab.press(redo)
+  expect percents(tab) == ["60", "20", "10", "10"] and locks(tab) == []
+  tab.press(redo)
+  expect percents(tab) == ["60", "20", "10", "10"] and locks(tab) == [:price]
+}
+
+test "a lock that's set in the middle of a drag is still a step of its own" {
+  tab = open_tab("/")
+  width = tab.bounding_box("Price weight").width
+  tab.point_at("Price weight", 0.4 * width, 12.0)
+  tab.pointer_down()
+  tab.point_at("Price weight", 0.0, 12.0)
+  tab.fire_event("Lock Cleaning plan", "click")  // A second finger could do this.
+  tab.point_at("Price weight", width, 12.0)
+  tab.pointer_up()
+  expect percents(tab) == ["50", "50", "0", "0"] and locks(tab) == [:cleaning]
+  tab.click("Undo")
+  expect percents(tab) == ["0", "50", "25", "25"] and locks(tab) == [:cleaning]
+  tab.click("Undo")
+  expect percents(tab) == ["0", "50", "25", "25"] and locks(tab) == []
+}
+
+test "Start over releases the locks, and Undo brings them back with their weights" {
+  tab = open_tab("/")
+  tab.type("Price weight", "60")
+  for label in ["Price", "Local jobs"] { tab.click("Lock {label}") }
+  tab.click("Start over")
+  expect percents(tab) == ["40", "30", "15", "15"] and locks(tab) == []
+  tab.click("Undo")
+  expect percents(tab) == ["60", "20", "10", "10"] and locks(tab) == [:price, :jobs]
+  tab.click("Redo")
+  expect percents(tab) == ["40", "30", "15", "15"] and locks(tab) == []
+}
+
+test "a lock that's set in one tab holds in another" {
+  (first, second) = (open_tab("/"), open_tab("/"))
+  second.type("Price weight", "60")
+  first.click("Lock Cleaning plan")
+  expect second.is_disabled("Undo")
+  second.type("Price weight", "70")
+  for tab in [first, second] {
+    expect percents(tab) == ["70", "20", "5", "5"] and locks(tab) == [:cleaning]
+  }
+}
+
+type Step =
+  | slide(Criterion, Percent)
+  | toggle(Criterion)
+  | press_strip(Method)
+  | undo
+  | redo
+  | start_over
+  | reload
+
+// A page is too slow for hundreds of short generated runs, so this draws the steps of a few long
+// ones.
+fn draw_step(edit rng: random.Rng) -> Step {
+  criterion = Criterion.all[rng.below(4)]
+  match rng.below(30) {
+    0..=6 => :slide(criterion, rng.below(101))
+    7..=11 => :toggle(criterion)
+    12..=15 => :press_strip(Method.all[rng.below(2)])
+    16..=22 => :undo
+    23..=27 => :redo
+    28 => :start_over
+    else => :reload
+  }
+}
+
+fn take_step(tab: BrowserTab, step: Step) {
+  match step {
+    :slide(criterion, percent) => if tab.is_enabled("{criterion.label} weight") {
+      tab.type("{criterion.label} weight", "{percent}")
+    }
+    :toggle(criterion) => tab.click("Lock {criterion.label}")
+    :press_strip(method) => tab.click(css(".method-{method.name} .stretch:first-child"))
+    :undo => if tab.is_enabled("Undo") { tab.click("Undo") }
+    :redo => if tab.is_enabled("Redo") { tab.click("Redo") }
+    :start_over => tab.click("Start over")
+    :reload => tab.reload()
+  }
+}
+
+test "whatever is pressed, only starting over moves a locked weight" {
+  set_time_limit(120s)
+  var rng = random.new(each(1, 2, 3))
+  tab = open_tab("/")
+  var has_started_over = false
+  for _ in 0..50 {
+    step = draw_step(edit rng)
+    (was, locked) = (percents(tab), locks(tab))
+    take_step(tab, step)
+    now = percents(tab)
+    expect now.sum(it => it.to_int() else panic("it's a number")) == 100
+
+    if step == :start_over { has_started_over = true }
+    is_opening = now == ["40", "30", "15", "15"] and locks(tab).is_empty()
+    if is_opening and has_started_over and step is :start_over | :redo { continue }
+    expect locked.all(it => now[Int(it)] == was[Int(it)])
+    if step is :slide(_, _) | :press_strip(_) | :reload { expect locks(tab) == locked }
+  }
+}

@@ -1,22 +1,125 @@
-// Compares the rules with a slow model that shares none of their arithmetic. Its prices are tiny
-// and its marks are coarse, so that ties are common.
-import ./bid { Bid }
+// Compares the rules with a slow model that shares none of their arithmetic.
+import random { Rng }
+import ./bid { Bid, Price }
 import ./ranking { winner }
+import ./rehearsal { Rehearsal }
 import ./scoring { Method, Scheme }
-import ./spoilers { find_spoilers }
-import ./weights { Weights }
-import ./winning_price { winning_price }
+import ./spoilers { Spoiler, find_spoilers }
+import ./weights { Criterion, Weights }
+
+type Fraction { top: i128, bottom: i128 }
+
+fn Fraction.plus(self, other: Fraction) -> Fraction {
+  Fraction { top: @top * other.bottom + other.top * @bottom, bottom: @bottom * other.bottom }
+}
+
+// Scores that differ at all do so within 20 decimal places, so this is exact enough to sort by.
+fn Fraction.decimal(self) -> i128 { @top * 10_000_000_000 * 10_000_000_000 / @bottom }
+
+fn Fraction.tenths(self) -> Int { Int((@top * 100 / @bottom + 5) / 10) }
+
+pub type Model { percents: List<Int>, method: Method, budget: Int, bids: List<Bid> }
+
+pub fn Model.new(rehearsal: Rehearsal) -> Model {
+  scheme = rehearsal.scheme
+  percents = Criterion.all.map(it => Int(scheme.weights.percent(it)))
+  Model { percents, method: scheme.method, budget: scheme.budget, bids: rehearsal.bids }
+}
+
+fn Model.allows(self, bid: Bid) -> Bool {
+  if bid.is_sitting_out or bid.requirements_met.has(false) { return false }
+  @method == :lowest_bid or bid.price <= @budget
+}
+
+// The points from each criterion.
+fn Model.parts(self, bid: Bid) -> List<Fraction> {
+  if not @allows(bid) { return [] }
+  lowest = @bids.filter(it => @allows(it)).map(it => it.price).min() else panic("it's allowed")
+  from_price = match @method {
+    :lowest_bid => Fraction { top: @percents[0] * lowest, bottom: bid.price }
+    :fixed_budget => Fraction { top: @percents[0] * (@budget - bid.price), bottom: @budget }
+  }
+
+  [from_price]
+    + List.filled_by(3, at => Fraction { top: @percents[at + 1] * bid.marks[at], bottom: 10 })
+}
+
+fn Model.points(self, bid: Bid) -> Fraction? {
+  if not @allows(bid) { return none }
+  var total = Fraction { top: 0, bottom: 1 }
+  for part in @parts(bid) { total = total.plus(part) }
+  total
+}
+
+// The positions of the allowed bids, from first place to last.
+pub fn Model.order(self, absent: Int = -1) -> List<Int> {
+  var present = copy self
+  if absent >= 0 { _ = present.bids.remove(absent) }
+  var keys = List<(i128, Int, Int)>()
+  for at, bid in @bids {
+    if at != absent and present.points(bid) is some(points) {
+      keys.push((-points.decimal(), bid.price, at))
+    }
+  }
+
+  keys.sorted().map(it => it.2)
+}
+
+pub fn Model.wins_at(self, at: Int, price: Price) -> Bool {
+  var changed = copy self
+  changed.bids[at].price = price
+  changed.order().first() == at
+}
+
+pub fn Model.shown_tenths(self, at: Int) -> Int? { @points(@bids[at])?.tenths() }
+
+pub fn Model.spoilers(self) -> List<Spoiler> {
+  first = @order().first()
+  var found = List<Spoiler>()
+  for loser in 0..@bids.size {
+    instead = @order(absent: loser).first() else continue
+    if first != loser and first != instead { found.push(Spoiler { loser, instead }) }
+  }
+
+  found
+}
+
+fn expect_agreement(rehearsal: Rehearsal) {
+  model = Model(rehearsal)
+  order = model.order()
+  expect winner(rehearsal.scheme, rehearsal.bids) == order.first()
+  expect find_spoilers(rehearsal.scheme, rehearsal.bids) == model.spoilers()
+
+  cards = rehearsal.outcomes()
+  expect cards.map(it => it.bid) == model.bids
+  for at, card in cards {
+    points = card.score.map(it => Fraction { top: it.numerator, bottom: 10 * it.denominator })
+    expect points?.decimal() == model.points(card.bid)?.decimal()
+    expect card.score?.rounded_tenths() == model.shown_tenths(at)
+    expect Criterion.all.filter_map(it => card.tenths.get(it))
+      == model.parts(card.bid).map(it => it.tenths())
+    expect card.place == order.find(at).map(it => it + 1)
+
+    highest = card.winning_price else 0
+    for amount in List.filled_by(10, it => it + 1) + [highest, highest + 1, 50_000_000] {
+      price = Price.of(amount) else continue
+      expect model.wins_at(at, price) == (price <= highest)
+    }
+  }
+}
 
 type Pounds = Int where 1 <= it <= 10
 type Grade = Int where 0 <= it <= 2
 type Split = Int where 0 <= it < 4
-type Offer { price: Pounds, grades: [Grade; 3], flaw: Int where 0 <= it < 8 }
-type Offers = List<Offer> where it.size <= 5
-type Model { percents: [Int; 4], method: Method, budget: Pounds }
+type Offer { price: Pounds, grades: [Grade; 3], flaw: Int where 0 <= it < 9 }
+type Offers = List<Offer> where it.size <= 8
 
-// Every price divides this, so the model's scores are whole numbers.
-const scale = 2520
-const splits = [[0, 50, 30, 20], [40, 30, 20, 10], [50, 50, 0, 0], [100, 0, 0, 0]]
+const splits = [
+  Weights(0, 50, 30, 20),
+  Weights(40, 30, 20, 10),
+  Weights(50, 50, 0, 0),
+  Weights(100, 0, 0, 0),
+]
 
 fn Offer.bid(self) -> Bid {
   Bid {
@@ -24,53 +127,56 @@ fn Offer.bid(self) -> Bid {
     price: @price,
     marks: [5 * @grades[0], 5 * @grades[1], 5 * @grades[2]],
     requirements_met: [@flaw != 6, @flaw != 7],
+    is_sitting_out: @flaw == 8,
   }
 }
 
-fn Model.allows(self, offer: Offer) -> Bool {
-  offer.flaw < 6 and (@method == :lowest_bid or offer.price <= @budget)
-}
-
-fn Model.points(self, offer: Offer, lowest: Int) -> Int {
-  var points = @percents[0] * match @method {
-    :lowest_bid => scale * lowest / offer.price
-    :fixed_budget => scale - scale * offer.price / @budget
-  }
-
-  for at, grade in offer.grades { points += @percents[at + 1] * scale * grade / 2 }
-  points
-}
-
-fn Model.winner(self, offers: [Offer], absent: Int = -1) -> Int? {
-  running = List.filled_by(offers.size, at => at).filter(at => at != absent and @allows(offers[at]))
-  lowest = try running.map(at => offers[at].price).min()
-  running.min_by(at => (-@points(offers[at], lowest), offers[at].price, at))
-}
-
-test "the rules agree with a slow model" (
+test "they agree on tiny prices and coarse marks, where ties are common" (
   offers: Offers,
   split: Split,
   method: Method,
   budget: Pounds,
 ) {
-  percents = splits[split]
-  model = Model { percents, method, budget }
-  weights = Weights(percents[0], percents[1], percents[2], percents[3])
-  scheme = Scheme { weights, method, budget }
-  bids = offers.map(offer => offer.bid())
+  scheme = Scheme { weights: splits[split], method, budget }
+  expect_agreement(Rehearsal { scheme, bids: offers.map(offer => offer.bid()) })
+}
 
-  first = model.winner(offers)
-  expect winner(scheme, bids) == first
-  for at in 0..offers.size {
-    instead = model.winner(offers, absent: at)
-    named = find_spoilers(scheme, bids).first_where(it => it.loser == at)?.instead
-    expect named == if first != at and first != instead { instead } else { none }
+test "they agree on any rehearsal that could be saved" (rehearsal: Rehearsal) {
+  expect_agreement(rehearsal)
+}
 
-    highest = winning_price(scheme, bids, at) else 0
-    for price in 1..=10 {
-      var changed: List<Offer> = copy offers
-      changed[at].price = price
-      expect (model.winner(changed) == at) == (price <= highest)
+// Most generated bids are ruled out, or far apart. These are mostly valid, and the dearer ones tend
+// to have better marks, so the race is a real one.
+pub fn draw_contest(edit rng: Rng) -> Rehearsal {
+  cuts = List.filled_by(3, _ => rng.below(101)).sorted()
+  weights = Weights(cuts[0], cuts[1] - cuts[0], cuts[2] - cuts[1], 100 - cuts[2])
+  top = [1_000, 1_500_000, 50_000_000][rng.below(3)]
+  scheme = Scheme { weights, method: Method.all[rng.below(2)], budget: top - rng.below(top / 4) }
+  bids = List.filled_by(3 + rng.below(6), at => {
+    price = top - rng.below(top * 4 / 5)
+    grade = 9 * price / (top + 1)
+    Bid {
+      name: "Firm {at + 1}",
+      price,
+      marks: [grade + rng.below(3), grade + rng.below(3), grade + rng.below(3)],
+      requirements_met: [rng.chance(0.93), rng.chance(0.93)],
+      is_sitting_out: rng.chance(0.07),
     }
-  }
+  })
+
+  Rehearsal { scheme, bids }
+}
+
+test "they agree on close contests, at any weights and prices" (seed: u32) {
+  var rng = random.new(seed)
+  expect_agreement(draw_contest(edit rng))
+}
+
+test "they agree on contests that an also-ran decides" {
+  var rng = random.new(1)
+  spoiled = List
+    .filled_by(2000, _ => draw_contest(edit rng))
+    .filter(it => not Model(it).spoilers().is_empty())
+  expect spoiled.size >= 20
+  for rehearsal in spoiled { expect_agreement(rehearsal) }
 }

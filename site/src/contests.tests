@@ -1,0 +1,85 @@
+// Opens the page on rehearsals other than the sample, and holds it to what it says.
+import json
+import random
+import test_tabs { BrowserTab, css, open_blank_tab, open_tab }
+import ./reading { places, scores, winning_prices }
+import ./rules/model { Model, draw_contest }
+import ./rules/rehearsal { Rehearsal }
+
+with test_tabs
+
+fn open_rehearsal(rehearsal: Rehearsal) -> BrowserTab {
+  tab = open_blank_tab()
+  tab.store(:local, "rehearsal", json.encode(rehearsal))
+  tab.visit("/")
+  tab
+}
+
+// Types a price into a card, and then takes it back.
+fn wins_with(tab: BrowserTab, at: Int, typed: Str) -> Bool {
+  tab.type("{tab.value("Name of bidder {at + 1}")} price", typed)
+  expect tab.count(css(".price-field [role=alert]")) == 0
+  is_first = places(tab)[at] == "Winner"
+  tab.press("escape")
+  is_first
+}
+
+fn expect_true_price_tags(tab: BrowserTab) {
+  brief = tab.texts(css(".scoreboard .limit"))
+  for at, stated in winning_prices(tab) {
+    match stated[..] {
+      "No price wins" => expect brief[at] == stated and not wins_with(tab, at, "1")
+      "Any price" => expect brief[at] == "Wins at any price" and wins_with(tab, at, "50000000")
+      else => {
+        amount = stated.replace("£", "").replace(",", "").to_int() else panic("it's a price")
+        expect brief[at] == "Wins up to {stated}"
+        expect wins_with(tab, at, stated) and not wins_with(tab, at, "{amount + 1}")
+      }
+    }
+  }
+}
+
+test "in a drawn contest, each card has the model's figures, and its stated price is true" {
+  set_time_limit(120s)
+  var rng = random.new(each(0..8))
+  rehearsal = draw_contest(edit rng)
+  model = Model(rehearsal)
+  tab = open_rehearsal(rehearsal)
+  tab.resize(390, 800)  // Only a narrow screen shows the scoreboard.
+
+  tenths = scores(tab).map(it => it.replace(".", "").to_int())
+  expect tenths == List.filled_by(rehearsal.bids.size, at => model.shown_tenths(at))
+  ordinals = ["Winner", "2nd", "3rd", "4th", "5th", "6th", "7th", "8th"]
+  for rank, at in model.order() { expect places(tab)[at] == ordinals[rank] }
+  expect_true_price_tags(tab)
+}
+
+test "stated prices stay true once the weights, the bids and the method have been changed" {
+  set_time_limit(120s)
+  tab = open_tab("/")
+  tab.resize(390, 800)
+  tab.click("Lock Green fleet")
+  tab.type("Price weight", each("2", "63"))
+  tab.click("Add a bidder")
+  tab.type("Volt Clean mark for Local jobs", "7")
+  tab.click(each("Lowest bid", "Fixed budget"))
+  expect_true_price_tags(tab)
+}
+
+test "in a drawn contest, the warning names the model's also-ran, and comes true" {
+  var rng = random.new(each(0..3))
+  var rehearsal = draw_contest(edit rng)
+  while Model(rehearsal).spoilers().is_empty() { rehearsal = draw_contest(edit rng) }
+  model = Model(rehearsal)
+  (first, spoiler) = (model.order()[0], model.spoilers()[0])
+
+  tab = open_rehearsal(rehearsal)
+  price = rehearsal.bids[spoiler.loser].price.with_commas()
+  expect tab.texts(css(".also-rans h2, .also-rans p")) == [
+    "Firm {spoiler.loser + 1} loses, yet decides who wins",
+    "Without it, Firm {spoiler.instead + 1} would win instead of Firm {first + 1}. "
+      + "That's because every price is scored against its £{price}.",
+  ]
+  tab.click("See it without them")
+  expect places(tab)[spoiler.instead] == "Winner"
+}

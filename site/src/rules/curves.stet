@@ -1,7 +1,7 @@
 // Each bid's winning price, at every price weight.
 import ./bid { Bid, Price }
 import ./scoring { Scheme }
-import ./sweep { reachable }
+import ./sweep { at_price_weight, reachable }
 import ./weights { Percent }
 import ./winning_price { winning_price }
 
@@ -10,6 +10,13 @@ pub data Curve { key position: Int, bid: Bid, points: List<Point> }
 
 // A bid that no price could ever put first has no curve.
 pub fn price_curves(scheme: Scheme, bids: [Bid]) -> List<Curve> {
+  claim every curve in result {
+    bids.get(curve.position) == curve.bid and every point in curve.points {
+      point.winning_price
+        == winning_price(at_price_weight(scheme, point.percent), bids, curve.position)
+    }
+  }
+
   schemes = reachable(scheme)
   var curves = List<Curve>()
   for position, bid in bids {

@@ -5,8 +5,17 @@ import ./scoring { Scheme }
 import ./spoilers { find_spoilers }
 import ./weights { Percent }
 
+// The scheme that the buyer would get by moving the price slider, or pressing a strip.
+pub spec fn at_price_weight(scheme: Scheme, percent: Percent) -> Scheme {
+  Scheme { ..scheme, weights: scheme.weights.moved(:price, percent) }
+}
+
 // The scheme at every price weight that the locks allow, from the lowest up.
 pub fn reachable(scheme: Scheme) -> List<Scheme> {
+  claim every moved in result {
+    moved == at_price_weight(scheme, moved.weights.percent(:price))
+  }
+
   if not scheme.weights.can_move(:price) { return [scheme] }
   List.filled_by(scheme.weights.unlocked_total() + 1, percent => {
     Scheme { ..scheme, weights: scheme.weights.moved(:price, percent) }
@@ -19,16 +28,40 @@ pub data Stretch { key from: Percent, to: Percent, bid: Int }
 pub fn Stretch.middle(self) -> Percent { (@from + @to) / 2 }
 
 pub fn winning_stretches(scheme: Scheme, bids: [Bid]) -> List<Stretch> {
+  claim every stretch in result {
+    every percent: Percent {
+      if stretch.from <= percent <= stretch.to {
+        winner(at_price_weight(scheme, percent), bids) == stretch.bid
+      }
+    }
+  }
+
   stretches(scheme, moved => winner(moved, bids))
 }
 
 pub fn spoiling_stretches(scheme: Scheme, bids: [Bid]) -> List<Stretch> {
+  claim every stretch in result {
+    every percent: Percent {
+      if stretch.from <= percent <= stretch.to {
+        find_spoilers(at_price_weight(scheme, percent), bids).first()?.loser == stretch.bid
+      }
+    }
+  }
+
   stretches(scheme, moved => find_spoilers(moved, bids).first()?.loser)
 }
 
 fn stretches(scheme: Scheme, pick_bid: fn(Scheme) -> Int?) -> List<Stretch> {
   var found = List<Stretch>()
   for moved in reachable(scheme) {
+    invariant every stretch in found {
+      every within: Percent {
+        if stretch.from <= within <= stretch.to {
+          pick_bid(at_price_weight(scheme, within)) == stretch.bid
+        }
+      }
+    }
+
     bid = pick_bid(moved) else continue
     percent = moved.weights.percent(:price)
     if found.last() is some(last) and last.bid == bid and last.to == percent - 1 {

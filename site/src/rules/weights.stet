@@ -76,6 +76,8 @@ fn Weights.gives_way(self, other: Criterion, moved: Criterion) -> Bool {
 
 // Sets a weight as near to `wanted` as the locks allow. The other unlocked ones share what's left.
 pub fn Weights.moved(self, criterion: Criterion, wanted: Percent) -> Weights {
+  claim never panics
+  claim terminates
   claim every other: Criterion { result.is_locked(other) == @is_locked(other) }
   claim every other: Criterion {
     if @is_locked(other) { result.percent(other) == @percent(other) }
@@ -94,6 +96,8 @@ pub fn Weights.moved(self, criterion: Criterion, wanted: Percent) -> Weights {
 
   sharers = Criterion.all.filter(other => @gives_way(other, criterion))
   while total(percents) < 100 {
+    decreases 100 - total(percents)
+
     percents[Int(next_in_line(sharers, proportions, percents))] += 1
   }
 

@@ -26,6 +26,8 @@ pub data Outcome {
 }
 
 pub fn Rehearsal.outcomes(self) -> List<Outcome> {
+  claim never panics
+  claim terminates
   claim result.size == @bids.size
   claim every at, card in result { identical(card, @outcome(at)) }
   claim every at, card in result {

@@ -118,3 +118,16 @@ pub fn Scheme.score_among(self, bids: [Bid], bid: Bid) -> Score? {
 
   if @admits(bid) { @score(bid, @lowest_price(bids)) } else { none }
 }
+
+// A firm is never penalised for being better.
+pub proof fn more_marks_never_score_less(scheme: Scheme, better: Bid, plain: Bid, lowest: Price) {
+  require better.price == plain.price
+  require every quality: Quality { better.mark(quality) >= plain.mark(quality) }
+  claim not scheme.score(plain, lowest).exceeds(scheme.score(better, lowest))
+
+  prove every quality: Quality {
+    scheme.tenths_for(better, quality) >= scheme.tenths_for(plain, quality)
+  }
+
+  prove scheme.quality_tenths(better) >= scheme.quality_tenths(plain)
+}

@@ -28,6 +28,8 @@ pub spec fn is_spoiler(scheme: Scheme, bids: [Bid], spoiler: Spoiler) -> Bool {
 }
 
 pub fn find_spoilers(scheme: Scheme, bids: [Bid]) -> List<Spoiler> {
+  claim never panics
+  claim terminates
   claim every spoiler: Spoiler { result.has(spoiler) == is_spoiler(scheme, bids, spoiler) }
 
   first = winner(scheme, bids)

@@ -29,6 +29,7 @@ pub fn place(outcome: Outcome) -> Text {
 pub data PriceTag { lead: Text, amount: Text, note: Text }
 
 pub fn price_tag(outcome: Outcome) -> PriceTag {
+  claim never panics
   claim (result.amount == "No price wins") == (outcome.winning_price is none)
   claim (result.amount == "Any price") == (outcome.winning_price == max_price)
   claim if outcome.winning_price is some(limit) and limit < max_price {

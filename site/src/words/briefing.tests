@@ -1,0 +1,60 @@
+// The sums of money that councillors are told, on contests where some bids don't count.
+import random
+import ../rules/bid { Bid }
+import ../rules/model { Model, draw_contest }
+import ../rules/rehearsal { Rehearsal }
+import ../rules/spoilers { find_spoilers }
+
+fn note_on(contest: Rehearsal) -> Briefing {
+  Briefing(contest.scheme, contest.outcomes(), find_spoilers(contest.scheme, contest.bids).first())
+}
+
+fn cheapest_valid(contest: Rehearsal) -> Bid? {
+  at = try Model(contest).order().min_by(it => (contest.bids[it].price, it))
+  contest.bids[at]
+}
+
+test "the premium is measured from the cheapest valid bid" (seed: u32) {
+  var rng = random.new(seed)
+  contest = draw_contest(edit rng)
+  [first, second, ..] = Model(contest).order() else return
+  winner = contest.bids[first]
+  cheapest = cheapest_valid(contest) else panic("there's a winner")
+  extra = winner.price - cheapest.price
+
+  finding = note_on(contest).findings[0]
+  expect finding.starts_with("{winner.name} wins at £{winner.price.with_commas()} a year.")
+  expect finding.contains("beats Firm {second + 1} ")
+    or finding.contains("ties with Firm {second + 1},")
+  if extra == 0 {
+    expect finding.contains("No valid bid is cheaper")
+  } else {
+    expect finding.contains(
+      "£{extra.with_commas()} more than the cheapest valid bid, from {cheapest.name}."
+    )
+  }
+}
+
+test "one more mark wins with the stated extra, and loses with a pound more" (seed: u32) {
+  var rng = random.new(seed)
+  contest = draw_contest(edit rng)
+  price = cheapest_valid(contest)?.price else return
+  note = note_on(contest)
+  expect note.worth_lead.contains("one of them at £{price.with_commas()} a year")
+  expect note.worths.map(it => it.criterion) == [:cleaning, :fleet, :jobs]
+
+  // The note speaks of any two bids that are alike, so these aren't the marks that it's worked
+  // from.
+  plain = Bid { name: "Plain", price, marks: [rng.below(10), rng.below(10), rng.below(10)] }
+  for at, stated in note.worths {
+    var better = plain
+    better.marks[at] += 1
+    model = Model(Rehearsal { ..contest, bids: [better, plain] })
+    if stated.amount == "Any amount" {
+      expect model.wins_at(0, 50_000_000)
+    } else {
+      extra = stated.amount.replace("£", "").replace(",", "").to_int() else panic("it's a sum")
+      expect model.wins_at(0, price + extra) and not model.wins_at(0, price + extra + 1)
+    }
+  }
+}

@@ -1,12 +1,12 @@
 // The rules that the buyer publishes, written a second time for claims to check the code against.
 // Nothing here may call the code that scores or ranks, or one slip would change both.
-import ./bid { Bid, Requirement }
+import ./bid { Bid }
 import ./ranking { Standing }
 import ./scoring { Scheme, Score }
 import ./weights { Criterion }
 
 pub spec fn is_compliant(bid: Bid) -> Bool {
-  every requirement: Requirement { bid.meets(requirement) }
+  every is_met in bid.requirements_met { is_met }
 }
 
 pub spec fn is_valid(scheme: Scheme, bid: Bid) -> Bool {

@@ -58,6 +58,8 @@ pub fn Weights.toggle_lock(edit self, criterion: Criterion) {
 
 // What the unlocked weights have between them, which is the most that any of them can take.
 pub fn Weights.unlocked_total(self) -> Percent {
+  claim result == 100 - Criterion.all.sum(it => if @is_locked(it) { @percent(it) } else { 0 })
+
   @unlocked(:price) + @unlocked(:cleaning) + @unlocked(:fleet) + @unlocked(:jobs)
 }
 
@@ -67,6 +69,9 @@ fn Weights.unlocked(self, criterion: Criterion) -> Percent {
 
 // The last unlocked weight can't move either, since no other could make up the difference.
 pub fn Weights.can_move(self, criterion: Criterion) -> Bool {
+  spec has_partner = any other: Criterion { other != criterion and not @is_locked(other) }
+  claim result == (has_partner and not @is_locked(criterion))
+
   not @is_locked(criterion) and Criterion.all.any(other => @gives_way(other, criterion))
 }
 

@@ -1,5 +1,5 @@
 import test_tabs { css, open_tab }
-import ../reading { places, scores }
+import ../reading { places, price_tags, scores }
 
 with test_tabs
 
@@ -27,6 +27,8 @@ test "any bidder can sit out, and come back" {
   tab.click("More for Gleam & Co")
   tab.click("Sit out")
   expect places(tab) == ["2nd", "Sitting out", "Winner", "Ruled out"]
+  expect price_tags(tab)[1]
+    == "Out of reach No price wins It's sitting out, as if it had never bid."
   tab.click("More for Gleam & Co")
   tab.click("Bring back")
   expect places(tab) == ["3rd", "Winner", "2nd", "Ruled out"]

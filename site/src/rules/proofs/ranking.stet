@@ -108,16 +108,33 @@ pub proof fn an_excluded_bid_changes_no_place(
   claim place(scheme, rest, at) == place(scheme, bids, was_at)
 
   an_excluded_bid_changes_nothing(scheme, bids, removed, rest)
-  prove not outranks(scheme, bids, removed, was_at)
-  prove every other in 0..rest.size {
-    outranks(scheme, rest, other, at)
-      == outranks(scheme, bids, if other < removed { other } else { other + 1 }, was_at)
-  }
+  as_many_outrank_it(scheme, bids, removed, rest, at, bids.size)
+}
 
-  prove every count in 0..=bids.size {
-    range_list(0, count).count(other => outranks(scheme, bids, other, was_at))
-      == range_list(0, if count <= removed { count } else { count - 1 })
-        .count(other => outranks(scheme, rest, other, at))
+proof fn as_many_outrank_it(
+  scheme: Scheme,
+  bids: [Bid],
+  removed: Int,
+  rest: [Bid],
+  at: Int,
+  count: Int,
+) {
+  require 0 <= removed < bids.size and not scheme.admits(bids[removed])
+  require rest == bids.without(removed) and 0 <= at < rest.size and 0 <= count <= bids.size
+  require scheme.lowest_price(rest) == scheme.lowest_price(bids)
+
+  spec was_at = if at < removed { at } else { at + 1 }
+  spec kept = if count <= removed { count } else { count - 1 }
+  claim range_list(0, count).count(other => outranks(scheme, bids, other, was_at))
+    == range_list(0, kept).count(other => outranks(scheme, rest, other, at))
+
+  if count == 0 { return }
+  as_many_outrank_it(scheme, bids, removed, rest, at, count - 1)
+  if count - 1 == removed {
+    prove not outranks(scheme, bids, removed, was_at)
+  } else {
+    prove rest[kept - 1] == bids[count - 1] and rest[at] == bids[was_at]
+    prove outranks(scheme, rest, kept - 1, at) == outranks(scheme, bids, count - 1, was_at)
   }
 }
 

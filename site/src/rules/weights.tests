@@ -57,3 +57,26 @@ test "raising a weight never raises another" (steps: List<Step>, raised: Criteri
   )
   expect shown(weights.moved(raised, weights.percent(raised))) == shown(weights)
 }
+
+test "each weight that gives way is within a point of its exact share" (
+  any_weights: Weights,
+  sent: Criterion,
+  to: Percent,
+) {
+  weights = Weights { ..any_weights, moving: none }
+  after = weights.moved(sent, to)
+  others = Criterion.all.filter(it => it != sent and not weights.is_locked(it))
+  (had, have) = (others.sum(it => weights.percent(it)), others.sum(it => after.percent(it)))
+  for other in others {
+    (part, whole) = if had == 0 { (1, others.size) } else { (weights.percent(other), had) }
+    expect (after.percent(other) * whole - have * part).abs() < whole
+  }
+}
+
+test "once a lock has changed, weights give way from where they are now" {
+  var weights = start.moved(:price, 100)
+  weights.toggle_lock(:cleaning)
+  weights = weights.moved(:price, 70)
+  weights.toggle_lock(:cleaning)
+  expect shown(weights.moved(:price, 60)) == [60, 0, 20, 20]
+}

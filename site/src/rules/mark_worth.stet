@@ -15,7 +15,6 @@ pub fn price_with_one_more_mark(scheme: Scheme, price: Price, quality: Quality) 
   var better = plain
   better.marks[Int(quality)] = 6
   proof more_marks_never_score_less(scheme, better, plain, scheme.lowest_price([better, plain]))
-  prove if scheme.admits(plain) { is_first(scheme, [better, plain], 0) }
   prove if scheme.admits(plain) { wins_at(scheme, [better, plain], 0, price) }
   winning_price(scheme, [better, plain], 0)
 }

@@ -96,7 +96,6 @@ pub proof fn places_follow_the_standings(scheme: Scheme, bids: [Bid], a: Int, b:
   }
 
   if not scheme.admits(bids[a]) or not scheme.admits(bids[b]) { return }
-  prove outranks(scheme, bids, a, b) != outranks(scheme, bids, b, a)
   if outranks(scheme, bids, a, b) {
     more_outrank_the_lower(scheme, bids, a, b, bids.size)
   } else {

@@ -125,9 +125,5 @@ pub proof fn more_marks_never_score_less(scheme: Scheme, better: Bid, plain: Bid
   require every quality: Quality { better.mark(quality) >= plain.mark(quality) }
   claim not scheme.score(plain, lowest).exceeds(scheme.score(better, lowest))
 
-  prove every quality: Quality {
-    scheme.tenths_for(better, quality) >= scheme.tenths_for(plain, quality)
-  }
-
   prove scheme.quality_tenths(better) >= scheme.quality_tenths(plain)
 }

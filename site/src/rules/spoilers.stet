@@ -91,7 +91,6 @@ pub proof fn a_failed_bid_changes_no_warning(
 
   ranking.an_excluded_bid_changes_nothing(scheme, bids, failed, rest)
   if otherwise is some(spoiler) {
-    prove is_spoiler(scheme, rest, spoiler)
     either_may_be_taken_away_first(scheme, bids, failed, rest, spoiler.loser)
     same = Spoiler {
       loser: if spoiler.loser < failed { spoiler.loser } else { spoiler.loser + 1 },
@@ -99,14 +98,12 @@ pub proof fn a_failed_bid_changes_no_warning(
     }
 
     prove is_spoiler(scheme, bids, same)
-    prove find_spoilers(scheme, bids).has(same)
     if shown is some(found) { there_is_at_most_one_spoiler(scheme, bids, found, same) }
   } else if shown is some(spoiler) {
     a_spoiler_sets_the_lowest_price(scheme, bids, spoiler)
     loser = if spoiler.loser < failed { spoiler.loser } else { spoiler.loser - 1 }
     either_may_be_taken_away_first(scheme, bids, failed, rest, loser)
     instead = winner_without(scheme, rest, loser) else return
-    prove is_spoiler(scheme, rest, Spoiler { loser, instead })
     prove find_spoilers(scheme, rest).has(Spoiler { loser, instead })
   }
 }

@@ -54,6 +54,7 @@ pub fn spoiling_stretches(scheme: Scheme, bids: [Bid]) -> List<Stretch> {
 fn stretches(scheme: Scheme, pick_bid: fn(Scheme) -> Int?) -> List<Stretch> {
   var found = List<Stretch>()
   for moved in reachable(scheme) {
+    // A stretch only grows by the very next weight, so it never covers one that wasn't tried.
     invariant every stretch in found {
       every within: Percent {
         if stretch.from <= within <= stretch.to {

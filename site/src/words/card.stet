@@ -102,7 +102,6 @@ pub proof fn a_price_tag_keeps_its_word(rehearsal: Rehearsal, at: Int) {
   }
 
   prove bids.with_item_at(at, Bid { ..bids[at], price: bids[at].price }) == bids
-  prove wins_at(scheme, bids, at, bids[at].price) == (winner(scheme, bids) == at)
 }
 
 fn why_no_price(outcome: Outcome) -> Text {

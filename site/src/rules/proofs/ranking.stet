@@ -107,7 +107,6 @@ pub proof fn an_excluded_bid_changes_no_place(
   spec was_at = if at < removed { at } else { at + 1 }
   claim place(scheme, rest, at) == place(scheme, bids, was_at)
 
-  an_excluded_bid_changes_nothing(scheme, bids, removed, rest)
   as_many_outrank_it(scheme, bids, removed, rest, at, bids.size)
 }
 

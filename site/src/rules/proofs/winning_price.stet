@@ -76,7 +76,4 @@ pub proof fn a_failed_bid_changes_no_winning_price(
       rest.with_item_at(at, Bid { ..rest[at], price }),
     )
   }
-
-  if winning_price(scheme, rest, at) is some(price) { prove wins_at(scheme, bids, was_at, price) }
-  if winning_price(scheme, bids, was_at) is some(price) { prove wins_at(scheme, rest, at, price) }
 }

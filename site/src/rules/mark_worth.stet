@@ -1,6 +1,5 @@
 // What the weights would pay for one mark.
 import ./bid { Bid, Price, Quality }
-import ./ranking { is_first }
 import ./scoring { Scheme, more_marks_never_score_less }
 import ./winning_price { winning_price, wins_at }
 

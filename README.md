@@ -21,6 +21,7 @@ Every change can be undone, including Start over, which resets the locks too. Un
 
 ## What the brief left open
 
+- **Should Start over keep a locked weight?** The brief says that one never moves. Here Start over is a fresh rehearsal, so it releases the locks and resets every weight. Undo brings both back.
 - **Is a fixed budget also a ceiling?** Here it is: a bid above it is ruled out, or a polished bid could "win" at a price that the council can't pay. It plays no part when price is scored against the lowest bid.
 - **Price** earns its weight × lowest valid price ÷ own price, or its weight × (budget − price) ÷ budget.
 - **Quality** is a cleaning plan, a green fleet and local jobs. Each earns its weight × its mark ÷ 10. Liability insurance and a waste carrier licence are mandatory.
@@ -31,27 +32,49 @@ Every change can be undone, including Start over, which resets the locks too. Un
 
 ## What's proved
 
-These hold for every set of weights and bids. The claims are in site/src/rules.
+These hold for every set of weights and bids. A bid is valid if it meets both requirements, isn't sitting out, and isn't over a fixed budget. The files are in site/src, where rules/rulebook.stet states the published rules a second time, so that the claims don't take the code's word for them.
 
 | Rule | File |
 |-|-|
-| The weights add up to 100%. Moving one never changes a locked one, and locking changes none. A weight that's free goes where it's sent, as far as the locks allow. | weights.stet |
-| A bid that fails a mandatory requirement never wins. The winner and everyone else's scores are just what they'd be had it never been sent. | ranking.stet |
-| If any bid is valid there's exactly one winner, and no valid bid outscores it. A winner that costs more than a valid rival has a better mark for something. | ranking.stet |
-| A bid wins at its winning price and at every lower one, and at no higher one. It has no winning price only when no price wins. | winning_price.stet, rehearsal.stet |
-| A price that the page has written reads back as the same price, and so do its bare digits. | money.stet |
-| An also-ran is reported exactly when taking it away changes the winner, along with who'd win instead. There's at most one, it has the lowest valid price, and a fixed budget never has one. | spoilers.stet |
-| Working out and comparing scores can't overflow. | scoring.stet |
+| The weights add up to 100%. Moving one never changes a locked one, and locking changes none. A weight that's free goes where it's sent, as far as the locks allow. | rules/weights.stet |
+| No edit to the weights, the method, the budget or the bids moves a locked weight, or sets or releases a lock. That includes pressing a strip. | session.stet |
+| Only the weights panel can toggle a lock, and only the toolbar and its shortcuts can undo, redo or start over. | app.stet |
+| Each valid bid gets exactly the score that the formulas above give, and no other bid gets one. Its parts add up to that score, rounded to the nearest tenth. The reason for leaving a bid out is a true one. | rules/scoring.stet, rules/rehearsal.stet |
+| A valid bid's place is one more than the number of valid bids ahead of it, by score and then by the tie rule. No two share a place, and if any bid is valid there's a winner. | rules/ranking.stet, rules/rehearsal.stet |
+| Better marks never lower a score. No valid bid is placed behind one that costs more and is better at nothing. | rules/scoring.stet, rules/ranking.stet |
+| A bid that fails a mandatory requirement has no score, place or winning price. Every other card's figures, and the bids that the warning names, are just what they'd be had it never been sent. | rules/rehearsal.stet, rules/spoilers.stet |
+| The price that a card states, read as a typed price is, puts that bid first. So does every lower price, and no higher one. It says "No price wins" or "Any price" exactly when that's so, and "Winner" and "Still wins" exactly when it's the winner. The scoreboard states the same price. | words/card.stet, rules/winning_price.stet |
+| A price that the page has written reads back as the same price, and so do its bare digits. | rules/money.stet |
+| An also-ran is found exactly when taking it away changes the winner, along with who'd win instead. There's at most one, it has the lowest valid price, and a fixed budget never has one. | rules/spoilers.stet |
+| A stretch on a strip names the bid that wins, or decides who wins, at every price weight that it covers. A point on the chart has that bid's winning price at that weight. | rules/sweep.stet, rules/curves.stet |
+| At a price that's allowed, one more mark always has a worth, and it's never negative. | rules/mark_worth.stet |
+| Moving a weight, working out the cards' figures and looking for an also-ran always finish, and can't overflow or crash. | rules/weights.stet, rules/rehearsal.stet, rules/spoilers.stet |
+
+### Where the proofs stop
+
+- **At the screen.** They cover the figures and words that the views are given. Handing them over, and turning a press or a keystroke into the right edit, are only tested.
+- **At changes that replace the whole rehearsal.** Undo, Redo, Start over, a reload and another tab each bring their own weights and locks. Those weights add up to 100%, but what becomes of a lock is only tested, and so is session.stet's own bookkeeping.
+- **At what's left out of the strips and the chart.** Empty ones would satisfy their claims. That nothing is missing is only tested.
+- **At Stet's model of a page.** The claims in session.stet and app.stet assume that pages behave as that experimental model says.
+- **At crashes elsewhere.** Beyond the table's last row, a claim may only be about calls that return.
 
 ## What's only tested
 
-- That the score formulas and the tie rule are those given above. The claims share that code, so it's tested against answers worked out by hand, and against a separate slow model on generated bids.
+- All that the proofs stop short of in the first three points above. locks.tests presses the strips, Undo, Redo and Start over with locks set. contests.tests opens the page on drawn rehearsals, and types each stated price back in.
 - That weights give way in proportion, and come back after a drag to 100%.
-- Places after first, the chart, the strips, the worth of one mark and all the sentences.
-- The page itself: that each control calls the right rule and each figure is shown where it belongs, half-typed prices, Undo, saving, two tabs, phones and printing.
+- The amount that one mark is worth, and the premium over the cheapest valid bid.
+- How scores, places after first and reasons for leaving a bid out are worded, why a card says that no price wins, and the sentences in the findings and the note.
+- Half-typed prices, Undo, saving, two tabs, phones and printing.
+
+As a check on the claims themselves, rules/model.tests works out scores, places, winning prices and also-rans a separate slow way, on up to eight bids with any weights, prices and marks.
+
+## What's checked as it runs
+
+- A typed price is only used if it's a whole number of pounds within the limits.
+- A saved rehearsal is checked as it's loaded. If its weights don't add up to 100%, the page opens on the sample instead.
 
 ## The code
 
-In site/src, rules/ has the arithmetic, words/ turns its answers into sentences, state.stet has every change that can be made, and views/ draws the page. Tests and styles sit beside the files that they're for.
+In site/src, rules/ has the arithmetic, words/ turns its answers into sentences, session.stet keeps the rehearsal with its locks and history, state.stet has every edit that can be made to it, and views/ draws the page. Tests and styles sit beside the files that they're for.
 
 It uses Stet's look, icons, menus, toasts, tooltips, shortcuts, data table and undo. It leaves out tabs, since the price method is a setting and has no panel of its own, and dialogs, since Undo takes the place of asking "Are you sure?". This kit has no part for charts, so those are drawn here.

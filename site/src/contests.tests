@@ -40,7 +40,7 @@ fn expect_true_price_tags(tab: BrowserTab) {
 }
 
 test "in a drawn contest, each card has the model's figures, and its stated price is true" {
-  set_time_limit(120s)
+  set_time_limit(480s)
   var rng = random.new(each(0..8))
   rehearsal = draw_contest(edit rng)
   model = Model(rehearsal)

@@ -63,16 +63,17 @@ test "a lock that's set in the middle of a drag is still a step of its own" {
   expect percents(tab) == ["0", "50", "25", "25"] and locks(tab) == []
 }
 
-test "Start over releases the locks, and Undo brings them back with their weights" {
+test "Start over keeps the locked weights, and the rest share as they did at first" {
   tab = open_tab("/")
   tab.type("Price weight", "60")
   for label in ["Price", "Local jobs"] { tab.click("Lock {label}") }
+  tab.type("Green fleet weight", "25")
   tab.click("Start over")
-  expect percents(tab) == ["40", "30", "15", "15"] and locks(tab) == []
-  tab.click("Undo")
   expect percents(tab) == ["60", "20", "10", "10"] and locks(tab) == [:price, :jobs]
+  tab.click("Undo")
+  expect percents(tab) == ["60", "5", "25", "10"] and locks(tab) == [:price, :jobs]
   tab.click("Redo")
-  expect percents(tab) == ["40", "30", "15", "15"] and locks(tab) == []
+  expect percents(tab) == ["60", "20", "10", "10"] and locks(tab) == [:price, :jobs]
 }
 
 test "a lock that's set in one tab holds in another" {

@@ -19,7 +19,6 @@ claim never uses session.redo except [Toolbar, run_shortcut]
 claim never uses session.overwrite except [
   session.adjust,
   session.toggle_lock,
-  session.start_over,
   session.undo,
   session.redo,
 ]

@@ -1,5 +1,4 @@
-// Undo, Redo and Start over bring back whole sets of weights, so no proof covers what they do to a
-// locked one.
+// Undo and Redo bring back whole sets of weights, so no proof covers what they do to a locked one.
 import random
 import test_tabs { BrowserTab, css, open_tab }
 import ./reading { percents, places }
@@ -125,22 +124,19 @@ fn take_step(tab: BrowserTab, step: Step) {
   }
 }
 
-test "whatever is pressed, only starting over moves a locked weight" {
+test "whatever is pressed, a locked weight never moves" {
   set_time_limit(120s)
   var rng = random.new(each(1, 2, 3))
   tab = open_tab("/")
-  var has_started_over = false
   for _ in 0..50 {
     step = draw_step(edit rng)
     (was, locked) = (percents(tab), locks(tab))
     take_step(tab, step)
     now = percents(tab)
     expect now.sum(it => it.to_int() else panic("it's a number")) == 100
-
-    if step == :start_over { has_started_over = true }
-    is_opening = now == ["40", "30", "15", "15"] and locks(tab).is_empty()
-    if is_opening and has_started_over and step is :start_over | :redo { continue }
     expect locked.all(it => now[Int(it)] == was[Int(it)])
-    if step is :slide(_, _) | :press_strip(_) | :reload { expect locks(tab) == locked }
+    if step is :slide(_, _) | :press_strip(_) | :start_over | :reload {
+      expect locks(tab) == locked
+    }
   }
 }

@@ -73,12 +73,7 @@ fn follow_other_tab() {
   @history.clear()
 }
 
-// This releases the locks too.
-pub fn start_over() {
-  settle()
-  overwrite(it => it = samples.opening)
-  settle()
-}
+pub fn start_over() { change(it => it = samples.opening) }
 
 pub fn toggle_lock(criterion: Criterion) {
   settle()

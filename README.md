@@ -17,16 +17,16 @@ It's written in Stet, whose pages are experimental. It has only been tried in Ch
 - **Watch for the warning** that a losing bidder decides who wins. The page opens on such a case.
 - **Scroll down** for the winners and winning prices at every price weight, and for a note to copy or print for councillors.
 
-Every change can be undone, including Start over, which resets the locks too. Undo doesn't reach back past a reload, or a change in another tab.
+Every change can be undone, including Start over. Undo doesn't reach back past a reload, or a change in another tab.
 
 ## What the brief left open
 
-- **Should Start over keep a locked weight?** The brief says that one never moves. Here Start over is a fresh rehearsal, so it releases the locks and resets every weight. Undo brings both back.
 - **Is a fixed budget also a ceiling?** Here it is: a bid above it is ruled out, or a polished bid could "win" at a price that the council can't pay. It plays no part when price is scored against the lowest bid.
 - **Price** earns its weight × lowest valid price ÷ own price, or its weight × (budget − price) ÷ budget.
 - **Quality** is a cleaning plan, a green fleet and local jobs. Each earns its weight × its mark ÷ 10. Liability insurance and a waste carrier licence are mandatory.
 - **Ties** go to the cheaper bid, and then to the one listed first. Scores are compared as exact fractions, and rounded only to be shown.
 - **Weights** are whole percentages. When one moves, the other unlocked ones give way in proportion, so the last unlocked one can't move.
+- **Start over** brings back the sample, but keeps each lock and its weight. The unlocked weights share the rest in the sample's proportions.
 - **Losing bidders** are taken away one at a time, and not in groups.
 - **Limits.** There are at most eight bids, in whole pounds from £1 to £50,000,000 a year. "Any price" and "No price wins" are about that range.
 
@@ -37,7 +37,7 @@ These hold for every set of weights and bids. A bid is valid if it meets both re
 | Rule | File |
 |-|-|
 | The weights add up to 100%. Moving one never changes a locked one, and locking changes none. A weight that's free goes where it's sent, as far as the locks allow. | rules/weights.stet |
-| No edit to the weights, the method, the budget or the bids moves a locked weight, or sets or releases a lock. That includes pressing a strip. | session.stet |
+| No edit to the weights, the method, the budget or the bids moves a locked weight, or sets or releases a lock. That includes pressing a strip, and Start over. | session.stet |
 | Only the weights panel can toggle a lock, and only the toolbar and its shortcuts can undo, redo or start over. | app.stet |
 | Each valid bid gets exactly the score that the formulas above give, and no other bid gets one. Its parts add up to that score, rounded to the nearest tenth. The reason for leaving a bid out is a true one. | rules/scoring.stet, rules/rehearsal.stet |
 | A valid bid's place is one more than the number of valid bids ahead of it, by score and then by the tie rule. No two share a place, and if any bid is valid there's a winner. | rules/ranking.stet, rules/rehearsal.stet |
@@ -53,7 +53,7 @@ These hold for every set of weights and bids. A bid is valid if it meets both re
 ### Where the proofs stop
 
 - **At the screen.** They cover the figures and words that the views are given. Handing them over, and turning a press or a keystroke into the right edit, are only tested.
-- **At changes that replace the whole rehearsal.** Undo, Redo, Start over, a reload and another tab each bring their own weights and locks. Those weights add up to 100%, but what becomes of a lock is only tested, and so is session.stet's own bookkeeping.
+- **At changes that replace the whole rehearsal.** Undo, Redo, a reload and another tab each bring their own weights and locks. Those weights add up to 100%, but what becomes of a lock is only tested, and so is session.stet's own bookkeeping.
 - **At what's left out of the strips and the chart.** Empty ones would satisfy their claims. That nothing is missing is only tested.
 - **At Stet's model of a page.** The claims in session.stet and app.stet assume that pages behave as that experimental model says.
 - **At crashes elsewhere.** Beyond the table's last row, a claim may only be about calls that return.

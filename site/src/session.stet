@@ -73,7 +73,14 @@ fn follow_other_tab() {
   @history.clear()
 }
 
-pub fn start_over() { change(it => it = samples.opening) }
+// Brings back the sample, as far as the locks allow.
+pub fn start_over() {
+  change(it => {
+    weights = it.scheme.weights.reset_to(samples.scheme.weights)
+    it = samples.opening
+    it.scheme.weights = weights
+  })
+}
 
 pub fn toggle_lock(criterion: Criterion) {
   settle()

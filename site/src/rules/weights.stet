@@ -96,21 +96,50 @@ pub fn Weights.moved(self, criterion: Criterion, wanted: Percent) -> Weights {
 
   if not @can_move(criterion) { return self }
   proportions = if @moving == criterion { @proportions } else { @percents }
-  var percents: Percents = [@locked(:price), @locked(:cleaning), @locked(:fleet), @locked(:jobs)]
-  percents[Int(criterion)] = min(wanted, @unlocked_total())
-
+  var given = @locked_percents()
+  given[Int(criterion)] = min(wanted, @unlocked_total())
   sharers = Criterion.all.filter(other => @gives_way(other, criterion))
+  percents = share_the_rest(given, sharers, proportions)
+  Weights { percents, locks: @locks, moving: criterion, proportions }
+}
+
+// The locked weights stay, and the others share what's left in the proportions of `fresh`.
+pub fn Weights.reset_to(self, fresh: Weights) -> Weights {
+  claim never panics
+  claim terminates
+  claim every criterion: Criterion {
+    result.is_locked(criterion) == @is_locked(criterion)
+      and if @is_locked(criterion) { result.percent(criterion) == @percent(criterion) }
+  }
+
+  sharers = Criterion.all.filter(it => not @is_locked(it))
+  percents = share_the_rest(@locked_percents(), sharers, fresh.percents)
+  Weights { percents, locks: @locks, moving: none, proportions: percents }
+}
+
+fn Weights.locked_percents(self) -> Percents {
+  [@locked(:price), @locked(:cleaning), @locked(:fleet), @locked(:jobs)]
+}
+
+fn Weights.locked(self, criterion: Criterion) -> Percent {
+  if @is_locked(criterion) { @percent(criterion) } else { 0 }
+}
+
+fn share_the_rest(given: Percents, sharers: [Criterion], proportions: Percents) -> Percents {
+  require total(given) == 100 or (total(given) < 100 and not sharers.is_empty())
+  claim total(result) == 100
+  claim every other: Criterion {
+    sharers.has(other) or result[Int(other)] == given[Int(other)]
+  }
+
+  var percents = given
   while total(percents) < 100 {
     decreases 100 - total(percents)
 
     percents[Int(next_in_line(sharers, proportions, percents))] += 1
   }
 
-  Weights { percents, locks: @locks, moving: criterion, proportions }
-}
-
-fn Weights.locked(self, criterion: Criterion) -> Percent {
-  if @is_locked(criterion) { @percent(criterion) } else { 0 }
+  percents
 }
 
 // Points are handed out one at a time by the Sainte-Laguë method, as seats are in an election.

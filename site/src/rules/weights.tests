@@ -80,3 +80,7 @@ test "once a lock has changed, weights give way from where they are now" {
   weights.toggle_lock(:cleaning)
   expect shown(weights.moved(:price, 60)) == [60, 0, 20, 20]
 }
+
+test "with nothing locked, a reset gives exactly the fresh weights" (was: Weights, fresh: Weights) {
+  expect shown(Weights { ..was, locks: [false; 4] }.reset_to(fresh)) == shown(fresh)
+}

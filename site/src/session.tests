@@ -25,6 +25,21 @@ test "a drag that touches 100% keeps the proportions, and is one step" {
   expect percents(tab) == ["40", "30", "15", "15"] and tab.is_disabled("Undo")
 }
 
+test "a drag that ends where it began is no step, and leaves Redo its work" {
+  tab = open_tab("/")
+  tab.type("Brook & Sons price", "700000")
+  tab.click("Undo")
+  width = tab.bounding_box("Price weight").width
+  tab.point_at("Price weight", 0.407 * width, 12.0)
+  tab.pointer_down()
+  for share in [0.9, 0.407] { tab.point_at("Price weight", share * width, 12.0) }
+  tab.pointer_up()
+  expect percents(tab) == ["40", "30", "15", "15"]
+  expect tab.is_disabled("Undo")
+  tab.click("Redo")
+  expect tab.value("Brook & Sons price") == "700,000"
+}
+
 test "each price that's entered is a step of its own" {
   tab = open_tab("/")
   for typed in ["700000", "750000"] {

@@ -14,8 +14,9 @@ pub var current: Rehearsal = @saved.value
 var settled = @current
 var history = History<Rehearsal>.new()
 
-pub live can_undo = @current != @settled or @history.can_undo()
-pub live can_redo = @current == @settled and @history.can_redo()
+live is_settled = @current.looks_like(@settled)
+pub live can_undo = not @is_settled or @history.can_undo()
+pub live can_redo = @is_settled and @history.can_redo()
 
 // Makes one of a run of changes, such as a drag's, which Undo takes back together.
 pub fn adjust(make_change: fn(edit Rehearsal)) {
@@ -41,9 +42,9 @@ fn overwrite(make_change: fn(edit Rehearsal)) {
   @saved.set(@current)
 }
 
-// Ends a run of changes.
+// Ends a run of changes. One that ends where it began isn't a step, so it doesn't end Redo.
 pub fn settle() {
-  if @current != @settled { @history.record(@settled) }
+  if not @is_settled { @history.record(@settled) }
   @settled = @current
 }
 

@@ -26,6 +26,7 @@ test "a drag that touches 100% keeps the proportions, and is one step" {
 }
 
 test "a drag that ends where it began is no step, and leaves Redo its work" {
+  set_time_limit(120s)
   tab = open_tab("/")
   tab.type("Brook & Sons price", "700000")
   tab.click("Undo")

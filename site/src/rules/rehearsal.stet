@@ -15,6 +15,24 @@ pub const max_bids = 8
 pub data Rehearsal { scheme: Scheme, bids: List<Bid> where it.size <= max_bids }
 pub Rehearsal is Json
 
+pub fn Rehearsal.looks_like(self, other: Rehearsal) -> Bool {
+  spec ours = @scheme
+  spec theirs = other.scheme
+  spec has_same_weights = every criterion: Criterion {
+    ours.weights.percent(criterion) == theirs.weights.percent(criterion)
+      and ours.weights.is_locked(criterion) == theirs.weights.is_locked(criterion)
+  }
+
+  spec has_same_price_rule = ours.method == theirs.method and ours.budget == theirs.budget
+  claim result == (has_same_weights and has_same_price_rule and @bids == other.bids)
+
+  @at_rest() == other.at_rest()
+}
+
+fn Rehearsal.at_rest(self) -> Rehearsal {
+  Rehearsal { ..self, scheme: Scheme { ..@scheme, weights: @scheme.weights.at_rest() } }
+}
+
 // All that a card has to say about its bid. One that's excluded has no score and no place.
 pub data Outcome {
   bid: Bid,

@@ -56,6 +56,9 @@ pub fn Weights.toggle_lock(edit self, criterion: Criterion) {
   @moving = none
 }
 
+// The same weights and locks, with no memory of which was being moved.
+pub fn Weights.at_rest(self) -> Weights { Weights { ..self, moving: none, proportions: @percents } }
+
 // What the unlocked weights have between them, which is the most that any of them can take.
 pub fn Weights.unlocked_total(self) -> Percent {
   claim result == 100 - Criterion.all.sum(it => if @is_locked(it) { @percent(it) } else { 0 })

@@ -25,6 +25,21 @@ test "a mark with no weight is worth nothing, and with none on price it's worth 
   expect worths(tab) == ["£0", "Any amount", "£0"]
 }
 
+test "the page's limit on prices isn't passed off as no limit at all" {
+  set_time_limit(120s)
+  tab = open_tab("/")
+  tab.resize(390, 800)  // Only a narrow screen shows the scoreboard.
+  for name in ["Penny Sweep", "Gleam & Co", "Brook & Sons"] { tab.type("{name} price", "48000000") }
+
+  // These are 3 ÷ 37 and 1.5 ÷ 38.5 of £48,000,000.
+  expect worths(tab) == ["£3,891,891", "£1,870,129", "£1,870,129"]
+
+  // Gleam & Co leads by 9 points on quality, so it would lose at £62,000,000.
+  expect column(tab, 5)[0] == "£50,000,000 or more"
+  expect tab.texts(css(".scoreboard .winner .limit")) == ["Wins even at £50,000,000"]
+  expect tab.texts(css(".winner .price-tag p")) == ["Still wins at Any price up to £50,000,000"]
+}
+
 test "the table lists the bids from first to last" {
   tab = open_tab("/")
   expect column(tab, 1) == ["Gleam & Co", "Brook & Sons", "Penny Sweep", "Dust Devils"]

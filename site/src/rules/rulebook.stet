@@ -1,6 +1,6 @@
 // The rules that the buyer publishes, written a second time for claims to check the code against.
 // Nothing here may call the code that scores or ranks, or one slip would change both.
-import ./bid { Bid }
+import ./bid { Bid, Quality }
 import ./ranking { Standing }
 import ./scoring { Scheme, Score }
 import ./weights { Criterion }
@@ -65,4 +65,15 @@ pub spec fn is_ahead(own: Standing, rival: Standing) -> Bool {
   lead > 0
     or (lead == 0 and own.price < rival.price)
     or (lead == 0 and own.price == rival.price and own.position < rival.position)
+}
+
+// Whether a bid with one more mark, at `dearer`, beats one at `price` that's otherwise alike. The
+// mark has to earn more than the higher price loses. `dearer` may be more than the page would take.
+pub spec fn is_mark_worth(scheme: Scheme, quality: Quality, price: Int, dearer: Int) -> Bool {
+  from_mark = scheme.weights.percent(quality.criterion)
+  lost = 10 * scheme.weights.percent(:price) * (dearer - price)
+  match scheme.method {
+    :lowest_bid => from_mark * dearer > lost
+    :fixed_budget => from_mark * scheme.budget > lost and dearer <= scheme.budget
+  }
 }

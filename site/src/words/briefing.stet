@@ -4,6 +4,7 @@ import ../rules/bid { Price, Quality, max_price }
 import ../rules/mark_worth { price_with_one_more_mark }
 import ../rules/money { pounds }
 import ../rules/rehearsal { Outcome }
+import ../rules/rulebook
 import ../rules/scoring { Scheme }
 import ../rules/spoilers { Spoiler }
 import ../rules/weights { Criterion }
@@ -48,6 +49,23 @@ fn worth_lead(lowest: Price?) -> Text {
 }
 
 fn worth(chosen: Scheme, price: Price, quality: Quality) -> Worth {
+  require chosen.method == :lowest_bid or price <= chosen.budget
+
+  // Councillors are told just what the weights would pay, however much that is.
+  claim if result.amount == "Any amount" {
+    every dearer: Int {
+      if dearer > price { rulebook.is_mark_worth(chosen, quality, price, dearer) }
+    }
+  } else {
+    any extra: Int {
+      extra >= 0 and result.amount == pounds(extra) and every dearer: Int {
+        if dearer > price {
+          rulebook.is_mark_worth(chosen, quality, price, dearer) == (dearer <= price + extra)
+        }
+      }
+    }
+  }
+
   highest = price_with_one_more_mark(chosen, price, quality) else panic("it wins at the same price")
   amount: Text = if highest == max_price { "Any amount" } else { pounds(highest - price) }
   Worth { criterion: quality.criterion, amount }

@@ -28,7 +28,7 @@ Every change can be undone, including Start over. Undo doesn't reach back past a
 - **Weights** are whole percentages. When one moves, the other unlocked ones give way in proportion, so the last unlocked one can't move.
 - **Start over** brings back the sample, but keeps each lock and its weight. The unlocked weights share the rest in the sample's proportions.
 - **Losing bidders** are taken away one at a time, and not in groups.
-- **Limits.** There are at most eight bids, in whole pounds from £1 to £50,000,000 a year. "Any price" and "No price wins" are about that range.
+- **Limits.** There are at most eight bids, in whole pounds from £1 to £50,000,000 a year. "Any price" and "No price wins" are about that range. A mark's worth isn't limited to it.
 
 ## What's proved
 
@@ -47,7 +47,7 @@ These hold for every set of weights and bids. A bid is valid if it meets both re
 | A price that the page has written reads back as the same price, and so do its bare digits. | rules/money.stet |
 | An also-ran is found exactly when taking it away changes the winner, along with who'd win instead. There's at most one, it has the lowest valid price, and a fixed budget never has one. | rules/spoilers.stet |
 | A stretch on a strip names the bid that wins, or decides who wins, at every price weight that it covers. A point on the chart has that bid's winning price at that weight. | rules/sweep.stet, rules/curves.stet |
-| At a price that's allowed, one more mark always has a worth, and it's never negative. | rules/mark_worth.stet |
+| The worth that the note states for one mark is the most that it would outweigh, however large. It says "Any amount" only if there's no such limit. | words/briefing.stet, rules/mark_worth.stet |
 | Moving a weight, working out the cards' figures and looking for an also-ran always finish, and can't overflow or crash. | rules/weights.stet, rules/rehearsal.stet, rules/spoilers.stet |
 
 ### Where the proofs stop
@@ -62,7 +62,7 @@ These hold for every set of weights and bids. A bid is valid if it meets both re
 
 - All that the proofs stop short of in the first three points above. locks.tests presses the strips, Undo, Redo and Start over with locks set. contests.tests opens the page on drawn rehearsals, and types each stated price back in.
 - That weights give way in proportion, and come back after a drag to 100%.
-- The amount that one mark is worth, and the premium over the cheapest valid bid.
+- That a mark's worth is measured from the cheapest valid bid, and the premium over that bid.
 - How scores, places after first and reasons for leaving a bid out are worded, why a card says that no price wins, and the sentences in the findings and the note.
 - Half-typed prices, Undo, saving, two tabs, phones and printing.
 

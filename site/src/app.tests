@@ -10,7 +10,8 @@ test "on a phone the page fits, and a scoreboard follows the sliders" {
   expect tab.count(css(".scoreboard .color-yellow [role=img]")) == 1
   tab.type("Price weight", "0")
   expect tab.texts(css(".scoreboard .color-green p")) == ["2nd · 72.5", "No price wins"]
-  expect tab.texts(css(".scoreboard .color-violet p")) == ["Winner · 87.5", "Wins at any price"]
+  expect tab.texts(css(".scoreboard .color-violet p"))
+    == ["Winner · 87.5", "Wins even at £50,000,000"]
 }
 
 test "the cards hold still as the warning comes and goes" {

@@ -29,7 +29,8 @@ fn expect_true_price_tags(tab: BrowserTab) {
   for at, stated in winning_prices(tab) {
     match stated[..] {
       "No price wins" => expect brief[at] == stated and not wins_with(tab, at, "1")
-      "Any price" => expect brief[at] == "Wins at any price" and wins_with(tab, at, "50000000")
+      "Any price" =>
+        expect brief[at] == "Wins even at £50,000,000" and wins_with(tab, at, "50000000")
       else => {
         amount = stated.replace("£", "").replace(",", "").to_int() else panic("it's a price")
         expect brief[at] == "Wins up to {stated}"

@@ -1,7 +1,7 @@
 // A note for councillors, to show, print or paste into a report.
 import fields
-import ../rules/bid { Price, Quality, max_price }
-import ../rules/mark_worth { price_with_one_more_mark }
+import ../rules/bid { Price, Quality }
+import ../rules/mark_worth { extra_for_one_mark }
 import ../rules/money { pounds }
 import ../rules/rehearsal { Outcome }
 import ../rules/rulebook
@@ -66,8 +66,11 @@ fn worth(chosen: Scheme, price: Price, quality: Quality) -> Worth {
     }
   }
 
-  highest = price_with_one_more_mark(chosen, price, quality) else panic("it wins at the same price")
-  amount: Text = if highest == max_price { "Any amount" } else { pounds(highest - price) }
+  amount: Text = match extra_for_one_mark(chosen, price, quality) {
+    some(extra) => pounds(extra)
+    none => "Any amount"
+  }
+
   Worth { criterion: quality.criterion, amount }
 }
 
@@ -85,7 +88,7 @@ fn row(id: Int, outcome: Outcome) -> Row {
     place: card.place(outcome),
     price: pounds(outcome.bid.price),
     score: card.score(outcome),
-    winning_price: card.price_tag(outcome).amount,
+    winning_price: card.bare_winning_price(outcome),
   }
 }
 

@@ -54,7 +54,10 @@ test "one more mark wins with the stated extra, and loses with a pound more" (se
       expect model.wins_at(0, 50_000_000)
     } else {
       extra = stated.amount.replace("£", "").replace(",", "").to_int() else panic("it's a sum")
-      expect model.wins_at(0, price + extra) and not model.wins_at(0, price + extra + 1)
+      for amount in [price + extra, price + extra + 1, 50_000_000] {
+        typed = Price.of(amount) else continue
+        expect model.wins_at(0, typed) == (typed <= price + extra)
+      }
     }
   }
 }

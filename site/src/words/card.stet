@@ -50,7 +50,7 @@ pub fn price_tag(outcome: Outcome) -> PriceTag {
     return PriceTag {
       lead: "Still wins at",
       amount: "Any price",
-      note: "Even at {pounds(max_price)}",
+      note: "up to {pounds(max_price)}",
     }
   }
 
@@ -70,13 +70,20 @@ pub fn brief_price_tag(outcome: Outcome) -> Text {
   claim if amount == "No price wins" {
     result == amount
   } else if amount == "Any price" {
-    result == "Wins at any price"
+    result == "Wins even at {pounds(max_price)}"
   } else {
     result == "Wins up to {amount}"
   }
 
   highest = outcome.winning_price else return "No price wins"
-  if highest == max_price { "Wins at any price" } else { "Wins up to {pounds(highest)}" }
+  limit = pounds(highest)
+  if highest == max_price { "Wins even at {limit}" } else { "Wins up to {limit}" }
+}
+
+// For a reader who hasn't seen the page, and so can't know what "Any price" is limited to.
+pub fn bare_winning_price(outcome: Outcome) -> Text {
+  if outcome.winning_price == max_price { return "{pounds(max_price)} or more" }
+  price_tag(outcome).amount
 }
 
 // Whatever a card says of its price comes true, from the bids all the way to the words.

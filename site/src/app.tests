@@ -14,6 +14,15 @@ test "on a phone the page fits, and a scoreboard follows the sliders" {
     == ["Winner · 87.5", "Wins even at £50,000,000"]
 }
 
+test "the scoreboard doesn't hide the price weight from a keyboard" {
+  set_time_limit(120s)
+  tab = open_tab("/")
+  tab.resize(390, 800)
+  tab.focus("Penny Sweep price")
+  while not tab.is_focused("Price weight") { tab.press("shift+tab") }
+  expect not tab.bounding_box("Price weight").overlaps(tab.bounding_box(css(".scoreboard")))
+}
+
 test "the cards hold still as the warning comes and goes" {
   set_time_limit(120s)
   tab = open_tab("/")

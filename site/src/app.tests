@@ -14,13 +14,19 @@ test "on a phone the page fits, and a scoreboard follows the sliders" {
     == ["Winner · 87.5", "Wins even at £50,000,000"]
 }
 
-test "the scoreboard doesn't hide the price weight from a keyboard" {
+test "going back up a narrow page by keyboard, each control is in sight" {
   set_time_limit(120s)
+  (width, height, added) = each((390, 800, 0), (320, 640, 4), (800, 600, 4))
   tab = open_tab("/")
-  tab.resize(390, 800)
+  tab.resize(width, height)
+  for _ in 0..added { tab.click("Add a bidder") }
   tab.focus("Penny Sweep price")
-  while not tab.is_focused("Price weight") { tab.press("shift+tab") }
-  expect not tab.bounding_box("Price weight").overlaps(tab.bounding_box(css(".scoreboard")))
+  while not tab.is_focused("Start over") {
+    tab.press("shift+tab")
+    control = tab.bounding_box(css(":focus"))
+    expect not control.overlaps(tab.bounding_box(css(".scoreboard")))
+    expect 0.0 < control.y + control.height / 2.0 < F64(height)
+  }
 }
 
 test "the cards hold still as the warning comes and goes" {

@@ -12,6 +12,11 @@ main, .controls, .results { display: grid; grid-template-columns: minmax(0, 1fr)
   .title p { font-size: 0.85rem; }
 }
 
+/* Here the scoreboard sticks to the top, so a control that gets the focus has to clear its four rows. */
+@media (width < 52rem) and (height > 36rem) {
+  .controls :global(:is(input, button)) { scroll-margin-top: 24rem; }
+}
+
 @media (min-width: 52rem) {
   main { grid-template-columns: 19rem minmax(0, 1fr); }
   .controls { position: sticky; top: 0.75rem; max-height: calc(100dvh - 1.5rem); overflow-y: auto; }

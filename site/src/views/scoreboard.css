@@ -3,7 +3,7 @@
   top: 0;
   z-index: 2;
   display: grid;
-  grid-template-columns: repeat(auto-fit, minmax(9rem, 1fr));
+  grid-template-columns: repeat(auto-fit, minmax(min(9rem, 45%), 1fr));
   gap: 0.4rem;
   margin: -0.5rem 0;
   padding: 0.5rem 0;

@@ -14,6 +14,15 @@ test "on a phone the page fits, and a scoreboard follows the sliders" {
     == ["Winner · 87.5", "Wins even at £50,000,000"]
 }
 
+test "a long name doesn't push the page off a phone's screen" {
+  set_time_limit(120s)
+  tab = open_tab("/")
+  tab.resize(360, 700)
+  tab.click("See it without them")
+  tab.type("Name of bidder 1", "WOLVERHAMPTONSWEEPERSLTD")
+  expect not tab.overflows_horizontally(css("html"))
+}
+
 test "going back up a narrow page by keyboard, each control is in sight" {
   set_time_limit(120s)
   (width, height, added) = each((390, 800, 0), (320, 640, 4), (800, 600, 4))

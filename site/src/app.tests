@@ -1,4 +1,7 @@
 import test_tabs { css, open_tab }
+import ./reading { open_rehearsal }
+import ./rules/samples
+import ./rules/weights { Weights }
 
 with test_tabs
 
@@ -14,13 +17,23 @@ test "on a phone the page fits, and a scoreboard follows the sliders" {
     == ["Winner · 87.5", "Wins even at £50,000,000"]
 }
 
-test "a long name doesn't push the page off a phone's screen" {
+test "the widest names and sums stay inside their panels" {
   set_time_limit(120s)
-  tab = open_tab("/")
-  tab.resize(360, 700)
-  tab.click("See it without them")
-  tab.type("Name of bidder 1", "WOLVERHAMPTONSWEEPERSLTD")
-  expect not tab.overflows_horizontally(css("html"))
+  var widest = samples.opening
+  widest.scheme.weights = each(samples.scheme.weights, Weights(9, 89, 1, 1))
+  for edit bid in widest.bids {
+    bid.name = "W".repeat(24)
+    bid.price *= 40
+  }
+
+  widest.bids[3].is_sitting_out = true
+  tab = open_rehearsal(widest)
+  for width in [320, 390, 600, 850, 1280] {
+    tab.resize(width, 800)
+    for part in ["html", ".panel", ".bid", ".worth", ".scoreboard li"] {
+      expect not tab.overflows_horizontally(css(part))
+    }
+  }
 }
 
 test "going back up a narrow page by keyboard, each control is in sight" {

@@ -1,19 +1,10 @@
 // Opens the page on rehearsals other than the sample, and holds it to what it says.
-import json
 import random
-import test_tabs { BrowserTab, css, open_blank_tab, open_tab }
-import ./reading { places, scores, winning_prices }
+import test_tabs { BrowserTab, css, open_tab }
+import ./reading { open_rehearsal, places, scores, winning_prices }
 import ./rules/model { Model, draw_contest }
-import ./rules/rehearsal { Rehearsal }
 
 with test_tabs
-
-fn open_rehearsal(rehearsal: Rehearsal) -> BrowserTab {
-  tab = open_blank_tab()
-  tab.store(:local, "rehearsal", json.encode(rehearsal))
-  tab.visit("/")
-  tab
-}
 
 // Types a price into a card, and then takes it back.
 fn wins_with(tab: BrowserTab, at: Int, typed: Str) -> Bool {

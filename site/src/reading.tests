@@ -1,6 +1,15 @@
-// Ways for the page tests to read the cards and the weights.
-import test_tabs { BrowserTab, css }
+// Ways for the page tests to open a rehearsal, and to read its cards and weights.
+import json
+import test_tabs { BrowserTab, css, open_blank_tab }
+import ./rules/rehearsal { Rehearsal }
 import ./rules/weights { Criterion }
+
+pub fn open_rehearsal(rehearsal: Rehearsal) -> BrowserTab {
+  tab = open_blank_tab()
+  tab.store(:local, "rehearsal", json.encode(rehearsal))
+  tab.visit("/")
+  tab
+}
 
 pub fn places(tab: BrowserTab) -> List<Text> { tab.texts(css(".bid .place")) }
 pub fn scores(tab: BrowserTab) -> List<Text> { tab.texts(css(".bid .score strong")) }

@@ -89,7 +89,7 @@ button.small { border: 1.5px solid var(--outline); background: var(--surface); c
 button.small:hover { background: var(--track); }
 
 .legend { display: flex; flex-wrap: wrap; gap: 0.15rem 1.1rem; margin: 0; padding: 0; font-size: 0.85rem; list-style: none; }
-.legend li { margin: 0; }
+.legend li { margin: 0; overflow-wrap: anywhere; }
 
 .swatch {
   display: inline-block;

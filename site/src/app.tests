@@ -30,10 +30,12 @@ test "the widest names and sums stay inside their panels" {
   tab = open_rehearsal(widest)
   for width in [320, 390, 600, 850, 1280] {
     tab.resize(width, 800)
-    for part in ["html", ".panel", ".bid", ".worth", ".scoreboard li"] {
-      expect not tab.overflows_horizontally(css(part))
-    }
+    expect not tab.overflows_horizontally(css("html, .panel, .bid, .worth, .scoreboard li"))
   }
+
+  tab.resize(718, 1000)  // That's a sheet of A4, less its margins.
+  tab.set_printing(true)
+  expect not tab.overflows_horizontally(css("html"))
 }
 
 test "going back up a narrow page by keyboard, each control is in sight" {

@@ -7,7 +7,7 @@ h2 { font-size: 1.1rem; line-height: 1.1; }
 /* There's always room for a warning, so that the cards hold still as one comes and goes. */
 p { min-height: 3lh; font-size: 0.88rem; line-height: 1.4; text-wrap: wrap; }
 .row { --gap: 0.4rem; min-height: 2rem; }
-.row button { height: auto; min-height: 2rem; }
+.row button { max-width: 100%; height: auto; min-height: 2rem; white-space: normal; }
 
 @media (min-width: 79rem) {
   p { min-height: 2lh; }

@@ -27,6 +27,15 @@ test "nothing is drawn where no price would win" {
   expect line(tab, "violet").starts_with("M0,") and line(tab, "yellow").starts_with("M35,")
 }
 
+test "a bid that could win at just one price weight is drawn there" {
+  tab = open_tab("/")
+  tab.type("Cleaning plan weight", "76")
+  tab.click("Lock Cleaning plan")
+
+  // Brook & Sons only has a winning price at 24%, and a path that only moves draws nothing.
+  expect line(tab, "green").contains("L24,97.1")
+}
+
 test "the lines follow the method" {
   tab = open_tab("/")
   tab.click("Fixed budget")

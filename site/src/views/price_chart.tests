@@ -1,12 +1,13 @@
 import test_tabs { BrowserTab, css, open_tab }
-
-with test_tabs
+import ../rules/bid { Price }
+import ../rules/curves { Point }
+import ../rules/samples
 
 fn line(tab: BrowserTab, color: Str) -> Text {
   tab.attribute(css(".plot path.color-{color}"), "d") else ""
 }
 
-test "each line passes through its card's winning price" {
+test "each line passes through its card's winning price" with test_tabs {
   tab = open_tab("/")
   expect tab.texts(css(".level")) == ["£500,000", "£1,000,000", "£1,500,000", "£2,000,000"]
 
@@ -21,13 +22,13 @@ test "each line passes through its card's winning price" {
     and line(tab, "yellow").ends_with("L100,57.00 ")
 }
 
-test "nothing is drawn where no price would win" {
+test "nothing is drawn where no price would win" with test_tabs {
   tab = open_tab("/")
   expect tab.count(css(".plot path")) == 3
   expect line(tab, "violet").starts_with("M0,") and line(tab, "yellow").starts_with("M35,")
 }
 
-test "a bid that could win at just one price weight is drawn there" {
+test "a bid that could win at just one price weight is drawn there" with test_tabs {
   tab = open_tab("/")
   tab.type("Cleaning plan weight", "76")
   tab.click("Lock Cleaning plan")
@@ -36,14 +37,32 @@ test "a bid that could win at just one price weight is drawn there" {
   expect line(tab, "green").contains("L24,97.1")
 }
 
-test "the lines follow the method" {
+test "the lines follow the method" with test_tabs {
   tab = open_tab("/")
   tab.click("Fixed budget")
   expect line(tab, "violet").starts_with("M0,40.00 ") and line(tab, "green").contains("L40,56.00 ")
 }
 
-test "the dashed line follows the price slider" {
+test "the dashed line follows the price slider" with test_tabs {
   tab = open_tab("/")
   tab.type("Price weight", "70")
   expect (tab.attribute(css(".now"), "style") else "").contains("left: 70%")
+}
+
+type Prices = List<Price?> where it.size <= 101
+
+test "a path marks just the weights that have a winning price, and spans no gap" (prices: Prices) {
+  points = List.filled_by(prices.size, percent => Point { percent, winning_price: prices[percent] })
+  steps = path(Curve { position: 0, bid: samples.bids[0], points }, 2_000_000)
+  var is_inked = List.filled(prices.size, false), pen = 0
+  for step in steps.words() {
+    to = step.bytes[1..].cut(',').0.to_int() else panic("it's a percentage")
+    if step.starts_with("L") {
+      for percent in pen..=to { is_inked[percent] = true }
+    }
+
+    pen = to
+  }
+
+  expect is_inked == prices.map(it => it is not none)
 }

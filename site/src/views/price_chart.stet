@@ -59,15 +59,18 @@ pub view PriceChart() {
 // As a percentage of the plot's height.
 fn height(price: Int, top: Int) -> F64 { 100.0 * F64(price) / F64(top) }
 
-// The line breaks off wherever no price would win.
+// The line breaks off wherever no price would win. Each piece begins with a line of no length, so
+// that a lone point shows as a dot.
 fn path(curve: Curve, top: Int) -> Text {
-  var steps = "", command = 'M'
+  var steps = "", is_drawing = false
   for point in curve.points {
     if point.winning_price is some(price) {
-      steps += "{command}{point.percent},{(100.0 - height(price, top)).to_fixed(2)} "
+      spot = "{point.percent},{(100.0 - height(price, top)).to_fixed(2)}"
+      if not is_drawing { steps += "M{spot} " }
+      steps += "L{spot} "
     }
 
-    command = if point.winning_price is none { 'M' } else { 'L' }
+    is_drawing = point.winning_price is not none
   }
 
   steps

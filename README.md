@@ -46,7 +46,7 @@ These hold for every set of weights and bids. A bid is valid if it meets both re
 | The price that a card states, read as a typed price is, puts that bid first. So does every lower price, and no higher one. It says "No price wins" or "Any price" exactly when that's so, and "Winner" and "Still wins" exactly when it's the winner. The scoreboard states the same price. | words/card.stet, rules/winning_price.stet |
 | A price that the page has written reads back as the same price, and so do its bare digits. | rules/money.stet |
 | An also-ran is found exactly when taking it away changes the winner, along with who'd win instead. There's at most one, it has the lowest valid price, and a fixed budget never has one. | rules/spoilers.stet |
-| A stretch on a strip names the bid that wins, or decides who wins, at every price weight that it covers. A point on the chart has that bid's winning price at that weight. | rules/sweep.stet, rules/curves.stet |
+| A stretch on a strip names the bid that wins, or decides who wins, at every price weight that it covers. A point on the chart has that bid's winning price at that weight. Neither is given less than every price weight that the locks allow. | rules/sweep.stet, rules/curves.stet |
 | The worth that the note states for one mark is the most that it would outweigh, however large. It says "Any amount" only if there's no such limit. | words/briefing.stet, rules/mark_worth.stet |
 | Moving a weight, working out the cards' figures and looking for an also-ran always finish, and can't overflow or crash. | rules/weights.stet, rules/rehearsal.stet, rules/spoilers.stet |
 
@@ -54,13 +54,12 @@ These hold for every set of weights and bids. A bid is valid if it meets both re
 
 - **At the screen.** They cover the figures and words that the views are given. Handing them over, and turning a press or a keystroke into the right edit, are only tested.
 - **At changes that replace the whole rehearsal.** Undo, Redo, a reload and another tab each bring their own weights and locks. Those weights add up to 100%, but what becomes of a lock is only tested, and so is session.stet's own bookkeeping.
-- **At what's left out of the strips and the chart.** Empty ones would satisfy their claims. That nothing is missing is only tested.
 - **At Stet's model of a page.** The claims in session.stet and app.stet assume that pages behave as that experimental model says.
 - **At crashes elsewhere.** Beyond the table's last row, a claim may only be about calls that return.
 
 ## What's only tested
 
-- All that the proofs stop short of in the first three points above. locks.tests presses the strips, Undo, Redo and Start over with locks set. contests.tests opens the page on drawn rehearsals, and types each stated price back in.
+- All that the proofs stop short of in the first two points above. locks.tests presses the strips, Undo, Redo and Start over with locks set. contests.tests opens the page on drawn rehearsals, and types each stated price back in.
 - That weights give way in proportion, and come back after a drag to 100%.
 - That a mark's worth is measured from the cheapest valid bid, and the premium over that bid.
 - How scores, places after first and reasons for leaving a bid out are worded, why a card says that no price wins, and the sentences in the findings and the note.

@@ -1,12 +1,18 @@
 // Each bid's winning price, at every price weight.
 import ./bid { Bid, Price }
 import ./scoring { Scheme }
-import ./sweep { at_price_weight, reachable }
+import ./sweep { at_price_weight, is_reachable, reachable }
 import ./weights { Percent }
 import ./winning_price { winning_price }
 
 pub data Point { percent: Percent, winning_price: Price? }
 pub data Curve { key position: Int, bid: Bid, points: List<Point> }
+
+spec fn has_point(curves: [Curve], at: Int, percent: Percent) -> Bool {
+  any curve in curves {
+    curve.position == at and any point in curve.points { point.percent == percent }
+  }
+}
 
 // A bid that no price could ever put first has no curve.
 pub fn price_curves(scheme: Scheme, bids: [Bid]) -> List<Curve> {
@@ -14,6 +20,13 @@ pub fn price_curves(scheme: Scheme, bids: [Bid]) -> List<Curve> {
     bids.get(curve.position) == curve.bid and every point in curve.points {
       point.winning_price
         == winning_price(at_price_weight(scheme, point.percent), bids, curve.position)
+    }
+  }
+
+  claim every at in 0..bids.size {
+    every percent: Percent {
+      could_win = winning_price(at_price_weight(scheme, percent), bids, at) is not none
+      if is_reachable(scheme, percent) and could_win { has_point(result, at, percent) }
     }
   }
 

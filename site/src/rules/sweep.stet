@@ -10,10 +10,19 @@ pub spec fn at_price_weight(scheme: Scheme, percent: Percent) -> Scheme {
   Scheme { ..scheme, weights: scheme.weights.moved(:price, percent) }
 }
 
+// Whether the locks let the price slider come to rest there.
+pub spec fn is_reachable(scheme: Scheme, percent: Percent) -> Bool {
+  scheme.weights.moved(:price, percent).percent(:price) == percent
+}
+
 // The scheme at every price weight that the locks allow, from the lowest up.
 pub fn reachable(scheme: Scheme) -> List<Scheme> {
   claim every moved in result {
     moved == at_price_weight(scheme, moved.weights.percent(:price))
+  }
+
+  claim every percent: Percent {
+    if is_reachable(scheme, percent) { result.has(at_price_weight(scheme, percent)) }
   }
 
   if not scheme.weights.can_move(:price) { return [scheme] }
@@ -27,6 +36,10 @@ pub data Stretch { key from: Percent, to: Percent, bid: Int }
 
 pub fn Stretch.middle(self) -> Percent { (@from + @to) / 2 }
 
+spec fn covers(found: [Stretch], percent: Percent) -> Bool {
+  any stretch in found { stretch.from <= percent <= stretch.to }
+}
+
 pub fn winning_stretches(scheme: Scheme, bids: [Bid]) -> List<Stretch> {
   claim every stretch in result {
     every percent: Percent {
@@ -34,6 +47,11 @@ pub fn winning_stretches(scheme: Scheme, bids: [Bid]) -> List<Stretch> {
         winner(at_price_weight(scheme, percent), bids) == stretch.bid
       }
     }
+  }
+
+  claim every percent: Percent {
+    has_winner = winner(at_price_weight(scheme, percent), bids) is not none
+    if is_reachable(scheme, percent) and has_winner { covers(result, percent) }
   }
 
   stretches(scheme, moved => winner(moved, bids))
@@ -48,12 +66,31 @@ pub fn spoiling_stretches(scheme: Scheme, bids: [Bid]) -> List<Stretch> {
     }
   }
 
+  claim every percent: Percent {
+    is_spoiled = not find_spoilers(at_price_weight(scheme, percent), bids).is_empty()
+    if is_reachable(scheme, percent) and is_spoiled { covers(result, percent) }
+  }
+
   stretches(scheme, moved => find_spoilers(moved, bids).first()?.loser)
 }
 
 fn stretches(scheme: Scheme, pick_bid: fn(Scheme) -> Int?) -> List<Stretch> {
+  claim every stretch in result {
+    every within: Percent {
+      if stretch.from <= within <= stretch.to {
+        pick_bid(at_price_weight(scheme, within)) == stretch.bid
+      }
+    }
+  }
+
+  claim every percent: Percent {
+    is_picked = pick_bid(at_price_weight(scheme, percent)) is not none
+    if is_reachable(scheme, percent) and is_picked { covers(result, percent) }
+  }
+
   var found = List<Stretch>()
-  for moved in reachable(scheme) {
+  schemes = reachable(scheme)
+  for done, moved in schemes {
     // A stretch only grows by the very next weight, so it never covers one that wasn't tried.
     invariant every stretch in found {
       every within: Percent {
@@ -61,6 +98,11 @@ fn stretches(scheme: Scheme, pick_bid: fn(Scheme) -> Int?) -> List<Stretch> {
           pick_bid(at_price_weight(scheme, within)) == stretch.bid
         }
       }
+    }
+
+    invariant every stretch in found { stretch.from <= stretch.to }
+    invariant every earlier in schemes[..done] {
+      if pick_bid(earlier) is not none { covers(found, earlier.weights.percent(:price)) }
     }
 
     bid = pick_bid(moved) else continue

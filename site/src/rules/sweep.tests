@@ -1,4 +1,4 @@
-// The claims say that what the strips and the chart show is right, but not that it's complete.
+// Compares what the strips and the chart are given with the slow model.
 import random
 import ./curves { price_curves }
 import ./model { Model, draw_contest }

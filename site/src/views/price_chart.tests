@@ -37,6 +37,13 @@ test "a bid that could win at just one price weight is drawn there" with test_ta
   expect line(tab, "green").contains("L24,97.1")
 }
 
+test "the legend says when a whole line is above the chart" with test_tabs {
+  tab = open_tab("/")
+  tab.type("Cleaning plan weight", "76")
+  tab.click("Lock Cleaning plan")
+  expect tab.texts(css(".chart li")) == ["Gleam & Co (above the chart)", "Brook & Sons"]
+}
+
 test "the lines follow the method" with test_tabs {
   tab = open_tab("/")
   tab.click("Fixed budget")

@@ -1,6 +1,9 @@
+import random
 import test_tabs { BrowserTab, css, open_tab }
+import ../reading { open_rehearsal }
 import ../rules/bid { Price }
 import ../rules/curves { Point }
+import ../rules/model { draw_contest }
 import ../rules/samples
 
 fn line(tab: BrowserTab, color: Str) -> Text {
@@ -54,6 +57,20 @@ test "the dashed line follows the price slider" with test_tabs {
   tab = open_tab("/")
   tab.type("Price weight", "70")
   expect (tab.attribute(css(".now"), "style") else "").contains("left: 70%")
+}
+
+test "each bidder in the legend can be seen, or is said to be above the chart" with test_tabs {
+  set_time_limit(120s)
+  var rng = random.new(each(0..6))
+  var contest = draw_contest(edit rng)
+  contest.scheme.weights = contest.scheme.weights.moved(:cleaning, 50 + rng.below(51))
+  contest.scheme.weights.toggle_lock(:cleaning)
+  tab = open_rehearsal(contest)
+  for at, entry in tab.texts(css(".chart li")) {
+    steps = tab.attribute(css(".plot path:nth-child({at + 1})"), "d") else panic("it has a path")
+    is_in_sight = steps.words().list().any(it => not it.contains(",-"))
+    expect is_in_sight != entry.ends_with("(above the chart)")
+  }
 }
 
 type Prices = List<Price?> where it.size <= 101

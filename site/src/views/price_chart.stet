@@ -19,7 +19,12 @@ pub view PriceChart() {
     <h3>"The most that each bidder could charge, and still win"</h3>
     <ul class="legend">
       for line in @lines {
-        <li><span class="swatch color-{line.bid.color.name}"></span>{line.bid.title()}</li>
+        is_in_sight = line.points.any(it => it.winning_price is some(price) and price <= @top)
+        <li>
+          <span class="swatch color-{line.bid.color.name}"></span>
+          {line.bid.title()}
+          if not is_in_sight { " (above the chart)" }
+        </li>
       }
     </ul>
     <div

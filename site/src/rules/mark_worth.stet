@@ -48,15 +48,13 @@ pub proof fn a_mark_is_worth_what_it_wins(
   claim wins == is_mark_worth(scheme, quality, plain.price, better.price)
 
   one_mark = scheme.weights.percent(quality.criterion)
-  prove scheme.quality_tenths(better) == scheme.quality_tenths(plain) + one_mark by {
-    cases quality
-  }
+  prove scheme.quality_tenths(better) == scheme.quality_tenths(plain) + one_mark
 
   // The lead is the rulebook's margin, times a denominator.
   (ours, theirs) = (scheme.score(better, plain.price), scheme.score(plain, plain.price))
   lead = ours.numerator * theirs.denominator - theirs.numerator * ours.denominator
   lost = 10 * scheme.weights.percent(:price) * (better.price - plain.price)
   margin = one_mark * ours.denominator - lost
-  prove lead == margin * theirs.denominator by { cases scheme.method }
+  prove lead == margin * theirs.denominator
   prove (lead > 0) == (margin > 0)
 }

@@ -17,7 +17,16 @@ It's written in Stet, whose pages are experimental. It has only been tried in Ch
 - **Watch for the warning** that a losing bidder decides who wins. The page opens on such a case.
 - **Scroll down** for the winners and winning prices at every price weight, and for a note to copy or print for councillors.
 
-Every change can be undone, including Start over. Undo doesn't reach back past a reload, or a change in another tab.
+Every change can be undone, including Start over. An edit that leaves everything as it was isn't a step. Undo doesn't reach back past a reload, or a change in another tab.
+
+## Questions for the owner
+
+- **Should the warning try losers in groups?** It takes them away one at a time, as the brief says. If two losers share the lowest price, they can decide the winner between them, and the page says that no also-ran does.
+- **Should Start over and Remove ask first, or Undo be saved?** A reload, or any edit in another tab, ends Undo, and what they erased is then lost.
+- **Should Undo stop at a lock?** Setting a lock is a step, so one Undo releases it and the next may move that weight.
+- **Should the page say when a saved rehearsal can't be read?** It opens on the sample without a word.
+- **Should the budget always show?** The fixed budget's strip uses it even while its field is hidden, so if every bid is over it, that strip only says that there's no valid bid.
+- **Should a misplaced comma be refused?** Commas are ignored so that a price can be edited in place, which makes "400000,50" £40,000,050.
 
 ## What the brief left open
 
@@ -25,9 +34,8 @@ Every change can be undone, including Start over. Undo doesn't reach back past a
 - **Price** earns its weight × lowest valid price ÷ own price, or its weight × (budget − price) ÷ budget.
 - **Quality** is a cleaning plan, a green fleet and local jobs. Each earns its weight × its mark ÷ 10. Liability insurance and a waste carrier licence are mandatory.
 - **Ties** go to the cheaper bid, and then to the one listed first. Scores are compared as exact fractions, and rounded only to be shown.
-- **Weights** are whole percentages. When one moves, the other unlocked ones give way in proportion, so the last unlocked one can't move.
+- **Weights** are whole percentages. When one moves, the other unlocked ones give way in proportion, so the last unlocked one can't move. They keep the proportions that they had when it first moved, until another weight is moved or a lock is changed.
 - **Start over** brings back the sample, but keeps each lock and its weight. The unlocked weights share the rest in the sample's proportions.
-- **Losing bidders** are taken away one at a time, and not in groups.
 - **Limits.** There are at most eight bids, in whole pounds from £1 to £50,000,000 a year. "Any price" and "No price wins" are about that range. A mark's worth isn't limited to it.
 
 ## What's proved
@@ -46,13 +54,13 @@ These hold for every set of weights and bids. A bid is valid if it meets both re
 | The price that a card states, read as a typed price is, puts that bid first. So does every lower price, and no higher one. It says "No price wins" or "Any price" exactly when that's so, and "Winner" and "Still wins" exactly when it's the winner. The scoreboard states the same price. | words/card.stet, rules/winning_price.stet |
 | A price that the page has written reads back as the same price, and so do its bare digits. | rules/money.stet |
 | An also-ran is found exactly when taking it away changes the winner, along with who'd win instead. There's at most one, it has the lowest valid price, and a fixed budget never has one. | rules/spoilers.stet |
-| A stretch on a strip names the bid that wins, or decides who wins, at every price weight that it covers. A point on the chart has that bid's winning price at that weight. Neither is given less than every price weight that the locks allow. | rules/sweep.stet, rules/curves.stet |
+| A stretch on a strip names the bid that wins, or decides who wins, at every price weight that it covers. A point on the chart has that bid's winning price at that weight. No winner, also-ran or winning price is missed at a price weight that the locks allow. | rules/sweep.stet, rules/curves.stet |
 | The worth that the note states for one mark is the most that it would outweigh, however large. It says "Any amount" only if there's no such limit. | words/briefing.stet, rules/mark_worth.stet |
 | Moving a weight, working out the cards' figures and looking for an also-ran always finish, and can't overflow or crash. | rules/weights.stet, rules/rehearsal.stet, rules/spoilers.stet |
 
 ### Where the proofs stop
 
-- **At the screen.** They cover the figures and words that the views are given. Handing them over, and turning a press or a keystroke into the right edit, are only tested.
+- **At the screen.** They cover the figures and words that the views are given. Handing them over, drawing them, and turning a press or a keystroke into the right edit, are only tested.
 - **At changes that replace the whole rehearsal.** Undo, Redo, a reload and another tab each bring their own weights and locks. Those weights add up to 100%, but what becomes of a lock is only tested, and so is session.stet's own bookkeeping.
 - **At Stet's model of a page.** The claims in session.stet and app.stet assume that pages behave as that experimental model says.
 - **At crashes elsewhere.** Beyond the table's last row, a claim may only be about calls that return.
@@ -62,15 +70,15 @@ These hold for every set of weights and bids. A bid is valid if it meets both re
 - All that the proofs stop short of in the first two points above. locks.tests presses the strips, Undo, Redo and Start over with locks set. contests.tests opens the page on drawn rehearsals, and types each stated price back in.
 - That weights give way in proportion, and come back after a drag to 100%.
 - That a mark's worth is measured from the cheapest valid bid, and the premium over that bid.
-- How scores, places after first and reasons for leaving a bid out are worded, why a card says that no price wins, and the sentences in the findings and the note.
-- Half-typed prices, Undo, saving, two tabs, phones and printing.
+- How scores, places after first and reasons for leaving a bid out are worded, why a card says that no price wins, the note's table, and the sentences in the findings and the note.
+- Half-typed prices, Undo, saving, two tabs, phones, the keyboard's focus and printing. history.tests compares Undo and Redo with a list of what was on the screen.
 
 As a check on the claims themselves, rules/model.tests works out scores, places, winning prices and also-rans a separate slow way, on up to eight bids with any weights, prices and marks.
 
 ## What's checked as it runs
 
 - A typed price is only used if it's a whole number of pounds within the limits.
-- A saved rehearsal is checked as it's loaded. If its weights don't add up to 100%, the page opens on the sample instead.
+- A saved rehearsal is checked as it's loaded. If its weights don't add up to 100%, or it breaks a limit, the page opens on the sample instead.
 
 ## The code
 

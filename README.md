@@ -17,25 +17,19 @@ It's written in Stet, whose pages are experimental. It has only been tried in Ch
 - **Watch for the warning** that a losing bidder decides who wins. The page opens on such a case.
 - **Scroll down** for the winners and winning prices at every price weight, and for a note to copy or print for councillors.
 
-Every change can be undone, including Start over. An edit that leaves everything as it was isn't a step. Undo doesn't reach back past a reload, or a change in another tab.
+Every change can be undone, including Start over. An edit that leaves everything as it was isn't a step.
 
-## Questions for the owner
+## Rules and limits
 
-- **Should the warning try losers in groups?** It takes them away one at a time, as the brief says. If two losers share the lowest price, they can decide the winner between them, and the page says that no also-ran does.
-- **Should Start over and Remove ask first, or Undo be saved?** A reload, or any edit in another tab, ends Undo, and what they erased is then lost.
-- **Should Undo stop at a lock?** Setting a lock is a step, so one Undo releases it and the next may move that weight.
-- **Should the page say when a saved rehearsal can't be read?** It opens on the sample without a word.
-- **Should the budget always show?** The fixed budget's strip uses it even while its field is hidden, so if every bid is over it, that strip only says that there's no valid bid.
-- **Should a misplaced comma be refused?** Commas are ignored so that a price can be edited in place, which makes "400000,50" £40,000,050.
-
-## What the brief left open
-
-- **Is a fixed budget also a ceiling?** Here it is: a bid above it is ruled out, or a polished bid could "win" at a price that the council can't pay. It plays no part when price is scored against the lowest bid.
+- **A fixed budget is also a ceiling.** A bid above it is ruled out, or a polished bid could "win" at a price that the council can't pay. It plays no part when price is scored against the lowest bid.
 - **Price** earns its weight × lowest valid price ÷ own price, or its weight × (budget − price) ÷ budget.
 - **Quality** is a cleaning plan, a green fleet and local jobs. Each earns its weight × its mark ÷ 10. Liability insurance and a waste carrier licence are mandatory.
 - **Ties** go to the cheaper bid, and then to the one listed first. Scores are compared as exact fractions, and rounded only to be shown.
 - **Weights** are whole percentages. When one moves, the other unlocked ones give way in proportion, so the last unlocked one can't move. They keep the proportions that they had when it first moved, until another weight is moved or a lock is changed.
 - **Start over** brings back the sample, but keeps each lock and its weight. The unlocked weights share the rest in the sample's proportions.
+- **Start over and Remove don't ask first, and Undo isn't saved.** A reload, or an edit in another tab, ends Undo, and what they erased is then lost.
+- **Undo doesn't stop at a lock.** Setting one is a step like any other, so one Undo releases it and the next may move that weight.
+- **Commas in a price are ignored wherever they are,** so that it can be edited in place. A comma is never a decimal point: "400000,50" is £40,000,050.
 - **Limits.** There are at most eight bids, in whole pounds from £1 to £50,000,000 a year. "Any price" and "No price wins" are about that range. A mark's worth isn't limited to it.
 
 ## What's proved

@@ -60,3 +60,18 @@ test "a fixed budget clears the warning" {
     "Take away any one losing bidder, and Brook & Sons still wins.",
   ]
 }
+
+test "two also-rans that hide each other are named together" {
+  tab = open_tab("/")
+  tab.click("Dust Devils has Liability insurance")
+  expect places(tab)[1] == "Winner" and scores(tab)[1] == "69.2"
+
+  headline = "Penny Sweep and Dust Devils lose, yet together decide who wins"
+  detail = "Without them, Brook & Sons would win instead of Gleam & Co. "
+    + "That's because every price is scored against the lowest of theirs,"
+  expect also_rans(tab) == [headline, "{detail} £480,000."]
+  expect tab.texts(css(".briefing > p")).last() == "{headline}. {detail} £480,000."
+
+  tab.type("Dust Devils price", "640000")
+  expect also_rans(tab) == [headline, "{detail} £640,000."]
+}

@@ -52,12 +52,12 @@ fn Model.points(self, bid: Bid) -> Fraction? {
 }
 
 // The positions of the allowed bids, from first place to last.
-pub fn Model.order(self, absent: Int = -1) -> List<Int> {
+pub fn Model.order(self, absent: [Int] = []) -> List<Int> {
   var present = copy self
-  if absent >= 0 { _ = present.bids.remove(absent) }
+  for at in reverse absent { _ = present.bids.remove(at) }
   var keys = List<(i128, Int, Int)>()
   for at, bid in @bids {
-    if at != absent and present.points(bid) is some(points) {
+    if not absent.has(at) and present.points(bid) is some(points) {
       keys.push((-points.decimal(), bid.price, at))
     }
   }
@@ -77,11 +77,22 @@ pub fn Model.spoilers(self) -> List<Spoiler> {
   first = @order().first()
   var found = List<Spoiler>()
   for loser in 0..@bids.size {
-    instead = @order(absent: loser).first() else continue
+    instead = @order(absent: [loser]).first() else continue
     if first != loser and first != instead { found.push(Spoiler { loser, instead }) }
   }
 
   found
+}
+
+// Tries taking away every group of losers. Those that change the winner are given smallest first.
+pub fn Model.deciding_groups(self) -> List<List<Int>> {
+  first = @order().first() else return []
+  var groups: List<List<Int>> = [[]]
+  for loser in 0..@bids.size {
+    if loser != first { groups += groups.map(it => it + [loser]) }
+  }
+
+  groups.filter(it => @order(absent: it).first() != first).sorted_by(it => it.size)
 }
 
 fn expect_agreement(rehearsal: Rehearsal) {
@@ -89,6 +100,8 @@ fn expect_agreement(rehearsal: Rehearsal) {
   order = model.order()
   expect winner(rehearsal.scheme, rehearsal.bids) == order.first()
   expect find_spoilers(rehearsal.scheme, rehearsal.bids) == model.spoilers()
+  expect find_spoilers(rehearsal.scheme, rehearsal.bids).is_empty()
+    == model.deciding_groups().is_empty()
 
   cards = rehearsal.outcomes()
   expect cards.map(it => it.bid) == model.bids
@@ -176,7 +189,7 @@ test "they agree on contests that an also-ran decides" {
   var rng = random.new(1)
   spoiled = List
     .filled_by(2000, _ => draw_contest(edit rng))
-    .filter(it => not Model(it).spoilers().is_empty())
+    .filter(it => not Model(it).deciding_groups().is_empty())
   expect spoiled.size >= 20
   for rehearsal in spoiled { expect_agreement(rehearsal) }
 }

@@ -48,6 +48,24 @@ pub fn find_spoilers(scheme: Scheme, bids: [Bid]) -> List<Spoiler> {
   found
 }
 
+// The same bids, with those at the group's positions sitting out.
+pub fn sat_out(bids: [Bid], group: [Int]) -> List<Bid> {
+  List.filled_by(bids.size, at => {
+    Bid { ..bids[at], is_sitting_out: bids[at].is_sitting_out or group.has(at) }
+  })
+}
+
+// Whether these bids all lose, and yet taking them away would change the winner.
+pub spec fn decides(scheme: Scheme, bids: [Bid], group: [Int]) -> Bool {
+  winner(scheme, bids) is some(first)
+    and not group.has(first)
+    and winner(scheme, sat_out(bids, group)) != first
+}
+
+pub proof fn an_all_clear_is_true(scheme: Scheme, bids: [Bid], group: [Int]) {
+  claim if find_spoilers(scheme, bids).is_empty() { not decides(scheme, bids, group) }
+}
+
 // The warning blames the spoiler for setting the lowest price, and offers a fixed budget as the
 // cure. Both are always right.
 pub proof fn a_spoiler_sets_the_lowest_price(scheme: Scheme, bids: [Bid], spoiler: Spoiler) {

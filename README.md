@@ -14,7 +14,7 @@ It's written in Stet, whose pages are experimental. It has only been tried in Ch
 - **Move the weights,** and lock any that are settled. Each card shows its score, and the highest price at which it would win if the other bids stayed as they are.
 - **Change a card's** name, price, marks or mandatory requirements. Add bidders, remove them, or have one sit out.
 - **Score price** against the lowest bid or a fixed budget.
-- **Watch for the warning** that a losing bidder decides who wins. The page opens on such a case.
+- **Watch for the warning** that a losing bidder, or a group of them, decides who wins. The page opens on such a case.
 - **Scroll down** for the winners and winning prices at every price weight, and for a note to copy or print for councillors.
 
 Every change can be undone, including Start over. An edit that leaves everything as it was isn't a step.
@@ -25,6 +25,7 @@ Every change can be undone, including Start over. An edit that leaves everything
 - **Price** earns its weight × lowest valid price ÷ own price, or its weight × (budget − price) ÷ budget.
 - **Quality** is a cleaning plan, a green fleet and local jobs. Each earns its weight × its mark ÷ 10. Liability insurance and a waste carrier licence are mandatory.
 - **Ties** go to the cheaper bid, and then to the one listed first. Scores are compared as exact fractions, and rounded only to be shown.
+- **The warning** shows whenever taking away any group of losing bids would change the winner. It names the smallest such group, in the cards' order, and who would win without just those. The note, the scoreboard and the strips' hatching follow it. "See it without them" has the whole group sit out, as one step.
 - **Weights** are whole percentages. When one moves, the other unlocked ones give way in proportion, so the last unlocked one can't move. They keep the proportions that they had when it first moved, until another weight is moved or a lock is changed.
 - **Start over** brings back the sample, but keeps each lock and its weight. The unlocked weights share the rest in the sample's proportions.
 - **Start over and Remove don't ask first, and Undo isn't saved.** A reload, or an edit in another tab, ends Undo, and what they erased is then lost.
@@ -47,10 +48,11 @@ These hold for every set of weights and bids. A bid is valid if it meets both re
 | A bid that fails a mandatory requirement has no score, place or winning price. Every other card's figures, and the bids that the warning names, are just what they'd be had it never been sent. | rules/rehearsal.stet, rules/spoilers.stet |
 | The price that a card states, read as a typed price is, puts that bid first. So does every lower price, and no higher one. It says "No price wins" or "Any price" exactly when that's so, and "Winner" and "Still wins" exactly when it's the winner. The scoreboard states the same price. | words/card.stet, rules/winning_price.stet |
 | A price that the page has written reads back as the same price, and so do its bare digits. | rules/money.stet |
-| An also-ran is found exactly when taking it away changes the winner, along with who'd win instead. There's at most one, it has the lowest valid price, and a fixed budget never has one. | rules/spoilers.stet |
-| A stretch on a strip names the bid that wins, or decides who wins, at every price weight that it covers. A point on the chart has that bid's winning price at that weight. No winner, also-ran or winning price is missed at a price weight that the locks allow. | rules/sweep.stet, rules/curves.stet |
+| The all-clear is given only when no group of losing bids, taken away, would change the winner. | words/verdict.stet, rules/spoilers.stet |
+| The group that's found is of valid losing bids, in the cards' order. Without them, the bid that's said to win does, whether they sit out or were never sent. Every group that changes the winner includes them all, so none is smaller. One of them has the lowest valid price, and a fixed budget never has such a group. | rules/spoilers.stet |
+| A stretch on a strip names the bid that wins, or one of the group that decides who wins, at every price weight that it covers. A point on the chart has that bid's winning price at that weight. No winner, deciding group or winning price is missed at a price weight that the locks allow. | rules/sweep.stet, rules/curves.stet |
 | The worth that the note states for one mark is the most that it would outweigh, however large. It says "Any amount" only if there's no such limit. | words/briefing.stet, rules/mark_worth.stet |
-| Moving a weight, working out the cards' figures and looking for an also-ran always finish, and can't overflow or crash. | rules/weights.stet, rules/rehearsal.stet, rules/spoilers.stet |
+| Moving a weight, working out the cards' figures and looking for also-rans always finish, and can't overflow or crash. | rules/weights.stet, rules/rehearsal.stet, rules/spoilers.stet |
 
 ### Where the proofs stop
 
@@ -67,7 +69,7 @@ These hold for every set of weights and bids. A bid is valid if it meets both re
 - How scores, places after first and reasons for leaving a bid out are worded, why a card says that no price wins, the note's table, and the sentences in the findings and the note.
 - Half-typed prices, Undo, saving, two tabs, phones, the keyboard's focus and printing. history.tests compares Undo and Redo with a list of what was on the screen.
 
-As a check on the claims themselves, rules/model.tests works out scores, places, winning prices and also-rans a separate slow way, on up to eight bids with any weights, prices and marks.
+As a check on the claims themselves, rules/model.tests works out scores, places, winning prices and also-rans a separate slow way, on up to eight bids with any weights, prices and marks. It tries taking away every group of losers.
 
 ## What's checked as it runs
 

@@ -17,6 +17,14 @@ test "on a phone the page fits, and a scoreboard follows the sliders" {
     == ["Winner · 87.5", "Wins even at £50,000,000"]
 }
 
+test "the scoreboard marks each bid in a group that decides who wins" {
+  tab = open_tab("/")
+  tab.resize(390, 800)
+  tab.click("Dust Devils has Liability insurance")
+  colors = ["yellow", "violet", "green", "coral"]
+  expect colors.map(it => tab.count(css(".scoreboard .color-{it} [role=img]"))) == [1, 0, 0, 1]
+}
+
 test "the widest names and sums stay inside their panels" {
   set_time_limit(120s)
   var widest = samples.opening
@@ -60,6 +68,22 @@ test "the cards hold still as the warning comes and goes" {
   before = tab.bounding_box("Brook & Sons price")
   tab.type("Price weight", "50")
   expect tab.bounding_box("Brook & Sons price") == before
+}
+
+test "they hold still for a group's longer warning too" {
+  set_time_limit(120s)
+  tab = open_tab("/")
+  for _ in 0..4 { tab.click("Add a bidder") }
+  tab.click("Dust Devils has Liability insurance")
+  for width in [1100, 1280, 1440] {
+    tab.resize(width, 900)
+    tab.type("Price weight", "40")
+    expect tab.is_visible("See it without them")
+    before = tab.bounding_box(css(".findings")).height
+    tab.type("Price weight", "10")
+    expect tab.is_visible("No also-ran decides who wins")
+    expect tab.bounding_box(css(".findings")).height == before
+  }
 }
 
 test "random clicking and typing never breaks the page" {

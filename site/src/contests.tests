@@ -58,20 +58,29 @@ test "stated prices stay true once the weights, the bids and the method have bee
   expect_true_price_tags(tab)
 }
 
-test "in a drawn contest, the warning names the model's also-ran, and comes true" {
-  var rng = random.new(each(0..3))
+test "in a drawn contest, the warning names the model's also-rans, and comes true" {
+  set_time_limit(240s)
+  (seed, size) = each((0, 1), (1, 1), (2, 1), (3, 2), (4, 3))
+  var rng = random.new(seed)
   var rehearsal = draw_contest(edit rng)
-  while Model(rehearsal).spoilers().is_empty() { rehearsal = draw_contest(edit rng) }
+  while Model(rehearsal).spoiler()?.losers.size != size { rehearsal = draw_contest(edit rng) }
   model = Model(rehearsal)
-  (first, spoiler) = (model.order()[0], model.spoilers()[0])
+  spoiler = model.spoiler() else panic("it was drawn to have one")
+
+  price = spoiler.losers.map(at => rehearsal.bids[at].price).sorted()[0].with_commas()
+  because = "Firm {spoiler.instead + 1} would win instead of Firm {model.order()[0] + 1}. "
+    + "That's because every price is scored against"
+  without_it = "Without it, {because} its £{price}."
+  without_them = "Without them, {because} the lowest of theirs, £{price}."
+  warning: List<Text> = match spoiler.losers.map(at => "Firm {at + 1}") {
+    [a] => ["{a} loses, yet decides who wins", without_it]
+    [a, b] => ["{a} and {b} lose, yet together decide who wins", without_them]
+    [a, b, c] => ["{a}, {b} and {c} lose, yet together decide who wins", without_them]
+    else => panic("no larger group is drawn")
+  }
 
   tab = open_rehearsal(rehearsal)
-  price = rehearsal.bids[spoiler.loser].price.with_commas()
-  expect tab.texts(css(".also-rans h2, .also-rans p")) == [
-    "Firm {spoiler.loser + 1} loses, yet decides who wins",
-    "Without it, Firm {spoiler.instead + 1} would win instead of Firm {first + 1}. "
-      + "That's because every price is scored against its £{price}.",
-  ]
+  expect tab.texts(css(".also-rans h2, .also-rans p")) == warning
   tab.click("See it without them")
   expect places(tab)[spoiler.instead] == "Winner"
 }

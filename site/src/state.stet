@@ -3,16 +3,14 @@ import ./rules/bid { Mark, Price, Quality, Requirement }
 import ./rules/rehearsal { Rehearsal }
 import ./rules/samples
 import ./rules/scoring { Method }
-import ./rules/spoilers { find_spoilers }
+import ./rules/spoilers { find_spoiler, sat_out }
 import ./rules/weights { Criterion, Percent }
 import ./session { adjust, change }
 
 pub live current = session.current
 pub live outcomes = @current.outcomes()
 pub live newcomer = samples.newcomer(@current.bids)
-
-// There's never more than one, as spoilers.stet proves.
-pub live spoiler = find_spoilers(@current.scheme, @current.bids).first()
+pub live spoiler = find_spoiler(@current.scheme, @current.bids)
 
 pub fn move_weight(criterion: Criterion, percent: Percent) {
   adjust(it => it.scheme.weights = it.scheme.weights.moved(criterion, percent))
@@ -49,6 +47,8 @@ pub fn set_requirement(at: Int, requirement: Requirement, is_met: Bool) {
 pub fn set_sitting_out(at: Int, is_sitting_out: Bool) {
   change(it => it.bids[at].is_sitting_out = is_sitting_out)
 }
+
+pub fn sit_out(group: [Int]) { change(it => it.bids = sat_out(it.bids, group)) }
 
 pub fn add_bid() {
   bid = @newcomer else return

@@ -4,7 +4,7 @@ import ./bid { Bid, Price }
 import ./ranking { winner }
 import ./rehearsal { Rehearsal }
 import ./scoring { Method, Scheme }
-import ./spoilers { Spoiler, find_spoilers }
+import ./spoilers { Spoiler, find_spoiler }
 import ./weights { Criterion, Weights }
 
 type Fraction { top: i128, bottom: i128 }
@@ -73,35 +73,27 @@ pub fn Model.wins_at(self, at: Int, price: Price) -> Bool {
 
 pub fn Model.shown_tenths(self, at: Int) -> Int? { @points(@bids[at])?.tenths() }
 
-pub fn Model.spoilers(self) -> List<Spoiler> {
-  first = @order().first()
-  var found = List<Spoiler>()
-  for loser in 0..@bids.size {
-    instead = @order(absent: [loser]).first() else continue
-    if first != loser and first != instead { found.push(Spoiler { loser, instead }) }
-  }
-
-  found
-}
-
-// Tries taking away every group of losers. Those that change the winner are given smallest first.
-pub fn Model.deciding_groups(self) -> List<List<Int>> {
-  first = @order().first() else return []
+// Tries taking away every group of losers, from the smallest up.
+pub fn Model.spoiler(self) -> Spoiler? {
+  first = try @order().first()
   var groups: List<List<Int>> = [[]]
   for loser in 0..@bids.size {
     if loser != first { groups += groups.map(it => it + [loser]) }
   }
 
-  groups.filter(it => @order(absent: it).first() != first).sorted_by(it => it.size)
+  for losers in groups.sorted_by(it => it.size) {
+    instead = @order(absent: losers)[0]
+    if instead != first { return Spoiler { losers, instead } }
+  }
+
+  none
 }
 
 fn expect_agreement(rehearsal: Rehearsal) {
   model = Model(rehearsal)
   order = model.order()
   expect winner(rehearsal.scheme, rehearsal.bids) == order.first()
-  expect find_spoilers(rehearsal.scheme, rehearsal.bids) == model.spoilers()
-  expect find_spoilers(rehearsal.scheme, rehearsal.bids).is_empty()
-    == model.deciding_groups().is_empty()
+  expect find_spoiler(rehearsal.scheme, rehearsal.bids) == model.spoiler()
 
   cards = rehearsal.outcomes()
   expect cards.map(it => it.bid) == model.bids
@@ -185,11 +177,11 @@ test "they agree on close contests, at any weights and prices" (seed: u32) {
   expect_agreement(draw_contest(edit rng))
 }
 
-test "they agree on contests that an also-ran decides" {
+test "they agree on contests that also-rans decide" {
   var rng = random.new(1)
-  spoiled = List
-    .filled_by(2000, _ => draw_contest(edit rng))
-    .filter(it => not Model(it).deciding_groups().is_empty())
-  expect spoiled.size >= 20
+  spoiled =
+    List.filled_by(2000, _ => draw_contest(edit rng)).filter(it => Model(it).spoiler() is not none)
+  sizes = spoiled.map(it => Model(it).spoiler()?.losers.size)
+  expect sizes.count(it => it == 1) >= 20 and sizes.has(2) and sizes.has(3)
   for rehearsal in spoiled { expect_agreement(rehearsal) }
 }

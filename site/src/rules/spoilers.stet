@@ -1,55 +1,21 @@
-// Losing bids whose mere presence decides who wins.
-import ./bid { Bid }
+// Losing bids whose mere presence decides who wins. A group is a list of their positions.
+import ./bid { Bid, Price }
 import ./ranking { is_first, position_before_removal, winner }
 import ./rulebook
 import ./scoring { Scheme }
 
 part proofs/spoilers
 
-// If the losing bid at `loser` hadn't been sent, the one at `instead` would have won.
-pub data Spoiler { loser: Int, instead: Int }
+// If the bids at `losers` hadn't been sent, the one at `instead` would have won.
+pub data Spoiler { losers: List<Int>, instead: Int }
 
-pub fn winner_without(scheme: Scheme, bids: [Bid], removed: Int) -> Int? {
-  require 0 <= removed < bids.size
-  claim result == position_before_removal(winner(scheme, bids.without(removed)), removed)
-
-  var rest: List<Bid> = bids
-  _ = rest.remove(removed)
-  at = try winner(scheme, rest)
-  if at < removed { at } else { at + 1 }
-}
-
-pub spec fn is_spoiler(scheme: Scheme, bids: [Bid], spoiler: Spoiler) -> Bool {
-  first = winner(scheme, bids)
-  0 <= spoiler.loser < bids.size
-    and first != spoiler.loser
-    and first != spoiler.instead
-    and winner_without(scheme, bids, spoiler.loser) == spoiler.instead
-}
-
-pub fn find_spoilers(scheme: Scheme, bids: [Bid]) -> List<Spoiler> {
-  claim never panics
-  claim terminates
-  claim every spoiler: Spoiler { result.has(spoiler) == is_spoiler(scheme, bids, spoiler) }
-
-  first = winner(scheme, bids)
-  var found = List<Spoiler>()
-  for loser in 0..bids.size {
-    invariant every spoiler in found { is_spoiler(scheme, bids, spoiler) }
-    invariant every spoiler: Spoiler {
-      if spoiler.loser < loser and is_spoiler(scheme, bids, spoiler) { found.has(spoiler) }
-    }
-
-    if first == loser { continue }
-    instead = winner_without(scheme, bids, loser) else continue
-    if first != instead { found.push(Spoiler { loser, instead }) }
+// The same bids, with the group sitting out.
+pub fn sat_out(bids: [Bid], group: [Int]) -> List<Bid> {
+  claim result.size == bids.size
+  claim every at in 0..bids.size {
+    result[at] == if group.has(at) { Bid { ..bids[at], is_sitting_out: true } } else { bids[at] }
   }
 
-  found
-}
-
-// The same bids, with those at the group's positions sitting out.
-pub fn sat_out(bids: [Bid], group: [Int]) -> List<Bid> {
   List.filled_by(bids.size, at => {
     Bid { ..bids[at], is_sitting_out: bids[at].is_sitting_out or group.has(at) }
   })
@@ -62,34 +28,123 @@ pub spec fn decides(scheme: Scheme, bids: [Bid], group: [Int]) -> Bool {
     and winner(scheme, sat_out(bids, group)) != first
 }
 
-pub proof fn an_all_clear_is_true(scheme: Scheme, bids: [Bid], group: [Int]) {
-  claim if find_spoilers(scheme, bids).is_empty() { not decides(scheme, bids, group) }
-}
-
-// The warning blames the spoiler for setting the lowest price, and offers a fixed budget as the
-// cure. Both are always right.
-pub proof fn a_spoiler_sets_the_lowest_price(scheme: Scheme, bids: [Bid], spoiler: Spoiler) {
-  require is_spoiler(scheme, bids, spoiler)
-  claim scheme.method == :lowest_bid
-  claim scheme.admits(bids[spoiler.loser])
-  claim bids[spoiler.loser].price == scheme.lowest_price(bids)
-  claim scheme.lowest_price(bids.without(spoiler.loser)) != scheme.lowest_price(bids)
-
-  rest = bids.without(spoiler.loser)
-  first = winner(scheme, bids) else return
-  if scheme.method == :fixed_budget or scheme.lowest_price(rest) == scheme.lowest_price(bids) {
-    prove is_first(scheme, bids, first)
-    prove is_first(scheme, rest, if first < spoiler.loser { first } else { first - 1 })
+spec fn is_in_order(group: [Int]) -> Bool {
+  every later in 0..group.size {
+    every earlier in 0..later { group[earlier] < group[later] }
   }
 }
 
-// So one warning is always enough.
-pub proof fn there_is_at_most_one_spoiler(scheme: Scheme, bids: [Bid], a: Spoiler, b: Spoiler) {
-  require is_spoiler(scheme, bids, a) and is_spoiler(scheme, bids, b)
-  claim a == b
+// Losers only matter by setting the lowest price. So there's no need to try every group, since the
+// smallest one that decides is always all the valid bids below some price.
+pub fn find_spoiler(scheme: Scheme, bids: [Bid]) -> Spoiler? {
+  claim never panics
+  claim terminates
+  claim if result is some(found) {
+    decides(scheme, bids, found.losers)
+      and winner(scheme, sat_out(bids, found.losers)) == found.instead
+      and not found.losers.is_empty()
+      and is_in_order(found.losers)
+      and every at in found.losers { 0 <= at < bids.size and rulebook.is_valid(scheme, bids[at]) }
+  }
 
-  a_spoiler_sets_the_lowest_price(scheme, bids, a)
-  a_spoiler_sets_the_lowest_price(scheme, bids, b)
+  losers = cheaper_than(scheme, bids, try tipping_price(scheme, bids))
+  instead = winner(scheme, sat_out(bids, losers)) else panic("the winner is still there")
+  Spoiler { losers, instead }
+}
+
+fn cheaper_than(scheme: Scheme, bids: [Bid], price: Price) -> List<Int> {
+  claim is_in_order(result)
+  claim every at: Int {
+    result.has(at) == (0 <= at < bids.size and scheme.admits(bids[at]) and bids[at].price < price)
+  }
+
+  var group = List<Int>()
+  for at, bid in bids {
+    if bid.price < price and scheme.admits(bid) { group.push(at) }
+  }
+
+  group
+}
+
+spec fn tips_at(scheme: Scheme, bids: [Bid], price: Price) -> Bool {
+  is_offered = any bid in bids { scheme.admits(bid) and bid.price == price }
+  is_offered and decides(scheme, bids, cheaper_than(scheme, bids, price))
+}
+
+// How far the lowest price has to rise, as the cheapest losers go, before the winner changes.
+fn tipping_price(scheme: Scheme, bids: [Bid]) -> Price? {
+  claim if result is some(price) { tips_at(scheme, bids, price) }
+  claim every price: Price {
+    if tips_at(scheme, bids, price) { result is some(least) and least <= price }
+  }
+
+  first = try winner(scheme, bids)
+  tipping = bids.filter(it => {
+    scheme.admits(it)
+      and it.price <= bids[first].price
+      and winner(scheme, sat_out(bids, cheaper_than(scheme, bids, it.price))) != first
+  })
+
+  tipping.map(it => it.price).min()
+}
+
+// There's an all-clear only if no group decides. Any that does includes the one that's found, so
+// no other is as small.
+pub proof fn the_smallest_group_is_found(scheme: Scheme, bids: [Bid], group: [Int]) {
+  require decides(scheme, bids, group)
+  claim find_spoiler(scheme, bids) is some(found)
+    and found.losers.size <= group.size
+    and every at in found.losers { group.has(at) }
+
+  its_cheapest_bids_decide_too(scheme, bids, group)
+  found = find_spoiler(scheme, bids) else return
+  pigeonhole(found.losers, at => at, group)
+}
+
+// The warning blames the group for setting the lowest price, and offers a fixed budget as the
+// cure. Both are always right.
+pub proof fn a_spoiler_sets_the_lowest_price(scheme: Scheme, bids: [Bid], group: [Int]) {
+  require decides(scheme, bids, group)
+  claim scheme.method == :lowest_bid
+  claim scheme.lowest_price(sat_out(bids, group)) != scheme.lowest_price(bids)
+  claim any at in 0..bids.size {
+    group.has(at) and scheme.admits(bids[at]) and bids[at].price == scheme.lowest_price(bids)
+  }
+
+  first = winner(scheme, bids) else return
+  fewer_rivals_keep_it_first(scheme, bids, sat_out(bids, group), first)
+}
+
+// Having a group sit out is the same as its bids never being sent. `kept` lists the others.
+pub proof fn sitting_out_is_like_never_bidding(
+  scheme: Scheme,
+  bids: [Bid],
+  group: [Int],
+  kept: [Int],
+  rest: [Bid],
+) {
+  require every at: Int { kept.has(at) == (0 <= at < bids.size and not group.has(at)) }
+  require is_in_order(kept) and rest.size == kept.size
+  require every at in 0..rest.size { bids.get(kept[at]) == rest[at] }
+  claim winner(scheme, sat_out(bids, group)) == winner(scheme, rest).map(at => kept[at])
+
+  seated = sat_out(bids, group)
+  prove scheme.lowest_price(rest) == scheme.lowest_price(seated)
+  first = winner(scheme, rest) else return
+  prove is_first(scheme, rest, first)
+  prove seated[kept[first]] == rest[first]
+  prove every other in 0..bids.size {
+    if other != kept[first] and scheme.admits(seated[other]) {
+      ranking.outranks(scheme, seated, kept[first], other)
+    }
+  } by {
+    if kept.find(other) is some(at) and at != first {
+      prove seated[other] == rest[at] and (first < at) == (kept[first] < other)
+      prove ranking.outranks(scheme, rest, first, at)
+    }
+  }
+
+  prove is_first(scheme, seated, kept[first])
 }
 
 // A bid that fails a requirement neither causes a warning, nor hides one, nor is named in one.
@@ -102,26 +157,22 @@ pub proof fn a_failed_bid_changes_no_warning(
   require 0 <= failed < bids.size and not rulebook.is_compliant(bids[failed])
   require rest == bids.without(failed)
 
-  spec shown = find_spoilers(scheme, bids).first()
-  spec otherwise = find_spoilers(scheme, rest).first()
-  claim shown?.loser == position_before_removal(otherwise?.loser, failed)
+  spec shown = find_spoiler(scheme, bids)
+  spec otherwise = find_spoiler(scheme, rest)
   claim shown?.instead == position_before_removal(otherwise?.instead, failed)
-
-  ranking.an_excluded_bid_changes_nothing(scheme, bids, failed, rest)
-  if otherwise is some(spoiler) {
-    either_may_be_taken_away_first(scheme, bids, failed, rest, spoiler.loser)
-    same = Spoiler {
-      loser: if spoiler.loser < failed { spoiler.loser } else { spoiler.loser + 1 },
-      instead: if spoiler.instead < failed { spoiler.instead } else { spoiler.instead + 1 },
+  claim if shown is some(named) and otherwise is some(same) {
+    not named.losers.has(failed) and every at in 0..rest.size {
+      same.losers.has(at) == named.losers.has(if at < failed { at } else { at + 1 })
     }
-
-    prove is_spoiler(scheme, bids, same)
-    if shown is some(found) { there_is_at_most_one_spoiler(scheme, bids, found, same) }
-  } else if shown is some(spoiler) {
-    a_spoiler_sets_the_lowest_price(scheme, bids, spoiler)
-    loser = if spoiler.loser < failed { spoiler.loser } else { spoiler.loser - 1 }
-    either_may_be_taken_away_first(scheme, bids, failed, rest, loser)
-    instead = winner_without(scheme, rest, loser) else return
-    prove find_spoilers(scheme, rest).has(Spoiler { loser, instead })
   }
+
+  if tipping_price(scheme, bids) is some(price) {
+    an_excluded_bid_tips_nothing(scheme, bids, failed, rest, price)
+  }
+
+  if tipping_price(scheme, rest) is some(price) {
+    an_excluded_bid_tips_nothing(scheme, bids, failed, rest, price)
+  }
+
+  prove tipping_price(scheme, bids) == tipping_price(scheme, rest)
 }

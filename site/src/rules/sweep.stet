@@ -2,7 +2,7 @@
 import ./bid { Bid }
 import ./ranking { winner }
 import ./scoring { Scheme }
-import ./spoilers { find_spoilers }
+import ./spoilers { find_spoiler }
 import ./weights { Percent }
 
 // The scheme that the buyer would get by moving the price slider, or pressing a strip.
@@ -57,21 +57,28 @@ pub fn winning_stretches(scheme: Scheme, bids: [Bid]) -> List<Stretch> {
   stretches(scheme, moved => winner(moved, bids))
 }
 
+// The group that decides may change from one weight to the next, but its cheapest bid never does.
+fn cheapest_spoiler(scheme: Scheme, bids: [Bid]) -> Int? {
+  found = try find_spoiler(scheme, bids)
+  found.losers.min_by(at => bids[at].price)
+}
+
 pub fn spoiling_stretches(scheme: Scheme, bids: [Bid]) -> List<Stretch> {
   claim every stretch in result {
     every percent: Percent {
       if stretch.from <= percent <= stretch.to {
-        find_spoilers(at_price_weight(scheme, percent), bids).first()?.loser == stretch.bid
+        find_spoiler(at_price_weight(scheme, percent), bids) is some(found)
+          and found.losers.has(stretch.bid)
       }
     }
   }
 
   claim every percent: Percent {
-    is_spoiled = not find_spoilers(at_price_weight(scheme, percent), bids).is_empty()
+    is_spoiled = find_spoiler(at_price_weight(scheme, percent), bids) is not none
     if is_reachable(scheme, percent) and is_spoiled { covers(result, percent) }
   }
 
-  stretches(scheme, moved => find_spoilers(moved, bids).first()?.loser)
+  stretches(scheme, moved => cheapest_spoiler(moved, bids))
 }
 
 fn stretches(scheme: Scheme, pick_bid: fn(Scheme) -> Int?) -> List<Stretch> {

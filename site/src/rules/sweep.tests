@@ -23,7 +23,8 @@ test "the strips leave out no winner and no also-ran" (seed: u32, weights: Weigh
     moved = Scheme { ..scheme, weights: weights.moved(:price, percent) }
     model = Model(Rehearsal { ..contest, scheme: moved })
     if model.order().first() is some(at) { winners.push((percent, at)) }
-    for spoiler in model.spoilers() { also_rans.push((percent, spoiler.loser)) }
+    spoiler = model.spoiler() else continue
+    also_rans.push((percent, spoiler.losers.sorted_by(at => contest.bids[at].price)[0]))
   }
 
   expect cells(winning_stretches(scheme, contest.bids)) == winners

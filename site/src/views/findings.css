@@ -5,11 +5,13 @@ header { display: flex; align-items: center; gap: 0.6rem; }
 h2 { font-size: 1.1rem; line-height: 1.1; }
 
 /* There's always room for a warning, so that the cards hold still as one comes and goes. */
+.also-rans { min-height: 11.75rem; }
 p { min-height: 3lh; font-size: 0.88rem; line-height: 1.4; text-wrap: wrap; }
 .row { --gap: 0.4rem; min-height: 2rem; }
 .row button { max-width: 100%; height: auto; min-height: 2rem; white-space: normal; }
 
 @media (min-width: 79rem) {
+  .also-rans { min-height: 10.75rem; }
   p { min-height: 2lh; }
   .result h2 { font-size: 1.2rem; }
   .result p { font-size: 1rem; }

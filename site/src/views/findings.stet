@@ -28,7 +28,7 @@ view AlsoRans() {
     </Words>
     <div class="row">
       if state.spoiler is some(spoiler) {
-        <button class="small" on.click={state.set_sitting_out(spoiler.loser, true)}>
+        <button class="small" on.click={state.sit_out(spoiler.losers)}>
           "See it without them"
         </button>
         <button class="small" on.click={state.set_method(:fixed_budget)}>

@@ -57,7 +57,7 @@ test "a fixed budget clears the warning" {
   tab.click("Try a fixed budget")
   expect also_rans(tab) == [
     "No also-ran decides who wins",
-    "Take away any one losing bidder, and Brook & Sons still wins.",
+    "Take away any of the losing bidders, and Brook & Sons still wins.",
   ]
 }
 
@@ -74,4 +74,35 @@ test "two also-rans that hide each other are named together" {
 
   tab.type("Dust Devils price", "640000")
   expect also_rans(tab) == [headline, "{detail} £640,000."]
+}
+
+test "a group sits out as one step, and a fixed budget clears its warning too" {
+  all_clear = "Take away any of the losing bidders, and Brook & Sons still wins."
+  tab = open_tab("/")
+  tab.click("Dust Devils has Liability insurance")
+  before = (places(tab), also_rans(tab))
+
+  tab.click("See it without them")
+  expect places(tab) == ["Sitting out", "2nd", "Winner", "Sitting out"]
+  expect result(tab)[1].ends_with("It beats Gleam & Co by 83.5 points to 82.4.")
+  expect also_rans(tab)[1] == all_clear
+  tab.click("Undo")
+  expect (places(tab), also_rans(tab)) == before
+
+  tab.click("Try a fixed budget")
+  expect result(tab)[1].ends_with("It beats Gleam & Co by 54.8 points to 54.2.")
+  expect also_rans(tab)[1] == all_clear
+}
+
+test "the warning names the smallest group, and never a bid that's ruled out" {
+  set_time_limit(120s)
+  tab = open_tab("/")
+  for _ in 0..4 { tab.click("Add a bidder") }
+  expect also_rans(tab)[0] == "Penny Sweep and Rock Bottom lose, yet together decide who wins"
+  expect also_rans(tab)[1].starts_with("Without them, Brook & Sons would win")
+
+  tab.click("Dust Devils has Liability insurance")
+  expect also_rans(tab)[0]
+    == "Penny Sweep, Dust Devils and Rock Bottom lose, yet together decide who wins"
+  expect also_rans(tab)[1].ends_with("the lowest of theirs, £450,000.")
 }

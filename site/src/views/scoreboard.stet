@@ -10,7 +10,7 @@ pub view Scoreboard() {
       <li class="color-{outcome.bid.color.name}" class.winner={outcome.place == 1}>
         <Sweeper outcome={outcome}/>
         <b>
-          if state.spoiler?.loser == at {
+          if state.spoiler is some(spoiler) and spoiler.losers.has(at) {
             <span role="img" aria-label="Decides who wins">
               <Icon name={icons.triangle_alert}/>" "
             </span>

@@ -20,6 +20,13 @@ test "the strips say who wins at each price weight" {
     == ["Gleam & Co 0–38%", "Brook & Sons 39–67%", "Penny Sweep 68–100%"]
 }
 
+test "a strip is hatched where it takes a group to decide" {
+  tab = open_tab("/")
+  tab.click("Dust Devils has Liability insurance")
+  expect legend(tab, :lowest_bid).last() == "An also-ran decides 37%, 39–44%"
+  expect Method.all.map(it => tab.count(css(".method-{it.name} .strip .hatch"))) == [2, 0]
+}
+
 test "the strips respect the locks" {
   tab = open_tab("/")
   tab.click("Lock Cleaning plan")

@@ -3,10 +3,10 @@ import random
 import ../rules/bid { Bid }
 import ../rules/model { Model, draw_contest }
 import ../rules/rehearsal { Rehearsal }
-import ../rules/spoilers { find_spoilers }
+import ../rules/spoilers { find_spoiler }
 
 fn note_on(contest: Rehearsal) -> Briefing {
-  Briefing(contest.scheme, contest.outcomes(), find_spoilers(contest.scheme, contest.bids).first())
+  Briefing(contest.scheme, contest.outcomes(), find_spoiler(contest.scheme, contest.bids))
 }
 
 fn cheapest_valid(contest: Rehearsal) -> Bid? {

@@ -1,8 +1,9 @@
 // The result of a rehearsal, in sentences that a councillor could follow.
 import ../rules/bid { Bid }
 import ../rules/money { pounds }
-import ../rules/rehearsal { Outcome }
-import ../rules/spoilers { Spoiler }
+import ../rules/ranking
+import ../rules/rehearsal { Outcome, Rehearsal }
+import ../rules/spoilers { Spoiler, decides, find_spoiler }
 import ./card
 
 pub data Finding { headline: Text, detail: Text }
@@ -40,8 +41,12 @@ fn lead(first: Outcome, second: Outcome) -> Text {
   "It ties with {rival}, and wins because it's {reason}."
 }
 
+const all_clear = "No also-ran decides who wins"
+
 pub fn also_rans(outcomes: [Outcome], spoiler: Spoiler?) -> Finding {
-  all_clear = "No also-ran decides who wins"
+  spec has_winner = any outcome in outcomes { outcome.place == 1 }
+  claim (result.headline == all_clear) == (spoiler is none or not has_winner)
+
   first = outcomes.first_where(it => it.place == 1)
     else return Finding { headline: all_clear, detail: "There's no winner for one to change." }
 
@@ -53,12 +58,40 @@ pub fn also_rans(outcomes: [Outcome], spoiler: Spoiler?) -> Finding {
 
     return Finding {
       headline: all_clear,
-      detail: "Take away any one losing bidder, and {winner} still wins.",
+      detail: "Take away any of the losing bidders, and {winner} still wins.",
     }
   }
 
-  (loser, instead) = (outcomes[found.loser].bid, outcomes[found.instead].bid)
-  effect = "Without it, {instead.title()} would win instead of {winner}."
-  cause = "That's because every price is scored against its {pounds(loser.price)}."
-  Finding { headline: "{loser.title()} loses, yet decides who wins", detail: "{effect} {cause}" }
+  warning(found.losers.map(at => outcomes[at].bid), outcomes[found.instead].bid, winner)
+}
+
+fn warning(losers: [Bid], instead: Bid, winner: Str) -> Finding {
+  names = losers.map(it => it.title())
+  lowest = pounds(losers.map(it => it.price).min() else panic("a group is never empty"))
+  effect = "{instead.title()} would win instead of {winner}."
+  cause = "That's because every price is scored against"
+  (others, last) = (names[..names.size - 1], names[names.size - 1])
+  if others.is_empty() {
+    return Finding {
+      headline: "{last} loses, yet decides who wins",
+      detail: "Without it, {effect} {cause} its {lowest}.",
+    }
+  }
+
+  Finding {
+    headline: "{others.join(", ")} and {last} lose, yet together decide who wins",
+    detail: "Without them, {effect} {cause} the lowest of theirs, {lowest}.",
+  }
+}
+
+// From the bids all the way to the words.
+pub proof fn a_deciding_group_gets_no_all_clear(rehearsal: Rehearsal, group: [Int]) {
+  require decides(rehearsal.scheme, rehearsal.bids, group)
+
+  spec spoiler = find_spoiler(rehearsal.scheme, rehearsal.bids)
+  claim if also_rans(rehearsal.outcomes(), spoiler) returns shown { shown.headline != all_clear }
+
+  spoilers.the_smallest_group_is_found(rehearsal.scheme, rehearsal.bids, group)
+  first = ranking.winner(rehearsal.scheme, rehearsal.bids) else return
+  prove rehearsal.outcomes()[first].place == 1
 }

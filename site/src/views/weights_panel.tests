@@ -41,6 +41,28 @@ test "a typed weight is kept within range, and nonsense changes nothing" {
   expect percents(tab) == ["100", "0", "0", "0"]
 }
 
+test "a typed weight may have a percent sign" {
+  tab = open_tab("/")
+  tab.type("Price weight in percent", each("60%", " 60 % "))
+  tab.press("enter")
+  expect percents(tab) == ["60", "20", "10", "10"]
+  expect places(tab)[0] == "Winner" and scores(tab)[0] == "74.0"
+  tab.type("Price weight in percent", "120%")
+  tab.press("enter")
+  expect percents(tab) == ["100", "0", "0", "0"]
+  tab.click("Undo")
+  expect percents(tab) == ["60", "20", "10", "10"]
+}
+
+test "a weight that isn't a whole number is refused aloud, and is no step" {
+  set_time_limit(120s)
+  tab = open_tab("/")
+  tab.type("Price weight in percent", each("37.5", "abc", ""))
+  tab.press(each("enter", "tab"))
+  expect percents(tab) == ["40", "30", "15", "15"] and tab.is_disabled("Undo")
+  expect tab.has_text(css(".toast"), "Price is still 40%. Use a whole number from 0 to 100.")
+}
+
 test "the cards say when price can't decide" {
   tab = open_tab("/")
   tab.type("Price weight", "0")

@@ -1,3 +1,4 @@
+import random
 import test_tabs { css, open_tab }
 import ../reading { percents, places, price_tags, scores, winning_prices }
 
@@ -61,6 +62,45 @@ test "a weight that isn't a whole number is refused aloud, and is no step" {
   tab.press(each("enter", "tab"))
   expect percents(tab) == ["40", "30", "15", "15"] and tab.is_disabled("Undo")
   expect tab.has_text(css(".toast"), "Price is still 40%. Use a whole number from 0 to 100.")
+}
+
+// Something to type, and the weight that it asks for, if any.
+fn draw_entry(edit rng: random.Rng) -> (Text, Int?) {
+  number = rng.below(141) - 20
+  entries: List<(Text, Int?)> = [
+    ("{number}", number.clamp(0, 100)),
+    ("0{number.abs()}", min(number.abs(), 100)),
+    ("9".repeat(3 + rng.below(30)), 100),
+    ("{number}{[".5", ",5", " 0", "x", "%%"][rng.below(5)]}", none),
+    (["", "-", "%5", "half"][rng.below(4)], none),
+  ]
+
+  (text, wanted) = entries[rng.below(entries.size)]
+  [before, between, after] =
+    List.filled_by(3, _ => " ".repeat(rng.below(3))) else panic("there are three")
+  ("{before}{text}{between}{"%".repeat(rng.below(2))}{after}", wanted)
+}
+
+test "whatever is entered is used or refused aloud, and the boxes show the weights in use" {
+  set_time_limit(240s)
+  var rng = random.new(each(1, 2))
+  tab = open_tab("/")
+  for _ in 0..25 {
+    criterion = Criterion.all[rng.below(4)]
+    was = percents(tab)
+    (text, wanted) = draw_entry(edit rng)
+    tab.type("{criterion.label} weight in percent", text)
+    tab.press(if rng.chance(0.5) { "enter" } else { "tab" })
+
+    expect percents(tab) == Criterion.all.map(it => tab.value("{it.label} weight"))
+    if wanted is some(percent) {
+      expect percents(tab)[Int(criterion)] == "{percent}" and tab.count(css(".toast")) == 0
+    } else {
+      expect percents(tab) == was
+      expect tab.has_text(css(".toast"), "{criterion.label} is still {was[Int(criterion)]}%.")
+      tab.click(css(".toast button"))
+    }
+  }
 }
 
 test "the cards say when price can't decide" {

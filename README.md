@@ -27,6 +27,7 @@ Every change can be undone, including Start over. An edit that leaves everything
 - **Ties** go to the cheaper bid, and then to the one listed first. Scores are compared as exact fractions, and rounded only to be shown.
 - **The warning** shows whenever taking away any group of losing bids would change the winner. It names the smallest such group, in the cards' order, and who would win without just those. The note, the scoreboard and the strips' hatching follow it. "See it without them" has the whole group sit out, as one step.
 - **Weights** are whole percentages. When one moves, the other unlocked ones give way in proportion, so the last unlocked one can't move. They keep the proportions that they had when it first moved, until another weight is moved or a lock is changed.
+- **A typed weight** is a whole number, with or without a percent sign, and spaces around either are ignored. One that's out of range goes as far as it can. Anything else changes no weight and isn't a step: on Enter, or on leaving the box, the page puts back the weight in use and says so.
 - **Start over** brings back the sample, but keeps each lock and its weight. The unlocked weights share the rest in the sample's proportions.
 - **Start over and Remove don't ask first, and Undo isn't saved.** A reload, or an edit in another tab, ends Undo, and what they erased is then lost.
 - **Undo doesn't stop at a lock.** Setting one is a step like any other, so one Undo releases it and the next may move that weight.
@@ -67,7 +68,7 @@ These hold for every set of weights and bids. A bid is valid if it meets both re
 - That weights give way in proportion, and come back after a drag to 100%, and that Start over resets the unlocked ones.
 - That a mark's worth is measured from the cheapest valid bid, and the premium over that bid.
 - How scores, places after first and reasons for leaving a bid out are worded, why a card says that no price wins, the note's table, and the sentences in the findings and the note.
-- Half-typed prices, Undo, saving, two tabs, phones, the keyboard's focus and printing. history.tests compares Undo and Redo with a list of what was on the screen.
+- Typed weights, half-typed prices, Undo, saving, two tabs, phones, the keyboard's focus and printing. history.tests compares Undo and Redo with a list of what was on the screen.
 
 As a check on the claims themselves, rules/model.tests works out scores, places, winning prices and also-rans a separate slow way, on up to eight bids with any weights, prices and marks. It tries taking away every group of losers.
 

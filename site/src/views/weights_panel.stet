@@ -1,4 +1,6 @@
 import icons { Icon }
+import widgets/toasts
+import ../rules/typed_weight { read_weight }
 import ../rules/weights { Criterion }
 import ../session
 import ../state
@@ -38,6 +40,16 @@ view Weight(criterion: Criterion) {
 
   fn move(wanted: Int) { state.move_weight(criterion, wanted.clamp(0, 100)) }
 
+  // Once this has run, the box goes back to showing the weight in use.
+  fn enter(typed: Str) {
+    if read_weight(typed) is some(wanted) {
+      move(wanted)
+    } else {
+      advice = "Use a whole number from 0 to 100."
+      toasts.show("{criterion.label} is still {@percent}%. {advice}", kind: :warning)
+    }
+  }
+
   <div class="weight criterion-{criterion.name}">
     <CriterionIcon criterion={criterion}/>
     <label for="percent-{criterion.name}">{criterion.label}</label>
@@ -47,8 +59,8 @@ view Weight(criterion: Criterion) {
       inputmode="numeric"
       aria-label="{criterion.label} weight in percent"
       disabled={@is_stuck}
-      value={@percent}
-      on.change={move(value)}
+      value="{@percent}"
+      on.change={enter(value)}
     />
     <span aria-hidden="true">"%"</span>
     <button

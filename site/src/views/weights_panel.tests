@@ -64,6 +64,15 @@ test "a weight that isn't a whole number is refused aloud, and is no step" {
   expect tab.has_text(css(".toast"), "Price is still 40%. Use a whole number from 0 to 100.")
 }
 
+test "the weight is put back each time that the same text is entered" {
+  tab = open_tab("/")
+  for (typed, shown) in [("37.5", "40"), ("37.5", "40"), ("60%", "60"), ("60%", "60")] {
+    tab.type("Price weight in percent", typed)
+    tab.press("enter")
+    expect percents(tab)[0] == shown
+  }
+}
+
 // Something to type, and the weight that it asks for, if any.
 fn draw_entry(edit rng: random.Rng) -> (Text, Int?) {
   number = rng.below(141) - 20

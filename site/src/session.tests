@@ -115,3 +115,22 @@ test "saved weights that don't add up are never shown" {
   tab.reload()
   expect percents(tab) == ["40", "30", "15", "15"]
 }
+
+const lost_message = "Your saved rehearsal couldn't be read, so this is the sample."
+
+test "a rehearsal that can't be read is mentioned until the first change" {
+  tab = open_tab("/")
+  expect not tab.is_visible(lost_message)
+  tab.type("Price weight", "60")
+  text = tab.stored(:local, "rehearsal") else panic("it was saved")
+  tab.store(:local, "rehearsal", text.first_bytes(text.size / 2), is_heard: false)
+  for _ in 0..2 {
+    tab.reload()
+    expect tab.is_visible(lost_message) and percents(tab) == ["40", "30", "15", "15"]
+  }
+
+  tab.type("Price weight", "20")
+  expect not tab.is_visible(lost_message)
+  tab.reload()
+  expect percents(tab) == ["20", "40", "20", "20"] and not tab.is_visible(lost_message)
+}

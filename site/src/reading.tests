@@ -4,9 +4,11 @@ import test_tabs { BrowserTab, css, open_blank_tab }
 import ./rules/rehearsal { Rehearsal }
 import ./rules/weights { Criterion }
 
-pub fn open_rehearsal(rehearsal: Rehearsal) -> BrowserTab {
+pub fn open_rehearsal(rehearsal: Rehearsal) -> BrowserTab { open_saved(json.encode(rehearsal)) }
+
+pub fn open_saved(text: Str) -> BrowserTab {
   tab = open_blank_tab()
-  tab.store(:local, "rehearsal", json.encode(rehearsal))
+  tab.store(:local, "rehearsal", text)
   tab.visit("/")
   tab
 }

@@ -1,5 +1,6 @@
+import json
 import test_tabs { css, open_tab }
-import ./reading { percents, places }
+import ./reading { open_saved, percents, places }
 
 with test_tabs
 
@@ -133,4 +134,63 @@ test "a rehearsal that can't be read is mentioned until the first change" {
   expect not tab.is_visible(lost_message)
   tab.reload()
   expect percents(tab) == ["20", "40", "20", "20"] and not tab.is_visible(lost_message)
+}
+
+test "whatever the damage, it's mentioned, and no press that changes nothing erases it" {
+  set_time_limit(240s)
+  whole = json.encode(samples.opening)
+  damaged: Text = each(
+    "",
+    "null",
+    whole.first_bytes(whole.size - 1),
+    whole.replace("[40,30,", "[41,30,"),
+    whole.replace("640000", "0"),
+  )
+
+  tab = open_saved(damaged)
+  always(
+    () => tab.is_visible(lost_message) and tab.stored(:local, "rehearsal") == damaged,
+    () => {
+      for keys in ["ctrl+z", "ctrl+shift+z"] { tab.press(keys) }
+      for button in ["Lowest bid", "Start over", "Copy"] { tab.click(button) }
+      for (field, typed) in [
+        ("Price weight in percent", "40%"),
+        ("Price weight in percent", "abc"),
+        ("Brook & Sons price", "860000"),
+        ("Brook & Sons price", "abc"),
+      ] {
+        tab.type(field, typed)
+        tab.press("enter")
+      }
+    },
+  )
+}
+
+test "any change ends the message, and undoing it doesn't bring that back" {
+  set_time_limit(120s)
+  tab = open_saved("damaged")
+  tab.click(each("Lock Price", "Fixed budget", "Add a bidder", "See it without them"))
+  expect not tab.is_visible(lost_message)
+  tab.click("Undo")
+  expect not tab.is_visible(lost_message)
+  expect tab.stored(:local, "rehearsal") == json.encode(samples.opening)
+}
+
+test "so does a change that can't be saved" {
+  tab = open_saved("damaged")
+  tab.set_storage_full(true)
+  tab.type("Price weight", "60")
+  expect percents(tab)[0] == "60" and not tab.is_visible(lost_message)
+}
+
+test "the message follows what another tab saves" {
+  (first, second) = (open_saved("damaged"), open_tab("/"))
+  first.store(:local, "rehearsal", "still damaged")
+  expect first.is_visible(lost_message)
+  second.type("Price weight", "60")
+  expect percents(first)[0] == "60" and not first.is_visible(lost_message)
+
+  // An open tab keeps her rehearsal, so it mustn't call that the sample.
+  second.store(:local, "rehearsal", "damaged again")
+  expect percents(second)[0] == "60" and not second.is_visible(lost_message)
 }

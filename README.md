@@ -30,6 +30,7 @@ Every change can be undone, including Start over. An edit that leaves everything
 - **A typed weight** is a whole number, with or without a percent sign, and spaces around either are ignored. One that's out of range goes as far as it can. Anything else changes no weight and isn't a step: on Enter, or on leaving the box, the page puts back the weight in use and says so.
 - **Start over** brings back the sample, but keeps each lock and its weight. The unlocked weights share the rest in the sample's proportions.
 - **Start over and Remove don't ask first, and Undo isn't saved.** A reload, or an edit in another tab, ends Undo, and what they erased is then lost.
+- **If a saved rehearsal can't be read,** the page opens on the sample and says so near the top, until her first change. The saved text is left alone until then. An edit that leaves everything as it was, such as Start over on the sample, isn't a change. A price is used as it's typed, so its first digit is one.
 - **Undo doesn't stop at a lock.** Setting one is a step like any other, so one Undo releases it and the next may move that weight.
 - **Commas in a price are ignored wherever they are,** so that it can be edited in place. A comma is never a decimal point: "400000,50" is £40,000,050.
 - **Limits.** There are at most eight bids, in whole pounds from £1 to £50,000,000 a year. "Any price" and "No price wins" are about that range. A mark's worth isn't limited to it.
@@ -68,7 +69,7 @@ These hold for every set of weights and bids. A bid is valid if it meets both re
 - That weights give way in proportion, and come back after a drag to 100%, and that Start over resets the unlocked ones.
 - That a mark's worth is measured from the cheapest valid bid, and the premium over that bid.
 - How scores, places after first and reasons for leaving a bid out are worded, why a card says that no price wins, the note's table, and the sentences in the findings and the note.
-- Typed weights, half-typed prices, Undo, saving, two tabs, phones, the keyboard's focus and printing. history.tests compares Undo and Redo with a list of what was on the screen.
+- Typed weights, half-typed prices, Undo, saving, the message about an unreadable save, two tabs, phones, the keyboard's focus and printing. history.tests compares Undo and Redo with a list of what was on the screen.
 
 As a check on the claims themselves, rules/model.tests works out scores, places, winning prices and also-rans a separate slow way, on up to eight bids with any weights, prices and marks. It tries taking away every group of losers.
 

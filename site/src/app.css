@@ -25,5 +25,5 @@ main, .controls, .results { display: grid; grid-template-columns: minmax(0, 1fr)
 /* A printout is just the note for councillors. */
 @media print {
   main { display: block; }
-  .controls, .title p, header :global(.toolbar), .results > :global(:not(.briefing)) { display: none; }
+  .alert, .controls, .title p, header :global(.toolbar), .results > :global(:not(.briefing)) { display: none; }
 }

@@ -41,6 +41,11 @@ view Page() {
       </div>
       <Toolbar/>
     </header>
+    if session.is_stand_in {
+      <p class="alert warning" role="alert">
+        "Your saved rehearsal couldn't be read, so this is the sample."
+      </p>
+    }
     <main>
       <div class="controls">
         <Scoreboard/>

@@ -10,6 +10,9 @@ live saved = storage.slot("rehearsal", samples.opening, on.outside_change: follo
 
 pub var current: Rehearsal = @saved.value
 
+// The sample is standing in for a saved rehearsal that couldn't be read, and hasn't been changed.
+pub var is_stand_in = @saved.is_unreadable
+
 // The rehearsal as it was before the drag or the typing that's under way.
 var settled = @current
 var history = History<Rehearsal>.new()
@@ -39,6 +42,10 @@ fn hold_to_locks(was: Weights, now: Weights) {
 // This takes no notice of the locks, so it has to stay private.
 fn overwrite(make_change: fn(edit Rehearsal)) {
   make_change(edit @current)
+
+  // Saved text that couldn't be read is left alone until something really changes.
+  if @is_stand_in and @current.looks_like(samples.opening) { return }
+  @is_stand_in = false
   @saved.set(@current)
 }
 
@@ -70,6 +77,7 @@ pub fn redo() {
 // The history goes, or Undo would erase the other tab's work.
 fn follow_other_tab() {
   @current = @saved.value
+  @is_stand_in = false
   @settled = @current
   @history.clear()
 }

@@ -153,10 +153,10 @@ test "whatever the damage, it's mentioned, and no press that changes nothing era
     () => {
       for keys in ["ctrl+z", "ctrl+shift+z"] { tab.press(keys) }
       for button in ["Lowest bid", "Start over", "Copy"] { tab.click(button) }
+      for key in ["end", ","] { tab.press_in("Brook & Sons price", key) }
       for (field, typed) in [
         ("Price weight in percent", "40%"),
         ("Price weight in percent", "abc"),
-        ("Brook & Sons price", "860000"),
         ("Brook & Sons price", "abc"),
       ] {
         tab.type(field, typed)
@@ -164,6 +164,15 @@ test "whatever the damage, it's mentioned, and no press that changes nothing era
       }
     },
   )
+}
+
+test "the message is on a phone's first screen, and not on a printout" {
+  set_time_limit(120s)
+  tab = open_saved("damaged")
+  tab.resize(390, 800)
+  expect tab.bounding_box(css(".alert", text: lost_message)).y < 300.0
+  tab.set_printing(true)
+  expect not tab.is_visible(lost_message)
 }
 
 test "any change ends the message, and undoing it doesn't bring that back" {

@@ -27,6 +27,18 @@ test "a strip is hatched where it takes a group to decide" {
   expect Method.all.map(it => tab.count(css(".method-{it.name} .strip .hatch"))) == [2, 0]
 }
 
+test "the fixed budget's strip names its budget, even while that field is hidden" {
+  tab = open_tab("/")
+  expect tab.texts(css(".what-if .method h3"))
+    == ["Who wins against the lowest bid", "Who wins against the fixed budget of £1,200,000"]
+  tab.click("Fixed budget")
+  tab.type("Yearly budget", "400000")
+  tab.click("Lowest bid")
+  expect tab.is_visible("Who wins against the fixed budget of £400,000")
+  expect legend(tab, :fixed_budget) == ["Nobody, since there's no valid bid."]
+  expect not tab.is_visible("Yearly budget")
+}
+
 test "the strips respect the locks" {
   tab = open_tab("/")
   tab.click("Lock Cleaning plan")

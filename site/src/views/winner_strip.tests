@@ -1,5 +1,7 @@
+import random
 import test_tabs { BrowserTab, css, open_tab }
-import ../reading { percents, places }
+import ../reading { open_rehearsal, percents, places }
+import ../rules/model { draw_contest }
 
 with test_tabs
 
@@ -37,6 +39,18 @@ test "the fixed budget's strip names its budget, even while that field is hidden
   expect tab.is_visible("Who wins against the fixed budget of £400,000")
   expect legend(tab, :fixed_budget) == ["Nobody, since there's no valid bid."]
   expect not tab.is_visible("Yearly budget")
+}
+
+test "in a drawn contest, that strip names the budget under either method" {
+  set_time_limit(120s)
+  var rng = random.new(each(0..3))
+  contest = draw_contest(edit rng)
+  tab = open_rehearsal(contest)
+  for method in Method.all {
+    tab.click(method.label)
+    expect tab.texts(css(".method-fixed_budget h3"))
+      == ["Who wins against the fixed budget of £{contest.scheme.budget.with_commas()}"]
+  }
 }
 
 test "the strips respect the locks" {

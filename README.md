@@ -13,7 +13,7 @@ It's written in Stet, whose pages are experimental. It has only been tried in Ch
 
 - **Move the weights,** and lock any that are settled. Each card shows its score, and the highest price at which it would win if the other bids stayed as they are.
 - **Change a card's** name, price, marks or mandatory requirements. Add bidders, remove them, or have one sit out.
-- **Score price** against the lowest bid or a fixed budget.
+- **Score price** against the lowest bid or a fixed budget. The budget's field only shows with that method, but its strip always names the sum.
 - **Watch for the warning** that a losing bidder, or a group of them, decides who wins. The page opens on such a case.
 - **Scroll down** for the winners and winning prices at every price weight, and for a note to copy or print for councillors.
 

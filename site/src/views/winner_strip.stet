@@ -1,4 +1,5 @@
 // A strip from 0% to 100% on price, colored by who would win there.
+import ../rules/money { pounds }
 import ../rules/scoring { Method, Scheme }
 import ../rules/sweep { Stretch, spoiling_stretches, winning_stretches }
 import ../state
@@ -18,7 +19,10 @@ pub view WinnerStrip(method: Method) {
   live is_chosen = method == state.current.scheme.method
 
   <div class="method method-{method.name}">
-    <h3>"Who wins against the {method.label.lower_ascii()}"</h3>
+    <h3>
+      "Who wins against the {method.label.lower_ascii()}"
+      if method == :fixed_budget { " of {pounds(@scheme.budget)}" }
+    </h3>
     <div class="strip">
       for stretch in @winning {
         bid = @bids[stretch.bid]

@@ -11,8 +11,9 @@ test "the result says what the weights pay over the cheapest valid bid" {
   expect result(tab) == [
     "Gleam & Co wins at £1,150,000 a year",
     "These weights would pay £510,000 more than the cheapest valid bid, from Penny Sweep. "
-      + "It beats Brook & Sons by 74.8 points to 73.3.",
+      + "Gleam & Co beats Brook & Sons by 74.8 points to 73.3.",
   ]
+  expect tab.has_text(css(".briefing"), "Gleam & Co beats Brook & Sons by 74.8 points to 73.3.")
   tab.type("Price weight", "80")
   expect result(tab)[1].starts_with("No valid bid is cheaper")
 }

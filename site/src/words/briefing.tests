@@ -35,6 +35,23 @@ test "the premium is measured from the cheapest valid bid" (seed: u32) {
   }
 }
 
+test "the note names who beats whom, however close they are" (seed: u32) {
+  var rng = random.new(seed)
+  var contest = draw_contest(edit rng)
+  [leader, rival, ..] = Model(contest).order() else return
+  match each("as drawn", "by a hair", "level") {
+    "by a hair" => contest.bids[leader].price =
+      contest.outcomes()[leader].winning_price else panic("it's winning")
+    "level" => contest.bids[rival] = Bid { ..contest.bids[leader], name: "Twin" }
+    else => {}
+  }
+
+  names = Model(contest).order().map(at => contest.bids[at].name)
+  finding = note_on(contest).findings[0]
+  expect finding.contains(". {names[0]} beats {names[1]} by ")
+    or finding.contains(". {names[0]} ties with {names[1]}, ")
+}
+
 test "one more mark wins with the stated extra, and loses with a pound more" (seed: u32) {
   var rng = random.new(seed)
   contest = draw_contest(edit rng)

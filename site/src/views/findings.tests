@@ -21,12 +21,14 @@ test "the result says what the weights pay over the cheapest valid bid" {
 test "the result explains scores that look level" {
   tab = open_tab("/")
   tab.click("Try this price for Brook & Sons")
-  expect result(tab)[1].ends_with("It beats Gleam & Co by less than a tenth of a point.")
+  expect result(tab)[1].ends_with("Brook & Sons beats Gleam & Co by less than a tenth of a point.")
   tab.click("Try this price for Penny Sweep")
-  expect result(tab)[1].ends_with("It ties with Gleam & Co, and wins because it's cheaper.")
+  expect result(tab)[1]
+    .ends_with("Penny Sweep ties with Gleam & Co, and wins because it's cheaper.")
   tab.type("Price weight", "100")
   tab.type("Brook & Sons price", "244375")
-  expect result(tab)[1].ends_with("It ties with Brook & Sons, and wins because it's listed first.")
+  expect result(tab)[1]
+    .ends_with("Penny Sweep ties with Brook & Sons, and wins because it's listed first.")
 }
 
 test "there may be one valid bid, or none" {
@@ -85,13 +87,13 @@ test "a group sits out as one step, and a fixed budget clears its warning too" {
 
   tab.click("See it without them")
   expect places(tab) == ["Sitting out", "2nd", "Winner", "Sitting out"]
-  expect result(tab)[1].ends_with("It beats Gleam & Co by 83.5 points to 82.4.")
+  expect result(tab)[1].ends_with("Brook & Sons beats Gleam & Co by 83.5 points to 82.4.")
   expect also_rans(tab)[1] == all_clear
   tab.click("Undo")
   expect (places(tab), also_rans(tab)) == before
 
   tab.click("Try a fixed budget")
-  expect result(tab)[1].ends_with("It beats Gleam & Co by 54.8 points to 54.2.")
+  expect result(tab)[1].ends_with("Brook & Sons beats Gleam & Co by 54.8 points to 54.2.")
   expect also_rans(tab)[1] == all_clear
 }
 

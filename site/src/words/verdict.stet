@@ -31,14 +31,15 @@ fn premium(winner: Bid, outcomes: [Outcome]) -> Text {
 }
 
 fn lead(first: Outcome, second: Outcome) -> Text {
-  (rival, ours, theirs) = (second.bid.title(), card.score(first), card.score(second))
-  if ours != theirs { return "It beats {rival} by {ours} points to {theirs}." }
+  (winner, rival) = (first.bid.title(), second.bid.title())
+  (ours, theirs) = (card.score(first), card.score(second))
+  if ours != theirs { return "{winner} beats {rival} by {ours} points to {theirs}." }
   if first.score is some(higher) and second.score is some(lower) and higher.exceeds(lower) {
-    return "It beats {rival} by less than a tenth of a point."
+    return "{winner} beats {rival} by less than a tenth of a point."
   }
 
   reason = if first.bid.price < second.bid.price { "cheaper" } else { "listed first" }
-  "It ties with {rival}, and wins because it's {reason}."
+  "{winner} ties with {rival}, and wins because it's {reason}."
 }
 
 const all_clear = "No also-ran decides who wins"

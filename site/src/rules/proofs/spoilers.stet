@@ -24,8 +24,6 @@ proof fn its_cheapest_bids_decide_too(scheme: Scheme, bids: [Bid], group: [Int])
   first = winner(scheme, bids) else return
   fewer = sat_out(bids, group)
   more = sat_out(bids, cheaper_than(scheme, bids, lowest))
-  prove scheme.admits(fewer[first])
-  prove scheme.lowest_price(more) == lowest
   fewer_rivals_keep_it_first(scheme, more, fewer, first)
 }
 

@@ -4,6 +4,9 @@ header { display: flex; flex-wrap: wrap; align-items: center; gap: 0.5rem 0.9rem
 .title { flex: 1 1 14rem; }
 h1 { font-size: 1.6rem; line-height: 1.2; }
 
+/* The look's warning color is too like this page's paper to be noticed alone. */
+.alert { border: 2px solid var(--outline); font-weight: 700; }
+
 main, .controls, .results { display: grid; grid-template-columns: minmax(0, 1fr); align-items: start; gap: 1.1rem; }
 
 @media (max-width: 30rem) {

@@ -68,7 +68,7 @@ These hold for every set of weights and bids. A bid is valid if it meets both re
 - All that the proofs stop short of in the first two points above. locks.tests presses the strips, Undo, Redo and Start over with locks set. contests.tests opens the page on drawn rehearsals, and types each stated price back in.
 - That weights give way in proportion, and come back after a drag to 100%, and that Start over resets the unlocked ones.
 - That a mark's worth is measured from the cheapest valid bid, and the premium over that bid.
-- How scores, places after first and reasons for leaving a bid out are worded, why a card says that no price wins, the note's table, and the sentences in the findings and the note.
+- How scores, places after first and reasons for leaving a bid out are worded, why a card says that no price wins, the note's table, and the sentences in the findings and the note. That includes putting the right names and price into the warning.
 - Typed weights, half-typed prices, Undo, saving, the message about an unreadable save, two tabs, phones, the keyboard's focus and printing. history.tests compares Undo and Redo with a list of what was on the screen.
 
 As a check on the claims themselves, rules/model.tests works out scores, places, winning prices and also-rans a separate slow way, on up to eight bids with any weights, prices and marks. It tries taking away every group of losers.

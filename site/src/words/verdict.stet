@@ -33,7 +33,10 @@ fn premium(winner: Bid, outcomes: [Outcome]) -> Text {
 fn lead(first: Outcome, second: Outcome) -> Text {
   (winner, rival) = (first.bid.title(), second.bid.title())
   (ours, theirs) = (card.score(first), card.score(second))
-  if ours != theirs { return "{winner} beats {rival} by {ours} points to {theirs}." }
+  if ours != theirs {
+    return "{winner} beats {rival} by {ours} points to {theirs}."
+  }
+
   if first.score is some(higher) and second.score is some(lower) and higher.exceeds(lower) {
     return "{winner} beats {rival} by less than a tenth of a point."
   }

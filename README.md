@@ -17,19 +17,29 @@ It's written in Stet, whose pages are experimental. It has only been tried in Ch
 - **Watch for the warning** that a losing bidder, or a group of them, decides who wins. The page opens on such a case.
 - **Scroll down** for the winners and winning prices at every price weight, and for a note to copy or print for councillors.
 
-Every change can be undone, including Start over. An edit that leaves everything as it was isn't a step.
+Every change can be undone, including Start over. A refusal, or an edit that leaves everything as it was, isn't a step.
 
 ## Rules and limits
 
 - **A fixed budget is also a ceiling.** A bid above it is ruled out, or a polished bid could "win" at a price that the council can't pay. It plays no part when price is scored against the lowest bid.
 - **Price** earns its weight × lowest valid price ÷ own price, or its weight × (budget − price) ÷ budget.
-- **Quality** is a cleaning plan, a green fleet and local jobs. Each earns its weight × its mark ÷ 10. Liability insurance and a waste carrier licence are mandatory.
+- **Quality** has one to six criteria, which she can add, rename and remove. Each earns its weight × its mark ÷ 10. The sample's are Cleaning plan, Green fleet and Local jobs. Price can't be renamed or removed.
+- **A new criterion** goes last, unlocked, at 0%, with no minimum, and every bid gets 5 for it.
+- **Removing a criterion** shares out its weight just as moving it to 0% would. The page refuses, and says why, if it's locked, or the last quality criterion, or above 0% while every other weight is locked.
+- **A minimum mark** is from 1 to 10, or none. A bid below one is ruled out, even if that criterion weighs 0%, and the other bids' figures and the warning are as if it had never been sent. A mark equal to the minimum passes. A mark's worth is between two bids that both pass, so with a minimum of 10 it reads "Pass or fail".
+- **Mandatory requirements** number up to six, or none, and she can add, rename and remove them. A new one goes last, and every bid meets it. The sample's are Liability insurance and Waste carrier licence.
+- **A card gives one reason** for leaving its bid out: its first unmet requirement, else its first missed minimum, else that it's sitting out, else that it's over budget.
+- **A name** has 1 to 40 characters, once spaces at its ends are dropped. It must differ, ignoring case, from every other criterion's and requirement's, including Price. Otherwise nothing changes, and the page says why. Names appear just as typed.
+- **Each mark, tick, minimum and lock stays with its own criterion or requirement,** whatever is added, renamed or removed. Adding or renaming one changes no score, place or winning price. A lock holds only the weight, not the name or the minimum.
+- **The note** lists the requirements and the minimums, in order. An empty list's sentence is left out.
+- **Add a bidder** gives a firm its usual marks and ticks for whichever of the sample's criteria and requirements remain, even renamed. For those she added, it gets 5 and a tick.
 - **Ties** go to the cheaper bid, and then to the one listed first. Scores are compared as exact fractions, and rounded only to be shown.
 - **The warning** shows whenever taking away any group of losing bids would change the winner. It names the smallest such group, in the cards' order, and who would win without just those. The note, the scoreboard and the strips' hatching follow it. "See it without them" has the whole group sit out, as one step.
 - **Weights** are whole percentages. When one moves, the other unlocked ones give way in proportion, so the last unlocked one can't move. They keep the proportions that they had when it first moved, until another weight is moved or a lock is changed.
 - **A typed weight** is a whole number, with or without a percent sign, and spaces around either are ignored. One that's out of range goes as far as it can. Anything else changes no weight and isn't a step: on Enter, or on leaving the box, the page puts back the weight in use and says so.
-- **Start over** brings back the sample, but keeps each lock and its weight. The unlocked weights share the rest in the sample's proportions.
+- **Start over** brings back the sample, with its criteria, requirements and names and no minimums, but keeps each lock and its weight. The unlocked weights share the rest in the sample's proportions. It changes nothing, and says what to unlock, if a criterion that she added or renamed is locked, or if the locks would leave the sample's weights short of 100%.
 - **Start over and Remove don't ask first, and Undo isn't saved.** A reload, or an edit in another tab, ends Undo, and what they erased is then lost.
+- **A rehearsal saved before she could set up her own tender** still opens, with the same figures and locks.
 - **If a saved rehearsal can't be read,** the page opens on the sample and says so near the top, until her first change. The saved text is left alone until then. An edit that leaves everything as it was, such as Start over on the sample, isn't a change. A price is used as it's typed, so its first digit is one.
 - **Undo doesn't stop at a lock.** Setting one is a step like any other, so one Undo releases it and the next may move that weight.
 - **Commas in a price are ignored wherever they are,** so that it can be edited in place. A comma is never a decimal point: "400000,50" is £40,000,050.

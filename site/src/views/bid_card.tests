@@ -11,7 +11,7 @@ test "each card shows its place, its score and its winning price" {
     "Would win at up to £244,375 £395,625 below its bid",
     "Still wins at up to £1,232,698 £82,698 above its bid",
     "Would win at up to £818,915 £41,085 below its bid",
-    "Out of reach No price wins It has no liability insurance, which is mandatory.",
+    "Out of reach No price wins It fails a mandatory requirement: Liability insurance.",
   ]
 }
 

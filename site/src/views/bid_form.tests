@@ -33,7 +33,7 @@ test "a bid that fails a requirement changes no card until it complies" {
   expect scores(tab) == ["41.0", "63.6", "58.4", "64.0"]
   tab.click("Dust Devils has Waste carrier licence")
   expect (scores(tab), winning_prices(tab)) == before
-  expect price_tags(tab)[3].ends_with("It has no waste carrier licence, which is mandatory.")
+  expect price_tags(tab)[3].ends_with("It fails a mandatory requirement: Waste carrier licence.")
 }
 
 test "a mark changes the points for its criterion" {

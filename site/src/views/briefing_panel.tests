@@ -53,7 +53,7 @@ test "the copied note has the weights, the money and the warning" {
   tab = open_tab("/")
   tab.click("Copy")
   copied = tab.copied() else ""
-  expect copied.contains("price 40%, cleaning plan 30%, green fleet 15%, local jobs 15%.")
+  expect copied.contains("Price 40%, Cleaning plan 30%, Green fleet 15%, Local jobs 15%.")
   expect copied.contains("one of them at £640,000") and copied.contains("- Cleaning plan: £51,891")
   expect copied.contains("(2nd). Bid: £860,000. Score: 73.3. Highest winning price: £818,915.")
   expect copied.contains("Penny Sweep loses, yet decides who wins.")

@@ -26,7 +26,7 @@ pub data Row { id: Int, bidder: Text, place: Text, price: Text, score: Text, win
 pub Row is fields.Fields
 
 pub fn Briefing.new(chosen: Scheme, outcomes: [Outcome], spoiler: Spoiler?) -> Briefing {
-  weights = Criterion.all.map(it => "{it.label.lower_ascii()} {chosen.weights.percent(it)}%")
+  weights = Criterion.all.map(it => "{it.label} {chosen.weights.percent(it)}%")
   lowest = outcomes.filter(it => it.exclusion is none).map(it => it.bid.price).min()
   findings = [verdict.result(outcomes), verdict.also_rans(outcomes, spoiler)]
   Briefing {

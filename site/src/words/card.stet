@@ -113,7 +113,7 @@ pub proof fn a_price_tag_keeps_its_word(rehearsal: Rehearsal, at: Int) {
 
 fn why_no_price(outcome: Outcome) -> Text {
   match outcome.exclusion {
-    some(:failed(unmet)) => "It has no {unmet.label.lower_ascii()}, which is mandatory."
+    some(:failed(unmet)) => "It fails a mandatory requirement: {unmet.label}."
     some(:sitting_out) => "It's sitting out, as if it had never bid."
     some(:over_budget) | none => "Even at £1 it wouldn't come first."
   }

@@ -1,6 +1,7 @@
 // Holds Undo and Redo to a plain list of what the buyer has seen.
 import random
 import test_tabs { BrowserTab, css, open_tab }
+import ./reading
 import ./rules/scoring { Method }
 import ./rules/weights { Criterion }
 
@@ -8,14 +9,14 @@ with test_tabs
 
 // All that the edits below can change, as the page shows it.
 fn seen(tab: BrowserTab) -> List<Text> {
-  weights = Criterion.all.map(it => tab.value("{it.label} weight"))
-  locks = Criterion.all.filter_map(it => tab.attribute("Lock {it.label}", "aria-pressed"))
+  weights = Criterion.all.map(it => tab.value("{reading.label(it)} weight"))
+  locks = Criterion.all.filter_map(it => tab.attribute("Lock {reading.label(it)}", "aria-pressed"))
   weights + locks + tab.texts(css(".rule, .mark")) + [tab.value("Brook & Sons price")]
 }
 
 // There are few values to choose from, so that many edits change nothing.
 fn make_an_edit(tab: BrowserTab, edit rng: random.Rng) {
-  label = Criterion.all[rng.below(4)].label
+  label = reading.label(Criterion.all[rng.below(4)])
   method = Method.all[rng.below(2)]
   match rng.below(10) {
     0..=3 => if tab.is_enabled("{label} weight") {

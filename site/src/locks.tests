@@ -1,14 +1,14 @@
 // Undo and Redo bring back whole sets of weights, so no proof covers what they do to a locked one.
 import random
 import test_tabs { BrowserTab, css, open_tab }
-import ./reading { percents, places }
+import ./reading { label, percents, places }
 import ./rules/scoring { Method }
 import ./rules/weights { Criterion, Percent }
 
 with test_tabs
 
 fn locks(tab: BrowserTab) -> List<Criterion> {
-  Criterion.all.filter(it => tab.attribute("Lock {it.label}", "aria-pressed") == "true")
+  Criterion.all.filter(it => tab.attribute("Lock {label(it)}", "aria-pressed") == "true")
 }
 
 test "pressing a strip, and undoing and redoing that, leave a locked weight alone" {
@@ -65,7 +65,7 @@ test "a lock that's set in the middle of a drag is still a step of its own" {
 test "Start over keeps the locked weights, and the rest share as they did at first" {
   tab = open_tab("/")
   tab.type("Price weight", "60")
-  for label in ["Price", "Local jobs"] { tab.click("Lock {label}") }
+  for name in ["Price", "Local jobs"] { tab.click("Lock {name}") }
   tab.type("Green fleet weight", "25")
   tab.click("Start over")
   expect percents(tab) == ["60", "20", "10", "10"] and locks(tab) == [:price, :jobs]
@@ -112,10 +112,10 @@ fn draw_step(edit rng: random.Rng) -> Step {
 
 fn take_step(tab: BrowserTab, step: Step) {
   match step {
-    :slide(criterion, percent) => if tab.is_enabled("{criterion.label} weight") {
-      tab.type("{criterion.label} weight", "{percent}")
+    :slide(criterion, percent) => if tab.is_enabled("{label(criterion)} weight") {
+      tab.type("{label(criterion)} weight", "{percent}")
     }
-    :toggle(criterion) => tab.click("Lock {criterion.label}")
+    :toggle(criterion) => tab.click("Lock {label(criterion)}")
     :press_strip(method) => tab.click(css(".method-{method.name} .stretch:first-child"))
     :undo => if tab.is_enabled("Undo") { tab.click("Undo") }
     :redo => if tab.is_enabled("Redo") { tab.click("Redo") }

@@ -2,6 +2,7 @@
 import json
 import test_tabs { BrowserTab, css, open_blank_tab }
 import ./rules/rehearsal { Rehearsal }
+import ./rules/samples
 import ./rules/weights { Criterion }
 
 pub fn open_rehearsal(rehearsal: Rehearsal) -> BrowserTab { open_saved(json.encode(rehearsal)) }
@@ -18,6 +19,10 @@ pub fn scores(tab: BrowserTab) -> List<Text> { tab.texts(css(".bid .score strong
 pub fn winning_prices(tab: BrowserTab) -> List<Text> { tab.texts(css(".price-tag strong")) }
 pub fn price_tags(tab: BrowserTab) -> List<Text> { tab.texts(css(".price-tag p")) }
 
+pub fn label(criterion: Criterion) -> Text { samples.names.criterion(criterion) }
+
+pub fn criteria(tab: BrowserTab) -> List<Text> { tab.texts(css(".weight label")) }
+
 pub fn percents(tab: BrowserTab) -> List<Text> {
-  Criterion.all.map(criterion => tab.value("{criterion.label} weight in percent"))
+  criteria(tab).map(name => tab.value("{name} weight in percent"))
 }

@@ -8,6 +8,7 @@ import ./rules/weights { Criterion, Percent }
 import ./session { adjust, change }
 
 pub live current = session.current
+pub live names = @current.names
 pub live outcomes = @current.outcomes()
 pub live newcomer = samples.newcomer(@current.bids)
 pub live spoiler = find_spoiler(@current.scheme, @current.bids)

@@ -15,10 +15,7 @@ pub table Quality | criterion: Criterion {
   jobs            | :jobs
 }
 
-pub table Requirement | label: Str {
-  insurance           | "Liability insurance"
-  licence             | "Waste carrier licence"
-}
+pub type Requirement = insurance | licence
 
 pub type Color = yellow | violet | green | coral | blue | pink | teal | orange
 

@@ -1,8 +1,10 @@
 // A scheme with its bids, and how each of them fares.
 import json { Json }
 import ./bid { Bid, Price, Quality, Requirement }
+import ./naming { Names }
 import ./ranking { Standing }
 import ./rulebook
+import ./samples
 import ./scoring { Exclusion, Scheme, Score }
 import ./weights { Criterion }
 import ./winning_price { a_failed_bid_changes_no_winning_price, winning_price, wins_at }
@@ -12,7 +14,12 @@ part proofs/rehearsal
 // There's a color for each of them.
 pub const max_bids = 8
 
-pub data Rehearsal { scheme: Scheme, bids: List<Bid> where it.size <= max_bids }
+pub data Rehearsal {
+  scheme: Scheme,
+  names: Names = samples.names,
+  bids: List<Bid> where it.size <= max_bids,
+}
+
 pub Rehearsal is Json
 
 pub fn Rehearsal.looks_like(self, other: Rehearsal) -> Bool {
@@ -24,7 +31,8 @@ pub fn Rehearsal.looks_like(self, other: Rehearsal) -> Bool {
   }
 
   spec has_same_price_rule = ours.method == theirs.method and ours.budget == theirs.budget
-  claim result == (has_same_weights and has_same_price_rule and @bids == other.bids)
+  claim result
+    == (has_same_weights and has_same_price_rule and @names == other.names and @bids == other.bids)
 
   @at_rest() == other.at_rest()
 }

@@ -1,6 +1,7 @@
 // The made-up tender that the page opens with. Its numbers are chosen so that each compliant firm
 // wins at some price weight, and so that the cheap one decides the result without winning.
 import ./bid { Bid }
+import ./naming { Names }
 import ./rehearsal { Rehearsal, max_bids }
 import ./scoring { Scheme }
 import ./weights { Weights }
@@ -9,6 +10,18 @@ pub const scheme = Scheme {
   weights: Weights(40, 30, 15, 15),
   method: :lowest_bid,
   budget: 1_200_000,
+}
+
+pub const names: Names = sample_names() catch _ { panic("the sample's names are valid") }
+
+fn sample_names() -> Names {
+  var given = Names()
+  given.set(:quality(:cleaning), "Cleaning plan")
+  given.set(:quality(:fleet), "Green fleet")
+  given.set(:quality(:jobs), "Local jobs")
+  given.set(:requirement(:insurance), "Liability insurance")
+  given.set(:requirement(:licence), "Waste carrier licence")
+  given
 }
 
 pub const bids: List<Bid> = [
@@ -43,7 +56,7 @@ pub const bids: List<Bid> = [
   },
 ]
 
-pub const opening = Rehearsal { scheme, bids }
+pub const opening = Rehearsal { scheme, names, bids }
 
 const reserves: List<Bid> = [
   Bid {

@@ -1,12 +1,7 @@
 // The scoring weights, and how the others give way when one of them moves.
 import json { Json }
 
-pub table Criterion | label: Str {
-  price             | "Price"
-  cleaning          | "Cleaning plan"
-  fleet             | "Green fleet"
-  jobs              | "Local jobs"
-}
+pub type Criterion = price | cleaning | fleet | jobs
 
 pub type Percent = Int where 0 <= it <= 100
 

@@ -68,7 +68,7 @@ view ScoreBar(outcome: Outcome) {
 }
 
 view WinningPrice(outcome: Outcome, on.accept) {
-  live tag = card.price_tag(outcome)
+  live tag = card.price_tag(outcome, state.names)
 
   <div class="price-tag">
     <p>"{@tag.lead} " <strong>{@tag.amount}</strong> " {@tag.note}"</p>

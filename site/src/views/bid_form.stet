@@ -25,7 +25,7 @@ pub view BidForm(at: Int, outcome: Outcome) {
         min="0"
         max="10"
         class="criterion-{quality.criterion.name}"
-        aria-label="{@bid.title()} mark for {quality.criterion.label}"
+        aria-label="{@bid.title()} mark for {state.names.name(:quality(quality))}"
         style.--filled="{10 * mark}%"
         value={mark}
         on.input={state.set_mark(at, quality, value)}
@@ -34,14 +34,15 @@ pub view BidForm(at: Int, outcome: Outcome) {
     <div class="requirements" role="group" aria-label="Mandatory requirements">
       <p class="muted" aria-hidden="true">"Must have"</p>
       for requirement in Requirement.all {
+        name = state.names.name(:requirement(requirement))
         <label class.danger={not @bid.meets(requirement)}>
           <input
             type="checkbox"
-            aria-label="{@bid.title()} has {requirement.label}"
+            aria-label="{@bid.title()} has {name}"
             checked={@bid.meets(requirement)}
             on.change={state.set_requirement(at, requirement, checked)}
           />
-          {requirement.label}
+          {name}
         </label>
       }
     </div>
@@ -49,16 +50,16 @@ pub view BidForm(at: Int, outcome: Outcome) {
 }
 
 view Heading(criterion: Criterion, outcome: Outcome, mark: Mark? = none) {
+  live name = state.names.criterion(criterion)
+
   <p class="heading">
     <CriterionIcon criterion={criterion}/>
     <span>
-      {criterion.label}
+      {@name}
       if mark is some(given) { <b class="mark">" {given}/10"</b> }
     </span>
     if outcome.tenths.get(criterion) is some(tenths) {
-      <span class="muted points" title="Points from {criterion.label}">
-        "+{card.points(tenths)}"
-      </span>
+      <span class="muted points" title="Points from {@name}">"+{card.points(tenths)}"</span>
     }
   </p>
 }

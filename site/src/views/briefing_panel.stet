@@ -5,7 +5,7 @@ import ../state
 import ../words/briefing { Briefing, trial_lead }
 import ./criterion_icon { CriterionIcon }
 
-live note = Briefing(state.current.scheme, state.outcomes, state.spoiler)
+live note = Briefing(state.current.scheme, state.names, state.outcomes, state.spoiler)
 
 action copy_note() {
   skip if running
@@ -29,7 +29,7 @@ pub view BriefingPanel() {
     <dl>
       for worth in @note.worths {
         <div class="worth">
-          <dt><CriterionIcon criterion={worth.criterion}/>{worth.criterion.label}</dt>
+          <dt><CriterionIcon criterion={worth.criterion}/>{worth.name}</dt>
           <dd>{worth.amount}</dd>
         </div>
       }

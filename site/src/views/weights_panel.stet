@@ -34,6 +34,7 @@ live hint: Text = match Criterion.all.count(it => not @weights.is_locked(it)) {
 }
 
 view Weight(criterion: Criterion) {
+  live name = state.names.criterion(criterion)
   live percent: Int = @weights.percent(criterion)
   live is_locked = @weights.is_locked(criterion)
   live is_stuck = not @weights.can_move(criterion)
@@ -46,18 +47,18 @@ view Weight(criterion: Criterion) {
       move(wanted)
     } else {
       advice = "Use a whole number from 0 to 100."
-      toasts.show("{criterion.label} is still {@percent}%. {advice}", kind: :warning)
+      toasts.show("{@name} is still {@percent}%. {advice}", kind: :warning)
     }
   }
 
   <div class="weight criterion-{criterion.name}">
     <CriterionIcon criterion={criterion}/>
-    <label for="percent-{criterion.name}">{criterion.label}</label>
+    <label for="percent-{criterion.name}">{@name}</label>
     <input
       id="percent-{criterion.name}"
       class="percent"
       inputmode="numeric"
-      aria-label="{criterion.label} weight in percent"
+      aria-label="{@name} weight in percent"
       disabled={@is_stuck}
       value="{@percent}"
       on.change={enter(value)}
@@ -65,7 +66,7 @@ view Weight(criterion: Criterion) {
     <span aria-hidden="true">"%"</span>
     <button
       class="icon ghost lock"
-      aria-label="Lock {criterion.label}"
+      aria-label="Lock {@name}"
       aria-pressed={@is_locked}
       on.click={session.toggle_lock(criterion)}
     >
@@ -75,7 +76,7 @@ view Weight(criterion: Criterion) {
       type="range"
       min="0"
       max="100"
-      aria-label="{criterion.label} weight"
+      aria-label="{@name} weight"
       style.--filled="{@percent}%"
       disabled={@is_stuck}
       value={@percent}

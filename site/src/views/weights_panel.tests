@@ -96,17 +96,18 @@ test "whatever is entered is used or refused aloud, and the boxes show the weigh
   tab = open_tab("/")
   for _ in 0..25 {
     criterion = Criterion.all[rng.below(4)]
+    label = reading.label(criterion)
     was = percents(tab)
     (text, wanted) = draw_entry(edit rng)
-    tab.type("{criterion.label} weight in percent", text)
+    tab.type("{label} weight in percent", text)
     tab.press(if rng.chance(0.5) { "enter" } else { "tab" })
 
-    expect percents(tab) == Criterion.all.map(it => tab.value("{it.label} weight"))
+    expect percents(tab) == Criterion.all.map(it => tab.value("{reading.label(it)} weight"))
     if wanted is some(percent) {
       expect percents(tab)[Int(criterion)] == "{percent}" and tab.count(css(".toast")) == 0
     } else {
       expect percents(tab) == was
-      expect tab.has_text(css(".toast"), "{criterion.label} is still {was[Int(criterion)]}%.")
+      expect tab.has_text(css(".toast"), "{label} is still {was[Int(criterion)]}%.")
       tab.click(css(".toast button"))
     }
   }

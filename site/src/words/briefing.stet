@@ -3,6 +3,7 @@ import fields
 import ../rules/bid { Price, Quality }
 import ../rules/mark_worth { extra_for_one_mark }
 import ../rules/money { pounds }
+import ../rules/naming { Names }
 import ../rules/rehearsal { Outcome }
 import ../rules/rulebook
 import ../rules/scoring { Scheme }
@@ -20,24 +21,33 @@ pub data Briefing {
   findings: List<Text>,
 }
 
-pub data Worth { key criterion: Criterion, amount: Text }
+pub data Worth { key criterion: Criterion, name: Text, amount: Text }
 
 pub data Row { id: Int, bidder: Text, place: Text, price: Text, score: Text, winning_price: Text }
 pub Row is fields.Fields
 
-pub fn Briefing.new(chosen: Scheme, outcomes: [Outcome], spoiler: Spoiler?) -> Briefing {
-  weights = Criterion.all.map(it => "{it.label} {chosen.weights.percent(it)}%")
+pub fn Briefing.new(
+  chosen: Scheme,
+  names: Names,
+  outcomes: [Outcome],
+  spoiler: Spoiler?,
+) -> Briefing {
+  weights = Criterion.all.map(it => "{names.criterion(it)} {chosen.weights.percent(it)}%")
   lowest = outcomes.filter(it => it.exclusion is none).map(it => it.bid.price).min()
   findings = [verdict.result(outcomes), verdict.also_rans(outcomes, spoiler)]
   Briefing {
     rules: "The weights are: {weights.join(", ")}. {price_rule(chosen)} {tie_rule}",
     worth_lead: worth_lead(lowest),
     worths: if lowest is some(price) {
-      Quality.all.map(it => worth(chosen, price, it))
+      Quality.all.map(it => Worth {
+        criterion: it.criterion,
+        name: names.name(:quality(it)),
+        amount: worth(chosen, price, it),
+      })
     } else {
       []
     },
-    rows: ranked_rows(outcomes),
+    rows: ranked_rows(outcomes, names),
     findings: findings.map(it => "{it.headline}. {it.detail}"),
   }
 }
@@ -48,17 +58,17 @@ fn worth_lead(lowest: Price?) -> Text {
     + "For just one more mark out of 10, the other could charge this much extra and still beat it:"
 }
 
-fn worth(chosen: Scheme, price: Price, quality: Quality) -> Worth {
+fn worth(chosen: Scheme, price: Price, quality: Quality) -> Text {
   require chosen.method == :lowest_bid or price <= chosen.budget
 
   // Councillors are told just what the weights would pay, however much that is.
-  claim if result.amount == "Any amount" {
+  claim if result == "Any amount" {
     every dearer: Int {
       if dearer > price { rulebook.is_mark_worth(chosen, quality, price, dearer) }
     }
   } else {
     any extra: Int {
-      extra >= 0 and result.amount == pounds(extra) and every dearer: Int {
+      extra >= 0 and result == pounds(extra) and every dearer: Int {
         if dearer > price {
           rulebook.is_mark_worth(chosen, quality, price, dearer) == (dearer <= price + extra)
         }
@@ -66,34 +76,32 @@ fn worth(chosen: Scheme, price: Price, quality: Quality) -> Worth {
     }
   }
 
-  amount: Text = match extra_for_one_mark(chosen, price, quality) {
+  match extra_for_one_mark(chosen, price, quality) {
     some(extra) => pounds(extra)
     none => "Any amount"
   }
-
-  Worth { criterion: quality.criterion, amount }
 }
 
-fn ranked_rows(outcomes: [Outcome]) -> List<Row> {
+fn ranked_rows(outcomes: [Outcome], names: Names) -> List<Row> {
   positions = List.filled_by(outcomes.size, at => at)
   positions
     .sorted_by(at => outcomes[at].place else Int.max_value())
-    .map(at => row(at, outcomes[at]))
+    .map(at => row(at, outcomes[at], names))
 }
 
-fn row(id: Int, outcome: Outcome) -> Row {
+fn row(id: Int, outcome: Outcome, names: Names) -> Row {
   Row {
     id,
     bidder: outcome.bid.title(),
     place: card.place(outcome),
     price: pounds(outcome.bid.price),
     score: card.score(outcome),
-    winning_price: card.bare_winning_price(outcome),
+    winning_price: card.bare_winning_price(outcome, names),
   }
 }
 
 pub fn Briefing.plain_text(self) -> Text {
-  worths = @worths.map(it => "\n- {it.criterion.label}: {it.amount}").join("")
+  worths = @worths.map(it => "\n- {it.name}: {it.amount}").join("")
   rows = @rows.map(it => {
     "- {it.bidder} ({it.place}). Bid: {it.price}. Score: {it.score}. "
       + "Highest winning price: {it.winning_price}."

@@ -6,7 +6,12 @@ import ../rules/rehearsal { Rehearsal }
 import ../rules/spoilers { find_spoiler }
 
 fn note_on(contest: Rehearsal) -> Briefing {
-  Briefing(contest.scheme, contest.outcomes(), find_spoiler(contest.scheme, contest.bids))
+  Briefing(
+    contest.scheme,
+    contest.names,
+    contest.outcomes(),
+    find_spoiler(contest.scheme, contest.bids),
+  )
 }
 
 fn cheapest_valid(contest: Rehearsal) -> Bid? {

@@ -1,6 +1,7 @@
 // What a card says about its bid.
 import ../rules/bid { Bid, Price, max_price }
 import ../rules/money { a_stated_price_reads_back, pounds, read_price }
+import ../rules/naming { Names }
 import ../rules/ranking { winner }
 import ../rules/rehearsal { Outcome, Rehearsal }
 import ../rules/winning_price { wins_at }
@@ -28,7 +29,7 @@ pub fn place(outcome: Outcome) -> Text {
 
 pub data PriceTag { lead: Text, amount: Text, note: Text }
 
-pub fn price_tag(outcome: Outcome) -> PriceTag {
+pub fn price_tag(outcome: Outcome, names: Names) -> PriceTag {
   claim never panics
   claim (result.amount == "No price wins") == (outcome.winning_price is none)
   claim (result.amount == "Any price") == (outcome.winning_price == max_price)
@@ -43,7 +44,7 @@ pub fn price_tag(outcome: Outcome) -> PriceTag {
   highest = outcome.winning_price else return PriceTag {
     lead: "Out of reach",
     amount: "No price wins",
-    note: why_no_price(outcome),
+    note: why_no_price(outcome, names),
   }
 
   if highest == max_price {
@@ -66,13 +67,15 @@ pub fn price_tag(outcome: Outcome) -> PriceTag {
 
 pub fn brief_price_tag(outcome: Outcome) -> Text {
   // It says what the card says.
-  spec amount = price_tag(outcome).amount
-  claim if amount == "No price wins" {
-    result == amount
-  } else if amount == "Any price" {
-    result == "Wins even at {pounds(max_price)}"
-  } else {
-    result == "Wins up to {amount}"
+  claim every names: Names {
+    amount = price_tag(outcome, names).amount
+    if amount == "No price wins" {
+      result == amount
+    } else if amount == "Any price" {
+      result == "Wins even at {pounds(max_price)}"
+    } else {
+      result == "Wins up to {amount}"
+    }
   }
 
   highest = outcome.winning_price else return "No price wins"
@@ -81,9 +84,9 @@ pub fn brief_price_tag(outcome: Outcome) -> Text {
 }
 
 // For a reader who hasn't seen the page, and so can't know what "Any price" is limited to.
-pub fn bare_winning_price(outcome: Outcome) -> Text {
+pub fn bare_winning_price(outcome: Outcome, names: Names) -> Text {
   if outcome.winning_price == max_price { return "{pounds(max_price)} or more" }
-  price_tag(outcome).amount
+  price_tag(outcome, names).amount
 }
 
 // Whatever a card says of its price comes true, from the bids all the way to the words.
@@ -92,7 +95,7 @@ pub proof fn a_price_tag_keeps_its_word(rehearsal: Rehearsal, at: Int) {
 
   spec scheme = rehearsal.scheme
   spec bids = rehearsal.bids
-  spec tag = price_tag(rehearsal.outcomes()[at])
+  spec tag = price_tag(rehearsal.outcomes()[at], rehearsal.names)
   claim if tag.amount == "No price wins" {
     every price: Price { not wins_at(scheme, bids, at, price) }
   } else if tag.amount == "Any price" {
@@ -111,9 +114,9 @@ pub proof fn a_price_tag_keeps_its_word(rehearsal: Rehearsal, at: Int) {
   prove bids.with_item_at(at, Bid { ..bids[at], price: bids[at].price }) == bids
 }
 
-fn why_no_price(outcome: Outcome) -> Text {
+fn why_no_price(outcome: Outcome, names: Names) -> Text {
   match outcome.exclusion {
-    some(:failed(unmet)) => "It fails a mandatory requirement: {unmet.label}."
+    some(:failed(unmet)) => "It fails a mandatory requirement: {names.name(:requirement(unmet))}."
     some(:sitting_out) => "It's sitting out, as if it had never bid."
     some(:over_budget) | none => "Even at £1 it wouldn't come first."
   }

@@ -4,6 +4,7 @@ import storage
 import extra/undo { History }
 import ./rules/rehearsal { Rehearsal }
 import ./rules/samples
+import ./rules/tender
 import ./rules/weights { Criterion, Weights }
 
 live saved = storage.slot("rehearsal", samples.opening, on.outside_change: follow_other_tab())
@@ -22,7 +23,7 @@ pub live can_undo = not @is_settled or @history.can_undo()
 pub live can_redo = @is_settled and @history.can_redo()
 
 // Makes one of a run of changes, such as a drag's, which Undo takes back together.
-pub fn adjust(make_change: fn(edit Rehearsal)) {
+pub fn adjust<E>(make_change: fn(edit Rehearsal) fails E) fails E {
   overwrite(it => {
     was = copy it.scheme.weights
     make_change(edit it)
@@ -40,7 +41,7 @@ fn hold_to_locks(was: Weights, now: Weights) {
 }
 
 // This takes no notice of the locks, so it has to stay private.
-fn overwrite(make_change: fn(edit Rehearsal)) {
+fn overwrite<E>(make_change: fn(edit Rehearsal) fails E) fails E {
   make_change(edit @current)
 
   // Saved text that couldn't be read is left alone until something really changes.
@@ -55,8 +56,8 @@ pub fn settle() {
   @settled = @current
 }
 
-// Makes a change that's a step of its own.
-pub fn change(make_change: fn(edit Rehearsal)) {
+// Makes a change that's a step of its own. One that's refused has to leave the rehearsal as it was.
+pub fn change<E>(make_change: fn(edit Rehearsal) fails E) fails E {
   settle()
   adjust(make_change)
   settle()
@@ -82,14 +83,7 @@ fn follow_other_tab() {
   @history.clear()
 }
 
-// Brings back the sample, as far as the locks allow.
-pub fn start_over() {
-  change(it => {
-    weights = it.scheme.weights.reset_to(samples.scheme.weights)
-    it = samples.opening
-    it.scheme.weights = weights
-  })
-}
+pub fn start_over() { change(it => tender.start_over(edit it)) }
 
 pub fn toggle_lock(criterion: Criterion) {
   settle()

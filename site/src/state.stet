@@ -1,5 +1,6 @@
 // What follows from the rehearsal that's on the screen, and every edit that can be made to it.
 import ./rules/bid { Mark, Price, Quality, Requirement }
+import ./rules/naming { Item }
 import ./rules/rehearsal { Rehearsal }
 import ./rules/samples
 import ./rules/scoring { Method }
@@ -27,6 +28,8 @@ pub fn try_price_weight(method: Method, percent: Percent) {
 }
 
 pub fn set_budget(budget: Price) { adjust(it => it.scheme.budget = budget) }
+
+pub fn rename_item(item: Item, typed: Str) { change(it => it.names.set(item, typed)) }
 
 pub fn rename(at: Int, name: Str) { adjust(it => it.bids[at].name = name) }
 

@@ -1,2 +1,6 @@
-// Why a change to the tender wasn't made.
-pub type Refusal = name_length | name_taken(Text)
+// Why a change to the tender wasn't made. Each text is the name of a criterion or a requirement.
+pub type Refusal =
+  | name_length
+  | name_taken(Text)
+  // To start over, she has to unlock all of the first list, and any one of the second.
+  | must_unlock(all_of: List<Text>, one_of: List<Text>)

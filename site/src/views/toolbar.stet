@@ -1,6 +1,7 @@
 import icons { Icon }
 import widgets/shortcuts { Command }
 import ../session
+import ./refusing { explain }
 
 type Step = undo | redo
 
@@ -27,7 +28,7 @@ pub view Toolbar() {
     <button class="ghost" disabled={not session.can_redo} on.click={session.redo()}>
       <Icon name={icons.redo_2}/>"Redo"
     </button>
-    <button class="ghost" on.click={session.start_over()}>
+    <button class="ghost" on.click={session.start_over() catch refused { explain(refused) }}>
       <Icon name={icons.rotate_ccw}/>"Start over"
     </button>
   </div>

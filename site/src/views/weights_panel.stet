@@ -5,6 +5,7 @@ import ../rules/weights { Criterion }
 import ../session
 import ../state
 import ./criterion_icon { CriterionIcon }
+import ./tender_editor { TenderEditor }
 
 live weights = state.current.scheme.weights
 
@@ -24,6 +25,7 @@ pub view WeightsPanel() {
     </div>
     for criterion in Criterion.all { <Weight criterion={criterion}/> }
     <p class="muted hint">{@hint}</p>
+    <TenderEditor/>
   </section>
 }
 

@@ -1,0 +1,19 @@
+// Ways for the page tests to set up a tender. Each opens the editor, and closes it again.
+import test_tabs { BrowserTab, css }
+
+pub fn open_editor(tab: BrowserTab) { tab.click("Edit criteria and requirements") }
+
+fn enter(tab: BrowserTab, field: Str, typed: Str) {
+  open_editor(tab)
+  tab.type(field, typed)
+  tab.press("enter")
+  tab.click("Done")
+}
+
+pub fn rename(tab: BrowserTab, name: Str, typed: Str) { enter(tab, "Name of {name}", typed) }
+
+// Reads the one reason that's showing, and dismisses it.
+pub fn expect_refusal(tab: BrowserTab, reason: Str) {
+  expect tab.has_text(css(".toast"), reason)
+  tab.click(css(".toast button"))
+}

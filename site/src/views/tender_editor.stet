@@ -1,0 +1,71 @@
+// Where the buyer sets up her own criteria and requirements. It opens at the side, so that she can
+// watch the cards change.
+import icons { Icon }
+import widgets/dialog
+import ../rules/bid { Quality, Requirement }
+import ../rules/naming { Item }
+import ../state
+import ./criterion_icon { CriterionIcon }
+import ./refusing { explain }
+import ./toolbar { run_shortcut }
+
+pub view TenderEditor() {
+  var is_open = false
+
+  <button class="small" aria-haspopup="dialog" on.click={@is_open = true}>
+    <Icon name={icons.pencil}/>"Edit criteria and requirements"
+  </button>
+  if @is_open {
+    // A key that's pressed in a dialog never reaches the page.
+    <dialog.Sheet
+      class="tender"
+      side={:left}
+      aria-labelledby="tender-title"
+      on.close={@is_open = false}
+      on.keydown={run_shortcut(event)}
+    >
+      <header>
+        <h2 id="tender-title">"Your tender"</h2>
+        <button class="primary" on.click={@is_open = false}>"Done"</button>
+      </header>
+      <Qualities/>
+      <Requirements/>
+    </dialog.Sheet>
+  }
+}
+
+view Qualities() {
+  <section aria-labelledby="qualities-title" tabindex="-1">
+    <h3 id="qualities-title">"Quality criteria"</h3>
+    for quality in Quality.all {
+      <div class="item">
+        <CriterionIcon criterion={quality.criterion}/>
+        <NameField item={:quality(quality)}/>
+      </div>
+    }
+  </section>
+}
+
+view Requirements() {
+  <section aria-labelledby="requirements-title" tabindex="-1">
+    <h3 id="requirements-title">"Mandatory requirements"</h3>
+    <p class="muted">"A bid that fails any of these is ruled out."</p>
+    for requirement in Requirement.all {
+      <div class="item">
+        <NameField item={:requirement(requirement)}/>
+      </div>
+    }
+  </section>
+}
+
+// Once a name has been entered, the field goes back to showing the one in use.
+view NameField(item: Item) {
+  live name = state.names.name(item)
+
+  <input
+    aria-label="Name of {@name}"
+    autocomplete="off"
+    value={@name}
+    on.change={state.rename_item(item, value) catch refused { explain(refused) }}
+  />
+}

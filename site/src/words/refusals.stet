@@ -1,0 +1,29 @@
+// What the page says when it won't make a change.
+import ../rules/naming { max_name_length }
+import ../rules/refusal { Refusal }
+
+pub fn reason(refused: Refusal) -> Text {
+  match refused {
+    :name_length => "A name needs 1 to {max_name_length} characters."
+    :name_taken(name) => "You already have “{name}”. Choose a different name."
+    :must_unlock(all_of, one_of) => what_to_unlock(all_of, one_of)
+  }
+}
+
+fn what_to_unlock(all_of: [Text], one_of: [Text]) -> Text {
+  var steps = List<Text>()
+  if not all_of.is_empty() {
+    steps.push("unlock {listed(all_of, "and")}, which you added or renamed")
+  }
+
+  if not one_of.is_empty() {
+    steps.push("unlock {listed(one_of, "or")}, so that the sample's weights can reach 100%")
+  }
+
+  "To start over, {steps.join(". Also ")}."
+}
+
+fn listed(names: [Text], joiner: Str) -> Text {
+  (others, last) = (names[..names.size - 1], names[names.size - 1])
+  if others.is_empty() { last } else { "{others.join(", ")} {joiner} {last}" }
+}

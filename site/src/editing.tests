@@ -12,6 +12,12 @@ fn enter(tab: BrowserTab, field: Str, typed: Str) {
 
 pub fn rename(tab: BrowserTab, name: Str, typed: Str) { enter(tab, "Name of {name}", typed) }
 
+pub fn set_minimum(tab: BrowserTab, name: Str, minimum: Int?) {
+  open_editor(tab)
+  tab.type("Minimum mark for {name}", if minimum is some(least) { "Min {least}" } else { "No min" })
+  tab.click("Done")
+}
+
 // Reads the one reason that's showing, and dismisses it.
 pub fn expect_refusal(tab: BrowserTab, reason: Str) {
   expect tab.has_text(css(".toast"), reason)

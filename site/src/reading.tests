@@ -26,3 +26,12 @@ pub fn criteria(tab: BrowserTab) -> List<Text> { tab.texts(css(".weight label"))
 pub fn percents(tab: BrowserTab) -> List<Text> {
   criteria(tab).map(name => tab.value("{name} weight in percent"))
 }
+
+// Whether the note says so, which has to be the same as it's shown and as it's copied.
+pub fn note_says(tab: BrowserTab, words: Str) -> Bool {
+  tab.click("Copy")
+  tab.click(css(".toast button"))
+  is_copied = (tab.copied() else panic("it was copied")).contains(words)
+  expect tab.has_text(css(".briefing"), words) == is_copied
+  is_copied
+}

@@ -3,7 +3,7 @@ import ./rules/bid { Mark, Price, Quality, Requirement }
 import ./rules/naming { Item }
 import ./rules/rehearsal { Rehearsal }
 import ./rules/samples
-import ./rules/scoring { Method }
+import ./rules/scoring { Method, Minimum }
 import ./rules/spoilers { find_spoiler, sat_out }
 import ./rules/weights { Criterion, Percent }
 import ./session { adjust, change }
@@ -28,6 +28,10 @@ pub fn try_price_weight(method: Method, percent: Percent) {
 }
 
 pub fn set_budget(budget: Price) { adjust(it => it.scheme.budget = budget) }
+
+pub fn set_minimum(quality: Quality, minimum: Minimum?) {
+  change(it => it.scheme.minimums[Int(quality)] = minimum)
+}
 
 pub fn rename_item(item: Item, typed: Str) { change(it => it.names.set(item, typed)) }
 

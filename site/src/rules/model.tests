@@ -18,16 +18,27 @@ fn Fraction.decimal(self) -> i128 { @top * 10_000_000_000 * 10_000_000_000 / @bo
 
 fn Fraction.tenths(self) -> Int { Int((@top * 100 / @bottom + 5) / 10) }
 
-pub type Model { percents: List<Int>, method: Method, budget: Int, bids: List<Bid> }
+pub type Model {
+  percents: List<Int>,
+  minimums: List<Int>,
+  method: Method,
+  budget: Int,
+  bids: List<Bid>,
+}
 
 pub fn Model.new(rehearsal: Rehearsal) -> Model {
   scheme = rehearsal.scheme
   percents = Criterion.all.map(it => Int(scheme.weights.percent(it)))
-  Model { percents, method: scheme.method, budget: scheme.budget, bids: rehearsal.bids }
+  minimums = scheme.minimums.map(it => Int(it else 0))
+  Model { percents, minimums, method: scheme.method, budget: scheme.budget, bids: rehearsal.bids }
 }
 
 fn Model.allows(self, bid: Bid) -> Bool {
   if bid.is_sitting_out or bid.requirements_met.has(false) { return false }
+  for at, least in @minimums {
+    if bid.marks[at] < least { return false }
+  }
+
   @method == :lowest_bid or bid.price <= @budget
 }
 

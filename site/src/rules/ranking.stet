@@ -1,5 +1,5 @@
 // Who comes first. Bids are known by their positions in the list.
-import ./bid { Bid, Price, Quality, Requirement }
+import ./bid { Bid, Price, Quality }
 import ./rulebook
 import ./scoring { Scheme, Score }
 
@@ -75,9 +75,9 @@ pub fn winner(scheme: Scheme, bids: [Bid]) -> Int? {
     }
   }
 
-  // A bid that fails a mandatory requirement never wins.
+  // A bid that fails a mandatory requirement, or is below a minimum mark, never wins.
   claim if result is some(at) {
-    0 <= at < bids.size and every requirement: Requirement { bids[at].meets(requirement) }
+    0 <= at < bids.size and rulebook.is_compliant(scheme, bids[at])
   }
 
   for at in 0..bids.size {
@@ -136,15 +136,9 @@ pub proof fn a_dearer_winner_is_better_at_something(
   only_quality_makes_up_for_price(scheme, bids[at], bids[other], scheme.lowest_price(bids))
 }
 
-// A bid that fails a mandatory requirement might as well never have been sent.
-pub proof fn a_failed_bid_changes_nothing(
-  scheme: Scheme,
-  bids: [Bid],
-  failed: Int,
-  unmet: Requirement,
-  rest: [Bid],
-) {
-  require 0 <= failed < bids.size and not bids[failed].meets(unmet)
+// A bid that fails a requirement or a minimum might as well never have been sent.
+pub proof fn a_failed_bid_changes_nothing(scheme: Scheme, bids: [Bid], failed: Int, rest: [Bid]) {
+  require 0 <= failed < bids.size and not rulebook.is_compliant(scheme, bids[failed])
   require rest == bids.without(failed)
   claim every bid in rest {
     scheme.score_among(bids, bid) == scheme.score_among(rest, bid)

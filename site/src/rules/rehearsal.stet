@@ -30,9 +30,11 @@ pub fn Rehearsal.looks_like(self, other: Rehearsal) -> Bool {
       and ours.weights.is_locked(criterion) == theirs.weights.is_locked(criterion)
   }
 
-  spec has_same_price_rule = ours.method == theirs.method and ours.budget == theirs.budget
+  spec has_same_rules = ours.method == theirs.method
+    and ours.budget == theirs.budget
+    and ours.minimums == theirs.minimums
   claim result
-    == (has_same_weights and has_same_price_rule and @names == other.names and @bids == other.bids)
+    == (has_same_weights and has_same_rules and @names == other.names and @bids == other.bids)
 
   @at_rest() == other.at_rest()
 }
@@ -93,7 +95,7 @@ pub fn Rehearsal.outcomes(self) -> List<Outcome> {
   }
 
   claim every card in result {
-    if not rulebook.is_compliant(card.bid) {
+    if not rulebook.is_compliant(@scheme, card.bid) {
       card.score is none and card.place is none and card.winning_price is none
     }
   }
@@ -166,9 +168,9 @@ fn Rehearsal.breakdown(self, bid: Bid) -> Map<Criterion, Int> {
   tenths
 }
 
-// Every other card is just as it would be had a bid that fails a requirement never been sent.
+// Every other card is just as it would be had a bid that's ruled out never been sent.
 pub proof fn a_failed_bid_changes_no_other_card(all: Rehearsal, failed: Int, rest: Rehearsal) {
-  require 0 <= failed < all.bids.size and not rulebook.is_compliant(all.bids[failed])
+  require 0 <= failed < all.bids.size and not rulebook.is_compliant(all.scheme, all.bids[failed])
   require rest.scheme == all.scheme and rest.bids == all.bids.without(failed)
   claim rest.outcomes() == all.outcomes().without(failed)
 

@@ -12,7 +12,8 @@ const saved_text = `{"scheme":{"weights":{"percents":[55,20,15,10],`
 test "a rehearsal from an earlier visit still loads" {
   loaded = json.decode<Rehearsal>(saved_text)
   names = `"names":` + json.encode(samples.names)
-  expect json.encode(loaded) == saved_text.replace(`"bids":`, names + `,"bids":`)
+  expect json.encode(loaded)
+    == saved_text.replace(`},"bids":`, `,"minimums":[null,null,null]},` + names + `,"bids":`)
   expect loaded.scheme.weights.percent(:price) == 55 and loaded.scheme.weights.is_locked(:fleet)
   expect loaded.outcomes().map(it => it.place) == [some(1), none]
 }

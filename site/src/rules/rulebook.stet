@@ -5,13 +5,19 @@ import ./ranking { Standing }
 import ./scoring { Scheme, Score }
 import ./weights { Criterion }
 
-pub spec fn is_compliant(bid: Bid) -> Bool {
-  every is_met in bid.requirements_met { is_met }
+pub spec fn is_below_minimum(scheme: Scheme, bid: Bid, quality: Quality) -> Bool {
+  scheme.minimums[Int(quality)] is some(least) and bid.marks[Int(quality)] < least
+}
+
+// It meets every requirement, and reaches every minimum mark.
+pub spec fn is_compliant(scheme: Scheme, bid: Bid) -> Bool {
+  meets_all = every is_met in bid.requirements_met { is_met }
+  meets_all and every quality in Quality.all { not is_below_minimum(scheme, bid, quality) }
 }
 
 pub spec fn is_valid(scheme: Scheme, bid: Bid) -> Bool {
   is_affordable = scheme.method == :lowest_bid or bid.price <= scheme.budget
-  is_compliant(bid) and is_affordable and not bid.is_sitting_out
+  is_compliant(scheme, bid) and is_affordable and not bid.is_sitting_out
 }
 
 pub spec fn is_lowest_valid_price(scheme: Scheme, bids: [Bid], price: Int) -> Bool {

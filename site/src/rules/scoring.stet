@@ -12,31 +12,51 @@ pub table Method | label: Str {
   fixed_budget   | "Fixed budget"
 }
 
-// All that the buyer publishes.
-pub data Scheme { weights: Weights, method: Method, budget: Price }
+pub type Minimum = Int where 1 <= it <= 10
+
+// All the rules that the buyer publishes.
+pub data Scheme {
+  weights: Weights,
+  method: Method,
+  budget: Price,
+  // These are in the order of Quality.
+  minimums: [Minimum?; 3] = [none; 3],
+}
+
 pub Scheme is Json
 
-pub type Exclusion = sitting_out | failed(Requirement) | over_budget
+pub fn Scheme.minimum(self, quality: Quality) -> Minimum? { @minimums[Int(quality)] }
+
+pub type Exclusion =
+  | sitting_out
+  | failed(Requirement)
+  | below_minimum(Quality, Minimum)
+  | over_budget
 
 // Why a bid isn't scored, or none if it is.
 pub fn Scheme.exclusion(self, bid: Bid) -> Exclusion? {
   claim match result {
     none => rulebook.is_valid(self, bid)
     some(:failed(unmet)) => not bid.meets(unmet)
-    some(:sitting_out) => bid.is_sitting_out and rulebook.is_compliant(bid)
+    some(:below_minimum(quality, least)) => @minimum(quality) == least and bid.mark(quality) < least
+    some(:sitting_out) => bid.is_sitting_out and rulebook.is_compliant(self, bid)
     some(:over_budget) =>
       not rulebook.is_valid(self, bid) and rulebook.is_valid(self, Bid { ..bid, price: @budget })
   }
 
   if Requirement.all.first_where(it => not bid.meets(it)) is some(unmet) { return :failed(unmet) }
+  for quality in Quality.all {
+    if @minimum(quality) is some(least) and bid.mark(quality) < least {
+      return :below_minimum(quality, least)
+    }
+  }
+
   if bid.is_sitting_out { return :sitting_out }
   if @method == :fixed_budget and bid.price > @budget { :over_budget } else { none }
 }
 
 pub fn Scheme.admits(self, bid: Bid) -> Bool {
-  spec is_compliant = every requirement: Requirement { bid.meets(requirement) }
-  spec is_affordable = @method == :lowest_bid or bid.price <= @budget
-  claim result == (is_compliant and is_affordable and not bid.is_sitting_out)
+  claim result == rulebook.is_valid(self, bid)
 
   @exclusion(bid) is none
 }

@@ -147,14 +147,14 @@ pub proof fn sitting_out_is_like_never_bidding(
   prove is_first(scheme, seated, kept[first])
 }
 
-// A bid that fails a requirement neither causes a warning, nor hides one, nor is named in one.
+// A bid that's ruled out neither causes a warning, nor hides one, nor is named in one.
 pub proof fn a_failed_bid_changes_no_warning(
   scheme: Scheme,
   bids: [Bid],
   failed: Int,
   rest: [Bid],
 ) {
-  require 0 <= failed < bids.size and not rulebook.is_compliant(bids[failed])
+  require 0 <= failed < bids.size and not rulebook.is_compliant(scheme, bids[failed])
   require rest == bids.without(failed)
 
   spec shown = find_spoiler(scheme, bids)

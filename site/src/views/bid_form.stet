@@ -1,6 +1,7 @@
 // The lower half of a card, where the bid can be changed.
 import ../rules/bid { Mark, Quality, Requirement }
 import ../rules/rehearsal { Outcome }
+import ../rules/scoring { Minimum }
 import ../rules/weights { Criterion }
 import ../state
 import ../words/card
@@ -19,7 +20,8 @@ pub view BidForm(at: Int, outcome: Outcome) {
     />
     for quality in Quality.all {
       mark = @bid.mark(quality)
-      <Heading criterion={quality.criterion} outcome={outcome} mark={mark}/>
+      minimum = state.current.scheme.minimum(quality)
+      <Heading criterion={quality.criterion} outcome={outcome} mark={mark} minimum={minimum}/>
       <input
         type="range"
         min="0"
@@ -49,14 +51,22 @@ pub view BidForm(at: Int, outcome: Outcome) {
   </div>
 }
 
-view Heading(criterion: Criterion, outcome: Outcome, mark: Mark? = none) {
+view Heading(criterion: Criterion, outcome: Outcome, mark: Mark? = none, minimum: Minimum? = none) {
   live name = state.names.criterion(criterion)
 
   <p class="heading">
     <CriterionIcon criterion={criterion}/>
     <span>
       {@name}
-      if mark is some(given) { <b class="mark">" {given}/10"</b> }
+      if mark is some(given) {
+        " "
+        <span class="grade">
+          <b class="mark">"{given}/10"</b>
+          if minimum is some(least) {
+            <span class="minimum" class.danger={given < least}>" (min {least})"</span>
+          }
+        </span>
+      }
     </span>
     if outcome.tenths.get(criterion) is some(tenths) {
       <span class="muted points" title="Points from {@name}">"+{card.points(tenths)}"</span>

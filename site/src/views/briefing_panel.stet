@@ -24,7 +24,7 @@ pub view BriefingPanel() {
       <button class="small end" on.click={copy_note()}><Icon name={icons.clipboard}/>"Copy"</button>
       <button class="small" on.click={Window.print()}><Icon name={icons.printer}/>"Print"</button>
     </header>
-    <p>{@note.rules}</p>
+    for at, rule in @note.rules key at { <p>{rule}</p> }
     <p>{@note.worth_lead}</p>
     <dl>
       for worth in @note.worths {

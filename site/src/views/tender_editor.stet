@@ -4,6 +4,7 @@ import icons { Icon }
 import widgets/dialog
 import ../rules/bid { Quality, Requirement }
 import ../rules/naming { Item }
+import ../rules/scoring { Minimum }
 import ../state
 import ./criterion_icon { CriterionIcon }
 import ./refusing { explain }
@@ -37,10 +38,12 @@ pub view TenderEditor() {
 view Qualities() {
   <section aria-labelledby="qualities-title" tabindex="-1">
     <h3 id="qualities-title">"Quality criteria"</h3>
+    <p class="muted">"Each is marked out of 10. A bid below a minimum mark is ruled out."</p>
     for quality in Quality.all {
       <div class="item">
         <CriterionIcon criterion={quality.criterion}/>
         <NameField item={:quality(quality)}/>
+        <MinimumField quality={quality}/>
       </div>
     }
   </section>
@@ -68,4 +71,27 @@ view NameField(item: Item) {
     value={@name}
     on.change={state.rename_item(item, value) catch refused { explain(refused) }}
   />
+}
+
+view MinimumField(quality: Quality) {
+  live chosen: Text = match state.current.scheme.minimum(quality) {
+    some(least) => "{least}"
+    none => ""
+  }
+
+  fn choose(option: Str) {
+    state.set_minimum(
+      quality,
+      if option.to_int() is some(least) { Minimum.of(least) } else { none },
+    )
+  }
+
+  <select
+    aria-label="Minimum mark for {state.names.name(:quality(quality))}"
+    value={@chosen}
+    on.change={choose(value)}
+  >
+    <option value="">"No min"</option>
+    for least in 1..=10 { <option value="{least}">"Min {least}"</option> }
+  </select>
 }

@@ -10,11 +10,11 @@ import ../rules/scoring { Scheme }
 import ../rules/spoilers { Spoiler }
 import ../rules/weights { Criterion }
 import ./card
-import ./scheme { price_rule, tie_rule }
+import ./scheme { pass_rules, price_rule, tie_rule }
 import ./verdict
 
 pub data Briefing {
-  rules: Text,
+  rules: List<Text>,
   worth_lead: Text,
   worths: List<Worth>,
   rows: List<Row>,
@@ -33,10 +33,13 @@ pub fn Briefing.new(
   spoiler: Spoiler?,
 ) -> Briefing {
   weights = Criterion.all.map(it => "{names.criterion(it)} {chosen.weights.percent(it)}%")
+  scoring_rules: List<Text> = [
+    "The weights are: {weights.join(", ")}. {price_rule(chosen)} {tie_rule}",
+  ]
   lowest = outcomes.filter(it => it.exclusion is none).map(it => it.bid.price).min()
   findings = [verdict.result(outcomes), verdict.also_rans(outcomes, spoiler)]
   Briefing {
-    rules: "The weights are: {weights.join(", ")}. {price_rule(chosen)} {tie_rule}",
+    rules: scoring_rules + pass_rules(chosen, names),
     worth_lead: worth_lead(lowest),
     worths: if lowest is some(price) {
       Quality.all.map(it => Worth {
@@ -62,7 +65,9 @@ fn worth(chosen: Scheme, price: Price, quality: Quality) -> Text {
   require chosen.method == :lowest_bid or price <= chosen.budget
 
   // Councillors are told just what the weights would pay, however much that is.
-  claim if result == "Any amount" {
+  claim if chosen.minimum(quality) == 10 {
+    result == "Pass or fail"
+  } else if result == "Any amount" {
     every dearer: Int {
       if dearer > price { rulebook.is_mark_worth(chosen, quality, price, dearer) }
     }
@@ -76,6 +81,8 @@ fn worth(chosen: Scheme, price: Price, quality: Quality) -> Text {
     }
   }
 
+  // No two bids that both pass could be a mark apart.
+  if chosen.minimum(quality) == 10 { return "Pass or fail" }
   match extra_for_one_mark(chosen, price, quality) {
     some(extra) => pounds(extra)
     none => "Any amount"
@@ -107,8 +114,8 @@ pub fn Briefing.plain_text(self) -> Text {
       + "Highest winning price: {it.winning_price}."
   })
 
-  paragraphs: List<Text> = [@rules, @worth_lead + worths, "{trial_lead}\n{rows.join("\n")}"]
-  (paragraphs + @findings).join("\n\n")
+  paragraphs: List<Text> = [@worth_lead + worths, "{trial_lead}\n{rows.join("\n")}"]
+  (@rules + paragraphs + @findings).join("\n\n")
 }
 
 pub const trial_lead = "We tried these weights on made-up bids:"

@@ -1,5 +1,7 @@
 // A scheme, in the words that a tender notice would use.
+import ../rules/bid { Quality, Requirement }
 import ../rules/money { pounds }
+import ../rules/naming { Names }
 import ../rules/scoring { Scheme }
 
 pub fn price_rule(scheme: Scheme) -> Text {
@@ -10,6 +12,25 @@ pub fn price_rule(scheme: Scheme) -> Text {
     :fixed_budget => "Saving a tenth of the {pounds(scheme.budget)} budget earns a tenth of the "
       + "{points}, and so on. A bid that's over budget is ruled out."
   }
+}
+
+// What a bid has to pass before it's scored. An empty list gets no sentence.
+pub fn pass_rules(scheme: Scheme, names: Names) -> List<Text> {
+  requirements = Requirement.all.map(it => names.name(:requirement(it)))
+  minimums = Quality.all.filter_map(it => {
+    scheme.minimum(it).map(least => "{names.name(:quality(it))} {least}")
+  })
+
+  var sentences = List<Text>()
+  if not requirements.is_empty() {
+    sentences.push("Every bid must have: {requirements.join(", ")}.")
+  }
+
+  if not minimums.is_empty() {
+    sentences.push("Minimum marks out of 10: {minimums.join(", ")}.")
+  }
+
+  sentences
 }
 
 pub const tie_rule = "Equal scores go to the cheaper bid, and then to the one listed first."

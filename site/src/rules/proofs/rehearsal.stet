@@ -6,7 +6,7 @@ proof fn price_earns_no_more_than_its_weight(scheme: Scheme, bid: Bid, lowest: P
 }
 
 proof fn one_card_is_unchanged(all: Rehearsal, failed: Int, rest: Rehearsal, at: Int) {
-  require 0 <= failed < all.bids.size and not rulebook.is_compliant(all.bids[failed])
+  require 0 <= failed < all.bids.size and not rulebook.is_compliant(all.scheme, all.bids[failed])
   require rest.scheme == all.scheme and rest.bids == all.bids.without(failed)
   require 0 <= at < rest.bids.size
 

@@ -60,7 +60,7 @@ pub proof fn a_failed_bid_changes_no_winning_price(
   rest: [Bid],
   at: Int,
 ) {
-  require 0 <= failed < bids.size and not rulebook.is_compliant(bids[failed])
+  require 0 <= failed < bids.size and not rulebook.is_compliant(scheme, bids[failed])
   require rest == bids.without(failed) and 0 <= at < rest.size
 
   spec was_at = if at < failed { at } else { at + 1 }

@@ -50,6 +50,14 @@ h2 { font-size: 1.15rem; }
 .criterion-fleet { --criterion: #7f97f5; --on-criterion: var(--navy); }
 .criterion-jobs { --criterion: #b9c8fb; --on-criterion: var(--navy); }
 
+/* More blues couldn't be told apart, so her own are deep colors, where the bidders' are pale. */
+.criterion-own_1 { --criterion: #0d857b; --on-criterion: #fff; }
+.criterion-own_2 { --criterion: #a825b5; --on-criterion: #fff; }
+.criterion-own_3 { --criterion: #b06a08; --on-criterion: #fff; }
+.criterion-own_4 { --criterion: #737780; --on-criterion: #fff; }
+.criterion-own_5 { --criterion: #cb1f45; --on-criterion: #fff; }
+.criterion-own_6 { --criterion: #5a8a10; --on-criterion: #fff; }
+
 /* A hundred points, split among the criteria. */
 .bar { display: flex; height: 0.7rem; overflow: hidden; border-radius: 1rem; background: var(--track); }
 .bar > span { background: var(--criterion); box-shadow: inset -1.5px 0 var(--surface); }

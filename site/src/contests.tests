@@ -2,7 +2,7 @@
 import random
 import test_tabs { BrowserTab, css, open_tab }
 import ./reading { open_rehearsal, places, scores, winning_prices }
-import ./rules/model { Model, draw_contest }
+import ./rules/model { Model, draw_contest, draw_tender }
 
 with test_tabs
 
@@ -33,8 +33,9 @@ fn expect_true_price_tags(tab: BrowserTab) {
 
 test "in a drawn contest, each card has the model's figures, and its stated price is true" {
   set_time_limit(480s)
-  var rng = random.new(each(0..8))
-  rehearsal = draw_contest(edit rng)
+  seed = each(0..11)
+  var rng = random.new(seed)
+  rehearsal = if seed < 8 { draw_contest(edit rng) } else { draw_tender(edit rng) }
   model = Model(rehearsal)
   tab = open_rehearsal(rehearsal)
   tab.resize(390, 800)  // Only a narrow screen shows the scoreboard.

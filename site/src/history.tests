@@ -9,14 +9,16 @@ with test_tabs
 
 // All that the edits below can change, as the page shows it.
 fn seen(tab: BrowserTab) -> List<Text> {
-  weights = Criterion.all.map(it => tab.value("{reading.label(it)} weight"))
-  locks = Criterion.all.filter_map(it => tab.attribute("Lock {reading.label(it)}", "aria-pressed"))
+  weights = reading.sample_criteria.map(it => tab.value("{reading.label(it)} weight"))
+  locks = reading.sample_criteria.filter_map(
+    it => tab.attribute("Lock {reading.label(it)}", "aria-pressed")
+  )
   weights + locks + tab.texts(css(".rule, .mark")) + [tab.value("Brook & Sons price")]
 }
 
 // There are few values to choose from, so that many edits change nothing.
 fn make_an_edit(tab: BrowserTab, edit rng: random.Rng) {
-  label = reading.label(Criterion.all[rng.below(4)])
+  label = reading.label(reading.sample_criteria[rng.below(4)])
   method = Method.all[rng.below(2)]
   match rng.below(10) {
     0..=3 => if tab.is_enabled("{label} weight") {

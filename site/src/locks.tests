@@ -8,7 +8,7 @@ import ./rules/weights { Criterion, Percent }
 with test_tabs
 
 fn locks(tab: BrowserTab) -> List<Criterion> {
-  Criterion.all.filter(it => tab.attribute("Lock {label(it)}", "aria-pressed") == "true")
+  reading.sample_criteria.filter(it => tab.attribute("Lock {label(it)}", "aria-pressed") == "true")
 }
 
 test "pressing a strip, and undoing and redoing that, leave a locked weight alone" {
@@ -98,7 +98,7 @@ type Step =
 // A page is too slow for hundreds of short generated runs, so this draws the steps of a few long
 // ones.
 fn draw_step(edit rng: random.Rng) -> Step {
-  criterion = Criterion.all[rng.below(4)]
+  criterion = reading.sample_criteria[rng.below(4)]
   match rng.below(30) {
     0..=6 => :slide(criterion, rng.below(101))
     7..=11 => :toggle(criterion)

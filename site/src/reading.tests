@@ -19,6 +19,8 @@ pub fn scores(tab: BrowserTab) -> List<Text> { tab.texts(css(".bid .score strong
 pub fn winning_prices(tab: BrowserTab) -> List<Text> { tab.texts(css(".price-tag strong")) }
 pub fn price_tags(tab: BrowserTab) -> List<Text> { tab.texts(css(".price-tag p")) }
 
+pub const sample_criteria = samples.scheme.weights.criteria()
+
 pub fn label(criterion: Criterion) -> Text { samples.names.criterion(criterion) }
 
 pub fn criteria(tab: BrowserTab) -> List<Text> { tab.texts(css(".weight label")) }

@@ -10,6 +10,9 @@ import ./session { adjust, change }
 
 pub live current = session.current
 pub live names = @current.names
+pub live criteria = @current.scheme.weights.criteria()
+pub live qualities = @current.scheme.weights.qualities
+pub live requirements = @current.scheme.requirements
 pub live outcomes = @current.outcomes()
 pub live newcomer = samples.newcomer(@current.bids)
 pub live spoiler = find_spoiler(@current.scheme, @current.bids)

@@ -1,5 +1,6 @@
 // What an imaginary bidder offers.
 import json { Json }
+import ./old_saves { BidV1 }
 import ./weights { Criterion }
 
 // Prices are in whole pounds a year. The limit lets two scores be compared exactly in 64 bits.
@@ -8,14 +9,27 @@ pub const max_price = 50_000_000
 pub type Price = Int where 1 <= it <= max_price
 pub type Mark = Int where 0 <= it <= 10
 
-// The criteria that a panel marks out of 10.
+// What a bid gets for a criterion that the buyer has added.
+pub const starting_mark = 5
+
+// The ids of the criteria that a panel marks out of 10.
 pub table Quality | criterion: Criterion {
   cleaning        | :cleaning
   fleet           | :fleet
   jobs            | :jobs
+  own_1           | :own_1
+  own_2           | :own_2
+  own_3           | :own_3
+  own_4           | :own_4
+  own_5           | :own_5
+  own_6           | :own_6
 }
 
-pub type Requirement = insurance | licence
+// These are ids too, as Criterion's cases are.
+pub type Requirement = insurance | licence | own_1 | own_2 | own_3 | own_4 | own_5 | own_6
+
+pub const quality_ids = 9
+const requirement_ids = 8
 
 pub type Color = yellow | violet | green | coral | blue | pink | teal | orange
 
@@ -26,13 +40,40 @@ pub data Bid {
   color: Color = :yellow,
   price: Price,
   // These two lists are in the order of Quality and of Requirement.
-  marks: [Mark; 3],
-  requirements_met: [Bool; 2] = [true, true],
+  marks: [Mark; quality_ids],
+  requirements_met: [Bool; requirement_ids] = [true; requirement_ids],
   // The buyer has set this bid aside, to see what happens without it.
   is_sitting_out: Bool = false,
 }
 
-pub Bid is Json
+pub Bid is Json {
+  version = 2
+  fn upgrade(take old: BidV1) -> Bid {
+    Bid {
+      name: old.name,
+      character: old.character,
+      color: old.color,
+      price: old.price,
+      marks: sample_marks(old.marks),
+      requirements_met: sample_ticks(old.requirements_met),
+      is_sitting_out: old.is_sitting_out,
+    }
+  }
+}
+
+// These marks for the sample's criteria, and the starting mark for any of her own.
+pub fn sample_marks(given: [Mark; 3]) -> [Mark; quality_ids] {
+  var marks: [Mark; quality_ids] = [starting_mark; quality_ids]
+  for at, mark in given { marks[at] = mark }
+  marks
+}
+
+// These answers for the sample's requirements, and a tick for any of her own.
+pub fn sample_ticks(given: [Bool; 2]) -> [Bool; requirement_ids] {
+  var ticks = [true; requirement_ids]
+  for at, is_met in given { ticks[at] = is_met }
+  ticks
+}
 
 pub fn Bid.mark(self, quality: Quality) -> Mark { @marks[Int(quality)] }
 

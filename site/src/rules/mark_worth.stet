@@ -39,7 +39,8 @@ pub proof fn a_mark_is_worth_what_it_wins(
   better: Bid,
 ) {
   require scheme.admits(plain) and scheme.admits(better) and better.price > plain.price
-  require every other: Quality {
+  require scheme.weights.qualities.has(quality)
+  require every other in scheme.weights.qualities {
     better.mark(other) == plain.mark(other) + if other == quality { 1 } else { 0 }
   }
 

@@ -1,11 +1,22 @@
 // Compares the rules with a slow model that shares none of their arithmetic.
 import random { Rng }
-import ./bid { Bid, Price }
+import ./bid { Bid, Price, Quality, Requirement, sample_marks, sample_ticks }
+import ./naming { Names }
 import ./ranking { winner }
 import ./rehearsal { Rehearsal }
 import ./scoring { Method, Scheme }
 import ./spoilers { Spoiler, find_spoiler }
-import ./weights { Criterion, Weights }
+import ./weights { Weights, draw_weights }
+
+// A name for every id, which suits any scheme.
+pub const every_name: Names = name_every_id() catch _ { panic("they're all different") }
+
+fn name_every_id() -> Names {
+  var names = Names()
+  for id in Quality.all { names.set(:quality(id), "Quality {Int(id) + 1}") }
+  for id in Requirement.all { names.set(:requirement(id), "Requirement {Int(id) + 1}") }
+  names
+}
 
 type Fraction { top: i128, bottom: i128 }
 
@@ -18,9 +29,14 @@ fn Fraction.decimal(self) -> i128 { @top * 10_000_000_000 * 10_000_000_000 / @bo
 
 fn Fraction.tenths(self) -> Int { Int((@top * 100 / @bottom + 5) / 10) }
 
+// A quality criterion. `column` says which of a bid's marks is for it.
+type Line { column: Int, percent: Int, minimum: Int }
+
 pub type Model {
-  percents: List<Int>,
-  minimums: List<Int>,
+  price_percent: Int,
+  lines: List<Line>,
+  // Which of a bid's ticks are needed.
+  mandatory: List<Int>,
   method: Method,
   budget: Int,
   bids: List<Bid>,
@@ -28,17 +44,23 @@ pub type Model {
 
 pub fn Model.new(rehearsal: Rehearsal) -> Model {
   scheme = rehearsal.scheme
-  percents = Criterion.all.map(it => Int(scheme.weights.percent(it)))
-  minimums = scheme.minimums.map(it => Int(it else 0))
-  Model { percents, minimums, method: scheme.method, budget: scheme.budget, bids: rehearsal.bids }
+  Model {
+    price_percent: scheme.weights.percent(:price),
+    lines: scheme.weights.qualities.map(it => Line {
+      column: Int(it),
+      percent: scheme.weights.percent(it.criterion),
+      minimum: scheme.minimum(it) else 0,
+    }),
+    mandatory: scheme.requirements.map(it => Int(it)),
+    method: scheme.method,
+    budget: scheme.budget,
+    bids: rehearsal.bids,
+  }
 }
 
 fn Model.allows(self, bid: Bid) -> Bool {
-  if bid.is_sitting_out or bid.requirements_met.has(false) { return false }
-  for at, least in @minimums {
-    if bid.marks[at] < least { return false }
-  }
-
+  if bid.is_sitting_out or @mandatory.any(at => not bid.requirements_met[at]) { return false }
+  if @lines.any(it => bid.marks[it.column] < it.minimum) { return false }
   @method == :lowest_bid or bid.price <= @budget
 }
 
@@ -47,12 +69,11 @@ fn Model.parts(self, bid: Bid) -> List<Fraction> {
   if not @allows(bid) { return [] }
   lowest = @bids.filter(it => @allows(it)).map(it => it.price).min() else panic("it's allowed")
   from_price = match @method {
-    :lowest_bid => Fraction { top: @percents[0] * lowest, bottom: bid.price }
-    :fixed_budget => Fraction { top: @percents[0] * (@budget - bid.price), bottom: @budget }
+    :lowest_bid => Fraction { top: @price_percent * lowest, bottom: bid.price }
+    :fixed_budget => Fraction { top: @price_percent * (@budget - bid.price), bottom: @budget }
   }
 
-  [from_price]
-    + List.filled_by(3, at => Fraction { top: @percents[at + 1] * bid.marks[at], bottom: 10 })
+  [from_price] + @lines.map(it => Fraction { top: it.percent * bid.marks[it.column], bottom: 10 })
 }
 
 fn Model.points(self, bid: Bid) -> Fraction? {
@@ -112,7 +133,7 @@ fn expect_agreement(rehearsal: Rehearsal) {
     points = card.score.map(it => Fraction { top: it.numerator, bottom: 10 * it.denominator })
     expect points?.decimal() == model.points(card.bid)?.decimal()
     expect card.score?.rounded_tenths() == model.shown_tenths(at)
-    expect Criterion.all.filter_map(it => card.tenths.get(it))
+    expect rehearsal.scheme.weights.criteria().filter_map(it => card.tenths.get(it))
       == model.parts(card.bid).map(it => it.tenths())
     expect card.place == order.find(at).map(it => it + 1)
 
@@ -141,8 +162,8 @@ fn Offer.bid(self) -> Bid {
   Bid {
     name: "",
     price: @price,
-    marks: [5 * @grades[0], 5 * @grades[1], 5 * @grades[2]],
-    requirements_met: [@flaw != 6, @flaw != 7],
+    marks: sample_marks([5 * @grades[0], 5 * @grades[1], 5 * @grades[2]]),
+    requirements_met: sample_ticks([@flaw != 6, @flaw != 7]),
     is_sitting_out: @flaw == 8,
   }
 }
@@ -157,8 +178,12 @@ test "they agree on tiny prices and coarse marks, where ties are common" (
   expect_agreement(Rehearsal { scheme, bids: offers.map(offer => offer.bid()) })
 }
 
-test "they agree on any rehearsal that could be saved" (rehearsal: Rehearsal) {
-  expect_agreement(rehearsal)
+type Bids = List<Bid> where it.size <= 8
+
+test "they agree on any rehearsal that could be saved" (seed: u32, budget: Price, bids: Bids) {
+  var rng = random.new(seed)
+  scheme = Scheme { ..draw_tender(edit rng).scheme, budget }
+  expect_agreement(Rehearsal { scheme, names: every_name, bids })
 }
 
 // Most generated bids are ruled out, or far apart. These are mostly valid, and the dearer ones tend
@@ -174,13 +199,39 @@ pub fn draw_contest(edit rng: Rng) -> Rehearsal {
     Bid {
       name: "Firm {at + 1}",
       price,
-      marks: [grade + rng.below(3), grade + rng.below(3), grade + rng.below(3)],
-      requirements_met: [rng.chance(0.93), rng.chance(0.93)],
+      marks: sample_marks([grade + rng.below(3), grade + rng.below(3), grade + rng.below(3)]),
+      requirements_met: sample_ticks([rng.chance(0.93), rng.chance(0.93)]),
       is_sitting_out: rng.chance(0.07),
     }
   })
 
-  Rehearsal { scheme, bids }
+  Rehearsal { scheme, names: every_name, bids }
+}
+
+// Such a contest, with any criteria, locks, minimums and requirements.
+pub fn draw_tender(edit rng: Rng) -> Rehearsal {
+  var contest = draw_contest(edit rng)
+  contest.scheme.weights = draw_weights(edit rng)
+  for quality in Quality.all {
+    if rng.chance(0.2) { contest.scheme.minimums[Int(quality)] = 1 + rng.below(10) }
+  }
+
+  var requirements: List<Requirement> = Requirement.all
+  rng.shuffle(edit requirements)
+  requirements.truncate(rng.below(7))
+  contest.scheme.requirements = requirements
+  for edit bid in contest.bids {
+    grade = min(bid.marks[0], 8)
+    for edit mark in bid.marks { mark = grade + rng.below(3) }
+    for edit is_met in bid.requirements_met { is_met = rng.chance(0.95) }
+  }
+
+  contest
+}
+
+test "they agree on any tender that she could set up" (seed: u32) {
+  var rng = random.new(seed)
+  expect_agreement(draw_tender(edit rng))
 }
 
 test "they agree on close contests, at any weights and prices" (seed: u32) {

@@ -29,6 +29,11 @@ pub fn Names.new() -> Names { Names { given: Map() } }
 
 pub fn Names.get(self, item: Item) -> Text? { @given.get(item) }
 
+pub fn Names.cover(self, qualities: [Quality], requirements: [Requirement]) -> Bool {
+  qualities.all(it => @given.has(:quality(it)))
+    and requirements.all(it => @given.has(:requirement(it)))
+}
+
 pub fn Names.name(self, item: Item) -> Text { @get(item) else panic("it's in the tender") }
 
 pub fn Names.criterion(self, criterion: Criterion) -> Text {

@@ -107,7 +107,10 @@ pub proof fn places_follow_the_standings(scheme: Scheme, bids: [Bid], a: Int, b:
 pub proof fn a_bargain_is_never_placed_lower(scheme: Scheme, bids: [Bid], cheap: Int, dear: Int) {
   require 0 <= cheap < bids.size and 0 <= dear < bids.size
   require bids[cheap].price < bids[dear].price
-  require every quality: Quality { bids[cheap].mark(quality) >= bids[dear].mark(quality) }
+  require every quality in scheme.weights.qualities {
+    bids[cheap].mark(quality) >= bids[dear].mark(quality)
+  }
+
   claim if place(scheme, bids, cheap) is some(own) and place(scheme, bids, dear) is some(rival) {
     own < rival
   }
@@ -129,7 +132,9 @@ pub proof fn a_dearer_winner_is_better_at_something(
 ) {
   require winner(scheme, bids) == at and 0 <= other < bids.size
   require scheme.admits(bids[other]) and bids[other].price < bids[at].price
-  claim any quality: Quality { bids[at].mark(quality) > bids[other].mark(quality) }
+  claim any quality in scheme.weights.qualities {
+    bids[at].mark(quality) > bids[other].mark(quality)
+  }
 
   prove is_first(scheme, bids, at)
 

@@ -1,3 +1,4 @@
+import ./bid { sample_marks }
 import ./samples
 import ./weights { Weights }
 
@@ -16,8 +17,8 @@ test "nobody wins when no bid is admitted" {
 }
 
 const even = Scheme { ..samples.scheme, weights: Weights(50, 50, 0, 0) }
-const dear = Bid { name: "Dear", price: 1_000_000, marks: [10, 0, 0] }
-const cheap = Bid { name: "Cheap", price: 500_000, marks: [5, 0, 0] }
+const dear = Bid { name: "Dear", price: 1_000_000, marks: sample_marks([10, 0, 0]) }
+const cheap = Bid { name: "Cheap", price: 500_000, marks: sample_marks([5, 0, 0]) }
 
 test "a tie goes to the cheaper bid, and then to the one listed first" {
   // Each of these scores exactly 75.

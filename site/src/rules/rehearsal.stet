@@ -18,9 +18,9 @@ pub data Rehearsal {
   scheme: Scheme,
   names: Names = samples.names,
   bids: List<Bid> where it.size <= max_bids,
-}
+} where names.cover(scheme.weights.qualities, scheme.requirements)
 
-pub Rehearsal is Json
+pub Rehearsal is Json { is_saved = true }
 
 pub fn Rehearsal.looks_like(self, other: Rehearsal) -> Bool {
   spec ours = @scheme
@@ -33,6 +33,8 @@ pub fn Rehearsal.looks_like(self, other: Rehearsal) -> Bool {
   spec has_same_rules = ours.method == theirs.method
     and ours.budget == theirs.budget
     and ours.minimums == theirs.minimums
+    and ours.weights.qualities == theirs.weights.qualities
+    and ours.requirements == theirs.requirements
   claim result
     == (has_same_weights and has_same_rules and @names == other.names and @bids == other.bids)
 
@@ -153,12 +155,10 @@ fn Rehearsal.breakdown(self, bid: Bid) -> Map<Criterion, Int> {
   var tenths = Map<Criterion, Int>()
   score = @scheme.score_among(@bids, bid) else return tenths
   tenths[:price] = score.rounded_tenths() - @scheme.quality_tenths(bid)
-  for done, quality in Quality.all {
+  for done, quality in @scheme.weights.qualities {
     invariant tenths.get(:price) == score.rounded_tenths() - @scheme.quality_tenths(bid)
-    invariant every earlier: Quality {
-      if Int(earlier) < done {
-        tenths.get(earlier.criterion) == @scheme.tenths_for(bid, earlier)
-      }
+    invariant every earlier in @scheme.weights.qualities[..done] {
+      tenths.get(earlier.criterion) == @scheme.tenths_for(bid, earlier)
     }
 
     tenths[quality.criterion] = @scheme.tenths_for(bid, quality)

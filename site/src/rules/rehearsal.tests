@@ -1,4 +1,6 @@
 import json
+import random
+import ./model { draw_tender }
 
 // The page saved this, with two more bids.
 const saved_text = `{"scheme":{"weights":{"percents":[55,20,15,10],`
@@ -11,9 +13,11 @@ const saved_text = `{"scheme":{"weights":{"percents":[55,20,15,10],`
 
 test "a rehearsal from an earlier visit still loads" {
   loaded = json.decode<Rehearsal>(saved_text)
-  names = `"names":` + json.encode(samples.names)
-  expect json.encode(loaded)
-    == saved_text.replace(`},"bids":`, `,"minimums":[null,null,null]},` + names + `,"bids":`)
+  var weights = samples.scheme.weights
+  weights.toggle_lock(:fleet)
+  scheme = Scheme { ..samples.scheme, weights: weights.moved(:price, 55) }
+  expect loaded == Rehearsal { scheme, bids: [samples.bids[0], samples.bids[3]] }
+  expect json.decode<Rehearsal>(json.encode(loaded)) == loaded
   expect loaded.scheme.weights.percent(:price) == 55 and loaded.scheme.weights.is_locked(:fleet)
   expect loaded.outcomes().map(it => it.place) == [some(1), none]
 }
@@ -32,4 +36,27 @@ test "one that breaks a limit doesn't" {
   )
 
   expect json.try_decode<Rehearsal>(saved_text.replace(good, bad)) is none
+}
+
+test "any tender reads back as it was saved" (seed: u32) {
+  var rng = random.new(seed)
+  drawn = draw_tender(edit rng)
+  expect json.decode<Rehearsal>(json.encode(drawn)) == drawn
+}
+
+test "a saved tender that she couldn't have set up doesn't load" {
+  (good, bad): (Text, Text) = each(
+    (`"fleet","jobs"]`, `"fleet"]`),
+    (`"fleet","jobs"]`, `"fleet","jobs","jobs"]`),
+    (`"fleet","jobs"]`, `"fleet","jobs","own_1"]`),
+    (`"licence"]`, `"licence","licence"]`),
+    (`"licence"]`, `"licence","own_1"]`),
+    ("[null,", "[0,"),
+    ("[null,", "[11,"),
+    ("Green fleet", ""),
+    ("Green fleet", "PRICE"),
+    ("Green fleet", "local jobs"),
+  )
+
+  expect json.try_decode<Rehearsal>(json.encode(samples.opening).replace(good, bad)) is none
 }

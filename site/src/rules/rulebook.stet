@@ -11,8 +11,9 @@ pub spec fn is_below_minimum(scheme: Scheme, bid: Bid, quality: Quality) -> Bool
 
 // It meets every requirement, and reaches every minimum mark.
 pub spec fn is_compliant(scheme: Scheme, bid: Bid) -> Bool {
-  meets_all = every is_met in bid.requirements_met { is_met }
-  meets_all and every quality in Quality.all { not is_below_minimum(scheme, bid, quality) }
+  meets_all = every it in scheme.requirements { bid.requirements_met[Int(it)] }
+  meets_all
+    and every quality in scheme.weights.qualities { not is_below_minimum(scheme, bid, quality) }
 }
 
 pub spec fn is_valid(scheme: Scheme, bid: Bid) -> Bool {
@@ -28,9 +29,7 @@ pub spec fn is_lowest_valid_price(scheme: Scheme, bids: [Bid], price: Int) -> Bo
 
 // Each earns its weight × its mark ÷ 10 in points, which is its weight × its mark in tenths.
 pub spec fn tenths_for_quality(scheme: Scheme, bid: Bid) -> Int {
-  scheme.weights.percent(:cleaning) * bid.marks[0]
-    + scheme.weights.percent(:fleet) * bid.marks[1]
-    + scheme.weights.percent(:jobs) * bid.marks[2]
+  scheme.weights.qualities.sum(it => scheme.weights.percent(it.criterion) * bid.marks[Int(it)])
 }
 
 // Price earns its weight × lowest ÷ price, or its weight × (budget − price) ÷ budget. Each formula
@@ -56,9 +55,11 @@ pub spec fn is_breakdown(
   score: Score,
   tenths: Map<Criterion, Int>,
 ) -> Bool {
-  tenths.get(:cleaning) == scheme.weights.percent(:cleaning) * bid.marks[0]
-    and tenths.get(:fleet) == scheme.weights.percent(:fleet) * bid.marks[1]
-    and tenths.get(:jobs) == scheme.weights.percent(:jobs) * bid.marks[2]
+  has_each_quality = every it in scheme.weights.qualities {
+    tenths.get(it.criterion) == scheme.weights.percent(it.criterion) * bid.marks[Int(it)]
+  }
+
+  has_each_quality
     and tenths.get(:price) is some(from_price)
     and 0 <= from_price <= 10 * scheme.weights.percent(:price)
     and rounds_to(score, from_price + tenths_for_quality(scheme, bid))

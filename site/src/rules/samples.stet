@@ -1,6 +1,6 @@
 // The made-up tender that the page opens with. Its numbers are chosen so that each compliant firm
 // wins at some price weight, and so that the cheap one decides the result without winning.
-import ./bid { Bid }
+import ./bid { Bid, sample_marks, sample_ticks }
 import ./naming { Names }
 import ./rehearsal { Rehearsal, max_bids }
 import ./scoring { Scheme }
@@ -30,29 +30,29 @@ pub const bids: List<Bid> = [
     character: "The cheap one",
     color: :yellow,
     price: 640_000,
-    marks: [4, 3, 3],
+    marks: sample_marks([4, 3, 3]),
   },
   Bid {
     name: "Gleam & Co",
     character: "The polished one",
     color: :violet,
     price: 1_150_000,
-    marks: [10, 9, 6],
+    marks: sample_marks([10, 9, 6]),
   },
   Bid {
     name: "Brook & Sons",
     character: "The solid local firm",
     color: :green,
     price: 860_000,
-    marks: [7, 6, 9],
+    marks: sample_marks([7, 6, 9]),
   },
   Bid {
     name: "Dust Devils",
     character: "The chancer",
     color: :coral,
     price: 480_000,
-    marks: [5, 2, 4],
-    requirements_met: [false, true],
+    marks: sample_marks([5, 2, 4]),
+    requirements_met: sample_ticks([false, true]),
   },
 ]
 
@@ -64,28 +64,28 @@ const reserves: List<Bid> = [
     character: "The all-electric one",
     color: :blue,
     price: 990_000,
-    marks: [7, 10, 5],
+    marks: sample_marks([7, 10, 5]),
   },
   Bid {
     name: "Kerb Co-op",
     character: "The social enterprise",
     color: :pink,
     price: 780_000,
-    marks: [5, 5, 10],
+    marks: sample_marks([5, 5, 10]),
   },
   Bid {
     name: "OmniServe",
     character: "The national giant",
     color: :teal,
     price: 820_000,
-    marks: [8, 6, 2],
+    marks: sample_marks([8, 6, 2]),
   },
   Bid {
     name: "Rock Bottom",
     character: "The loss leader",
     color: :orange,
     price: 450_000,
-    marks: [2, 1, 1],
+    marks: sample_marks([2, 1, 1]),
   },
 ]
 

@@ -1,6 +1,7 @@
 // Which bids are scored, and what each one scores.
 import json { Json }
-import ./bid { Bid, Price, Quality, Requirement, max_price }
+import ./bid { Bid, Price, Quality, Requirement, max_price, quality_ids }
+import ./lists { has_no_repeats }
 import ./rulebook
 import ./weights { Weights }
 
@@ -12,6 +13,9 @@ pub table Method | label: Str {
   fixed_budget   | "Fixed budget"
 }
 
+pub const max_requirements = 6
+
+pub type Requirements = List<Requirement> where it.size <= max_requirements and has_no_repeats(it)
 pub type Minimum = Int where 1 <= it <= 10
 
 // All the rules that the buyer publishes.
@@ -20,7 +24,9 @@ pub data Scheme {
   method: Method,
   budget: Price,
   // These are in the order of Quality.
-  minimums: [Minimum?; 3] = [none; 3],
+  minimums: [Minimum?; quality_ids] = [none; quality_ids],
+  // The ones that her tender has, in its order.
+  requirements: Requirements = [:insurance, :licence],
 }
 
 pub Scheme is Json
@@ -44,8 +50,8 @@ pub fn Scheme.exclusion(self, bid: Bid) -> Exclusion? {
       not rulebook.is_valid(self, bid) and rulebook.is_valid(self, Bid { ..bid, price: @budget })
   }
 
-  if Requirement.all.first_where(it => not bid.meets(it)) is some(unmet) { return :failed(unmet) }
-  for quality in Quality.all {
+  if @requirements.first_where(it => not bid.meets(it)) is some(unmet) { return :failed(unmet) }
+  for quality in @weights.qualities {
     if @minimum(quality) is some(least) and bid.mark(quality) < least {
       return :below_minimum(quality, least)
     }
@@ -89,7 +95,7 @@ pub fn Scheme.tenths_for(self, bid: Bid, quality: Quality) -> Tenths {
 pub fn Scheme.quality_tenths(self, bid: Bid) -> Tenths {
   claim result <= 10 * (100 - @weights.percent(:price))
 
-  @tenths_for(bid, :cleaning) + @tenths_for(bid, :fleet) + @tenths_for(bid, :jobs)
+  @weights.qualities.sum(it => Int(@tenths_for(bid, it)))
 }
 
 pub type Numerator = Int where 0 <= it <= 2000 * max_price
@@ -142,7 +148,7 @@ pub fn Scheme.score_among(self, bids: [Bid], bid: Bid) -> Score? {
 // A firm is never penalised for being better.
 pub proof fn more_marks_never_score_less(scheme: Scheme, better: Bid, plain: Bid, lowest: Price) {
   require better.price == plain.price
-  require every quality: Quality { better.mark(quality) >= plain.mark(quality) }
+  require every quality in scheme.weights.qualities { better.mark(quality) >= plain.mark(quality) }
   claim not scheme.score(plain, lowest).exceeds(scheme.score(better, lowest))
 
   prove scheme.quality_tenths(better) >= scheme.quality_tenths(plain)

@@ -1,7 +1,7 @@
 // Compares what the strips and the chart are given with the slow model.
 import random
 import ./curves { price_curves }
-import ./model { Model, draw_contest }
+import ./model { Model, draw_tender }
 import ./rehearsal { Rehearsal }
 import ./weights { Weights }
 
@@ -14,10 +14,10 @@ fn slider_stops(weights: Weights) -> List<Int> {
   List.filled_by(101, it => it).filter(it => weights.moved(:price, it).percent(:price) == it)
 }
 
-test "the strips leave out no winner and no also-ran" (seed: u32, weights: Weights) {
+test "the strips leave out no winner and no also-ran" (seed: u32) {
   var rng = random.new(seed)
-  contest = draw_contest(edit rng)
-  scheme = Scheme { ..contest.scheme, weights }
+  contest = draw_tender(edit rng)
+  (scheme, weights) = (contest.scheme, contest.scheme.weights)
   var winners = List<(Int, Int)>(), also_rans = List<(Int, Int)>()
   for percent in slider_stops(weights) {
     moved = Scheme { ..scheme, weights: weights.moved(:price, percent) }
@@ -31,10 +31,10 @@ test "the strips leave out no winner and no also-ran" (seed: u32, weights: Weigh
   expect cells(spoiling_stretches(scheme, contest.bids)) == also_rans
 }
 
-test "the chart has a whole curve for each bid that could win" (seed: u32, weights: Weights) {
+test "the chart has a whole curve for each bid that could win" (seed: u32) {
   var rng = random.new(seed)
-  contest = draw_contest(edit rng)
-  scheme = Scheme { ..contest.scheme, weights }
+  contest = draw_tender(edit rng)
+  (scheme, weights) = (contest.scheme, contest.scheme.weights)
   models = reachable(scheme).map(moved => Model(Rehearsal { ..contest, scheme: moved }))
   hopeful =
     List.filled_by(contest.bids.size, at => at).filter(at => models.any(it => it.wins_at(at, 1)))
@@ -46,7 +46,9 @@ test "the chart has a whole curve for each bid that could win" (seed: u32, weigh
 }
 
 // The chart relies on this, to avoid working its curves out again as the slider moves.
-test "a sweep is the same if it starts from 0%" (scheme: Scheme) {
+test "a sweep is the same if it starts from 0%" (seed: u32) {
+  var rng = random.new(seed)
+  scheme = draw_tender(edit rng).scheme
   expect reachable(Scheme { ..scheme, weights: scheme.weights.moved(:price, 0) })
     == reachable(scheme)
 }

@@ -1,16 +1,26 @@
 // The scoring weights, and how the others give way when one of them moves.
 import json { Json }
+import ./bid { Quality }
+import ./lists { has_no_repeats }
+import ./old_saves { WeightsV1 }
 
-pub type Criterion = price | cleaning | fleet | jobs
+// A criterion's id, under which its weight, lock, name, minimum and marks are kept, so that none of
+// them shifts when another criterion goes. She may replace the sample's with six of her own.
+pub type Criterion = price | cleaning | fleet | jobs | own_1 | own_2 | own_3 | own_4 | own_5 | own_6
+
+const criterion_ids = 10
+pub const max_qualities = 6
 
 pub type Percent = Int where 0 <= it <= 100
 
-// One percentage for each criterion, in the order of their table.
-type Percents = [Percent; 4]
+// One percentage for each id, in the order of Criterion.
+type Percents = [Percent; criterion_ids]
 
 pub type Weights {
+  // The quality criteria that her tender has, in its order.
+  pub readonly qualities: List<Quality>,
   percents: Percents,
-  locks: [Bool; 4],
+  locks: [Bool; criterion_ids],
   // While one weight is moved again and again, as it is in a drag, the others keep the proportions
   // that they had when it began. Otherwise rounding would wear them away, and 100% would erase
   // them.
@@ -18,25 +28,64 @@ pub type Weights {
   proportions: Percents,
 }
   claim total(@percents) == 100
+  claim 1 <= @qualities.size <= max_qualities and has_no_repeats(@qualities)
+  // An id that isn't in use has no weight and no lock.
+  claim every quality in Quality.all {
+    at = Int(quality.criterion)
+    @qualities.has(quality) or (@percents[at] == 0 and not @locks[at])
+  }
 
-pub Weights is Json
+pub Weights is Json {
+  version = 2
+  fn upgrade(take old: WeightsV1) -> Weights {
+    Weights {
+      qualities: [:cleaning, :fleet, :jobs],
+      percents: with_unused_ids(old.percents, 0),
+      locks: with_unused_ids(old.locks, false),
+      moving: old.moving,
+      proportions: with_unused_ids(old.proportions, 0),
+    }
+  }
+}
 
-fn total(percents: Percents) -> Int { percents[0] + percents[1] + percents[2] + percents[3] }
+fn with_unused_ids<T: Copy>(sample: [T; 4], unused: T) -> [T; criterion_ids] {
+  [sample[0], sample[1], sample[2], sample[3], unused, unused, unused, unused, unused, unused]
+}
 
+fn total(percents: Percents) -> Int { percents.sum(it => Int(it)) }
+
+// Weights for the sample's criteria.
 pub fn Weights.new(price: Percent, cleaning: Percent, fleet: Percent, jobs: Percent) -> Weights {
   require price + cleaning + fleet + jobs == 100
   claim result.percent(:price) == price and result.percent(:cleaning) == cleaning
   claim result.percent(:fleet) == fleet and result.percent(:jobs) == jobs
   claim every criterion: Criterion { not result.is_locked(criterion) }
 
-  percents: Percents = [price, cleaning, fleet, jobs]
-  Weights { percents, locks: [false; 4], moving: none, proportions: percents }
+  percents: Percents = with_unused_ids([price, cleaning, fleet, jobs], 0)
+  Weights {
+    qualities: [:cleaning, :fleet, :jobs],
+    percents,
+    locks: [false; criterion_ids],
+    moving: none,
+    proportions: percents,
+  }
+}
+
+// All the criteria that her tender has, in its order.
+pub fn Weights.criteria(self) -> List<Criterion> {
+  claim every criterion: Criterion { result.has(criterion) == @has(criterion) }
+
+  [Criterion.price] + @qualities.map(it => it.criterion)
+}
+
+pub fn Weights.has(self, criterion: Criterion) -> Bool {
+  criterion == :price or @qualities.any(it => it.criterion == criterion)
 }
 
 pub fn Weights.percent(self, criterion: Criterion) -> Percent { @percents[Int(criterion)] }
 
 pub proof fn weights_make_the_whole(weights: Weights) {
-  claim Criterion.all.sum(criterion => weights.percent(criterion)) == 100
+  claim weights.criteria().sum(criterion => weights.percent(criterion)) == 100
 }
 
 pub fn Weights.is_locked(self, criterion: Criterion) -> Bool { @locks[Int(criterion)] }
@@ -58,19 +107,19 @@ pub fn Weights.at_rest(self) -> Weights { Weights { ..self, moving: none, propor
 pub fn Weights.unlocked_total(self) -> Percent {
   claim result == 100 - Criterion.all.sum(it => if @is_locked(it) { @percent(it) } else { 0 })
 
-  @unlocked(:price) + @unlocked(:cleaning) + @unlocked(:fleet) + @unlocked(:jobs)
+  100 - total(@locked_percents())
 }
 
-fn Weights.unlocked(self, criterion: Criterion) -> Percent {
-  if @is_locked(criterion) { 0 } else { @percent(criterion) }
+fn Weights.is_free(self, criterion: Criterion) -> Bool {
+  @has(criterion) and not @is_locked(criterion)
 }
 
 // The last unlocked weight can't move either, since no other could make up the difference.
 pub fn Weights.can_move(self, criterion: Criterion) -> Bool {
-  spec has_partner = any other: Criterion { other != criterion and not @is_locked(other) }
-  claim result == (has_partner and not @is_locked(criterion))
+  spec has_partner = any other: Criterion { other != criterion and @is_free(other) }
+  claim result == (has_partner and @is_free(criterion))
 
-  not @is_locked(criterion) and Criterion.all.any(other => @gives_way(other, criterion))
+  @is_free(criterion) and @criteria().any(other => @gives_way(other, criterion))
 }
 
 fn Weights.gives_way(self, other: Criterion, moved: Criterion) -> Bool {
@@ -96,13 +145,22 @@ pub fn Weights.moved(self, criterion: Criterion, wanted: Percent) -> Weights {
   proportions = if @moving == criterion { @proportions } else { @percents }
   var given = @locked_percents()
   given[Int(criterion)] = min(wanted, @unlocked_total())
-  sharers = Criterion.all.filter(other => @gives_way(other, criterion))
+  sharers = @criteria().filter(other => @gives_way(other, criterion))
   percents = share_the_rest(given, sharers, proportions)
-  Weights { percents, locks: @locks, moving: criterion, proportions }
+  Weights { ..copy self, percents, moving: criterion, proportions }
 }
 
-// The locked weights stay, and the others share what's left in the proportions of `fresh`.
+// Whether the locks hold all the criteria of `fresh`, at less than 100% between them.
+pub fn Weights.would_fall_short(self, fresh: Weights) -> Bool {
+  Criterion.all.any(it => @percent(it) > 0 and not fresh.has(it))
+    and fresh.criteria().all(it => @is_locked(it))
+}
+
+// Takes the criteria of `fresh`. The locked weights stay, and the others share what's left in its
+// proportions.
 pub fn Weights.reset_to(self, fresh: Weights) -> Weights {
+  proved require every it: Criterion { fresh.has(it) or not @is_locked(it) }
+  proved require not @would_fall_short(fresh)
   claim never panics
   claim terminates
   claim every criterion: Criterion {
@@ -110,21 +168,32 @@ pub fn Weights.reset_to(self, fresh: Weights) -> Weights {
       and if @is_locked(criterion) { result.percent(criterion) == @percent(criterion) }
   }
 
-  sharers = Criterion.all.filter(it => not @is_locked(it))
+  sharers = fresh.criteria().filter(it => not @is_locked(it))
   percents = share_the_rest(@locked_percents(), sharers, fresh.percents)
-  Weights { percents, locks: @locks, moving: none, proportions: percents }
+  Weights {
+    qualities: fresh.qualities,
+    percents,
+    locks: @locks,
+    moving: none,
+    proportions: percents,
+  }
 }
 
 fn Weights.locked_percents(self) -> Percents {
-  [@locked(:price), @locked(:cleaning), @locked(:fleet), @locked(:jobs)]
-}
+  claim every at in 0..criterion_ids {
+    result[at] == if @locks[at] { @percents[at] } else { 0 }
+  }
 
-fn Weights.locked(self, criterion: Criterion) -> Percent {
-  if @is_locked(criterion) { @percent(criterion) } else { 0 }
+  var locked: Percents = [0; criterion_ids]
+  for at in 0..criterion_ids {
+    if @locks[at] { locked[at] = @percents[at] }
+  }
+
+  locked
 }
 
 fn share_the_rest(given: Percents, sharers: [Criterion], proportions: Percents) -> Percents {
-  require total(given) == 100 or (total(given) < 100 and not sharers.is_empty())
+  proved require total(given) == 100 or (total(given) < 100 and not sharers.is_empty())
   claim total(result) == 100
   claim every other: Criterion {
     sharers.has(other) or result[Int(other)] == given[Int(other)]

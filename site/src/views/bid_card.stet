@@ -2,7 +2,6 @@ import icons { Icon }
 import widgets/menus
 import ../rules/bid { Bid }
 import ../rules/rehearsal { Outcome }
-import ../rules/weights { Criterion }
 import ../state
 import ../words/card
 import ./bid_form { BidForm }
@@ -59,7 +58,7 @@ view ScoreBar(outcome: Outcome) {
       </span>
     </p>
     <div class="bar" aria-hidden="true">
-      for criterion in Criterion.all {
+      for criterion in state.criteria {
         tenths = outcome.tenths.get(criterion) else 0
         <span class="criterion-{criterion.name}" style.width="{F64(tenths) / 10.0}%"></span>
       }

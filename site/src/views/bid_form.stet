@@ -1,5 +1,5 @@
 // The lower half of a card, where the bid can be changed.
-import ../rules/bid { Mark, Quality, Requirement }
+import ../rules/bid { Mark }
 import ../rules/rehearsal { Outcome }
 import ../rules/scoring { Minimum }
 import ../rules/weights { Criterion }
@@ -18,7 +18,7 @@ pub view BidForm(at: Int, outcome: Outcome) {
       price={@bid.price}
       on.change={state.set_price(at, value)}
     />
-    for quality in Quality.all {
+    for quality in state.qualities {
       mark = @bid.mark(quality)
       minimum = state.current.scheme.minimum(quality)
       <Heading criterion={quality.criterion} outcome={outcome} mark={mark} minimum={minimum}/>
@@ -35,7 +35,7 @@ pub view BidForm(at: Int, outcome: Outcome) {
     }
     <div class="requirements" role="group" aria-label="Mandatory requirements">
       <p class="muted" aria-hidden="true">"Must have"</p>
-      for requirement in Requirement.all {
+      for requirement in state.requirements {
         name = state.names.name(:requirement(requirement))
         <label class.danger={not @bid.meets(requirement)}>
           <input

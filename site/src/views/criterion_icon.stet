@@ -9,6 +9,12 @@ pub view CriterionIcon(criterion: Criterion) {
       :cleaning => <Icon name={icons.sparkles}/>
       :fleet => <Icon name={icons.leaf}/>
       :jobs => <Icon name={icons.users}/>
+      :own_1 => <Icon name={icons.star}/>
+      :own_2 => <Icon name={icons.diamond}/>
+      :own_3 => <Icon name={icons.triangle}/>
+      :own_4 => <Icon name={icons.flag}/>
+      :own_5 => <Icon name={icons.circle}/>
+      :own_6 => <Icon name={icons.square}/>
     }
   </span>
 }

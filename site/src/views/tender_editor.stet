@@ -2,7 +2,7 @@
 // watch the cards change.
 import icons { Icon }
 import widgets/dialog
-import ../rules/bid { Quality, Requirement }
+import ../rules/bid { Quality }
 import ../rules/naming { Item }
 import ../rules/scoring { Minimum }
 import ../state
@@ -39,7 +39,7 @@ view Qualities() {
   <section aria-labelledby="qualities-title" tabindex="-1">
     <h3 id="qualities-title">"Quality criteria"</h3>
     <p class="muted">"Each is marked out of 10. A bid below a minimum mark is ruled out."</p>
-    for quality in Quality.all {
+    for quality in state.qualities {
       <div class="item">
         <CriterionIcon criterion={quality.criterion}/>
         <NameField item={:quality(quality)}/>
@@ -53,7 +53,7 @@ view Requirements() {
   <section aria-labelledby="requirements-title" tabindex="-1">
     <h3 id="requirements-title">"Mandatory requirements"</h3>
     <p class="muted">"A bid that fails any of these is ruled out."</p>
-    for requirement in Requirement.all {
+    for requirement in state.requirements {
       <div class="item">
         <NameField item={:requirement(requirement)}/>
       </div>

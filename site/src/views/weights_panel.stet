@@ -13,25 +13,26 @@ pub view WeightsPanel() {
   <section class="panel weights" aria-labelledby="weights-title">
     <header>
       <h2 id="weights-title">"Your weights"</h2>
-      <p class="muted total">"{Criterion.all.sum(it => @weights.percent(it))}% in all"</p>
+      <p class="muted total">"{state.criteria.sum(it => @weights.percent(it))}% in all"</p>
     </header>
     <div class="bar" aria-hidden="true">
-      for criterion in Criterion.all {
+      for criterion in state.criteria {
         <span
           class="criterion-{criterion.name}"
           style.width="{@weights.percent(criterion)}%"
         ></span>
       }
     </div>
-    for criterion in Criterion.all { <Weight criterion={criterion}/> }
+    for criterion in state.criteria { <Weight criterion={criterion}/> }
     <p class="muted hint">{@hint}</p>
     <TenderEditor/>
   </section>
 }
 
-live hint: Text = match Criterion.all.count(it => not @weights.is_locked(it)) {
+live hint: Text = match state.criteria.count(it => not @weights.is_locked(it)) {
   0 | 1 => "A weight can only move if another gives way, so leave at least two unlocked."
-  2 | 3 => "The unlocked weights have {@weights.unlocked_total()}% to share between them."
+  unlocked if unlocked < state.criteria.size =>
+    "The unlocked weights have {@weights.unlocked_total()}% to share between them."
   else => "Move one and the others give way. Lock any that you've settled on."
 }
 

@@ -95,14 +95,15 @@ test "whatever is entered is used or refused aloud, and the boxes show the weigh
   var rng = random.new(each(1, 2))
   tab = open_tab("/")
   for _ in 0..25 {
-    criterion = Criterion.all[rng.below(4)]
+    criterion = reading.sample_criteria[rng.below(4)]
     label = reading.label(criterion)
     was = percents(tab)
     (text, wanted) = draw_entry(edit rng)
     tab.type("{label} weight in percent", text)
     tab.press(if rng.chance(0.5) { "enter" } else { "tab" })
 
-    expect percents(tab) == Criterion.all.map(it => tab.value("{reading.label(it)} weight"))
+    expect percents(tab)
+      == reading.sample_criteria.map(it => tab.value("{reading.label(it)} weight"))
     if wanted is some(percent) {
       expect percents(tab)[Int(criterion)] == "{percent}" and tab.count(css(".toast")) == 0
     } else {

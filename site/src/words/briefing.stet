@@ -32,7 +32,8 @@ pub fn Briefing.new(
   outcomes: [Outcome],
   spoiler: Spoiler?,
 ) -> Briefing {
-  weights = Criterion.all.map(it => "{names.criterion(it)} {chosen.weights.percent(it)}%")
+  weights =
+    chosen.weights.criteria().map(it => "{names.criterion(it)} {chosen.weights.percent(it)}%")
   scoring_rules: List<Text> = [
     "The weights are: {weights.join(", ")}. {price_rule(chosen)} {tie_rule}",
   ]
@@ -42,7 +43,7 @@ pub fn Briefing.new(
     rules: scoring_rules + pass_rules(chosen, names),
     worth_lead: worth_lead(lowest),
     worths: if lowest is some(price) {
-      Quality.all.map(it => Worth {
+      chosen.weights.qualities.map(it => Worth {
         criterion: it.criterion,
         name: names.name(:quality(it)),
         amount: worth(chosen, price, it),

@@ -1,7 +1,7 @@
 // The sums of money that councillors are told, on contests where some bids don't count.
 import random
 import ../rules/bid { Bid }
-import ../rules/model { Model, draw_contest }
+import ../rules/model { Model, draw_contest, draw_tender }
 import ../rules/rehearsal { Rehearsal }
 import ../rules/spoilers { find_spoiler }
 
@@ -59,18 +59,25 @@ test "the note names who beats whom, however close they are" (seed: u32) {
 
 test "one more mark wins with the stated extra, and loses with a pound more" (seed: u32) {
   var rng = random.new(seed)
-  contest = draw_contest(edit rng)
+  contest = if rng.chance(0.3) { draw_contest(edit rng) } else { draw_tender(edit rng) }
+  qualities = contest.scheme.weights.qualities
   price = cheapest_valid(contest)?.price else return
   note = note_on(contest)
   expect note.worth_lead.contains("one of them at £{price.with_commas()} a year")
-  expect note.worths.map(it => it.criterion) == [:cleaning, :fleet, :jobs]
+  expect note.worths.map(it => it.criterion) == qualities.map(it => it.criterion)
 
   // The note speaks of any two bids that are alike, so these aren't the marks that it's worked
   // from.
-  plain = Bid { name: "Plain", price, marks: [rng.below(10), rng.below(10), rng.below(10)] }
+  var plain = Bid { name: "Plain", price, marks: contest.bids[0].marks }
+  for quality in qualities {
+    plain.marks[Int(quality)] = max(rng.below(10), contest.scheme.minimum(quality) else 0)
+  }
+
   for at, stated in note.worths {
+    expect (stated.amount == "Pass or fail") == (plain.mark(qualities[at]) == 10)
+    if stated.amount == "Pass or fail" { continue }
     var better = plain
-    better.marks[at] += 1
+    better.marks[Int(qualities[at])] += 1
     model = Model(Rehearsal { ..contest, bids: [better, plain] })
     if stated.amount == "Any amount" {
       expect model.wins_at(0, 50_000_000)

@@ -1,5 +1,4 @@
 // A scheme, in the words that a tender notice would use.
-import ../rules/bid { Quality, Requirement }
 import ../rules/money { pounds }
 import ../rules/naming { Names }
 import ../rules/scoring { Scheme }
@@ -16,8 +15,8 @@ pub fn price_rule(scheme: Scheme) -> Text {
 
 // What a bid has to pass before it's scored. An empty list gets no sentence.
 pub fn pass_rules(scheme: Scheme, names: Names) -> List<Text> {
-  requirements = Requirement.all.map(it => names.name(:requirement(it)))
-  minimums = Quality.all.filter_map(it => {
+  requirements = scheme.requirements.map(it => names.name(:requirement(it)))
+  minimums = scheme.weights.qualities.filter_map(it => {
     scheme.minimum(it).map(least => "{names.name(:quality(it))} {least}")
   })
 

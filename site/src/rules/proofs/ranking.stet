@@ -140,10 +140,7 @@ proof fn as_many_outrank_it(
 proof fn only_quality_makes_up_for_price(scheme: Scheme, dear: Bid, cheap: Bid, lowest: Price) {
   require cheap.price < dear.price
   require scheme.score(dear, lowest).exceeds(scheme.score(cheap, lowest))
-  claim any quality: Quality { dear.mark(quality) > cheap.mark(quality) }
+  claim any quality in scheme.weights.qualities { dear.mark(quality) > cheap.mark(quality) }
 
   prove scheme.quality_tenths(dear) > scheme.quality_tenths(cheap)
-  prove dear.mark(:cleaning) > cheap.mark(:cleaning)
-    or dear.mark(:fleet) > cheap.mark(:fleet)
-    or dear.mark(:jobs) > cheap.mark(:jobs)
 }

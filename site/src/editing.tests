@@ -12,6 +12,14 @@ fn enter(tab: BrowserTab, field: Str, typed: Str) {
 
 pub fn rename(tab: BrowserTab, name: Str, typed: Str) { enter(tab, "Name of {name}", typed) }
 
+pub fn add_criterion(tab: BrowserTab, typed: Str) { enter(tab, "New criterion", typed) }
+
+pub fn remove(tab: BrowserTab, name: Str) {
+  open_editor(tab)
+  tab.click("Remove {name}")
+  tab.click("Done")
+}
+
 pub fn set_minimum(tab: BrowserTab, name: Str, minimum: Int?) {
   open_editor(tab)
   tab.type("Minimum mark for {name}", if minimum is some(least) { "Min {least}" } else { "No min" })

@@ -25,6 +25,12 @@ pub fn label(criterion: Criterion) -> Text { samples.names.criterion(criterion) 
 
 pub fn criteria(tab: BrowserTab) -> List<Text> { tab.texts(css(".weight label")) }
 
+pub fn locked(tab: BrowserTab) -> List<Text> {
+  criteria(tab).filter(name => tab.attribute("Lock {name}", "aria-pressed") == "true")
+}
+
+pub fn marks(tab: BrowserTab, color: Str) -> List<Text> { tab.texts(css(".color-{color} .mark")) }
+
 pub fn percents(tab: BrowserTab) -> List<Text> {
   criteria(tab).map(name => tab.value("{name} weight in percent"))
 }

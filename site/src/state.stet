@@ -5,6 +5,7 @@ import ./rules/rehearsal { Rehearsal }
 import ./rules/samples
 import ./rules/scoring { Method, Minimum }
 import ./rules/spoilers { find_spoiler, sat_out }
+import ./rules/tender
 import ./rules/weights { Criterion, Percent }
 import ./session { adjust, change }
 
@@ -31,6 +32,10 @@ pub fn try_price_weight(method: Method, percent: Percent) {
 }
 
 pub fn set_budget(budget: Price) { adjust(it => it.scheme.budget = budget) }
+
+pub fn add_quality(typed: Str) { change(it => tender.add_quality(edit it, typed)) }
+
+pub fn remove_quality(quality: Quality) { change(it => tender.remove_quality(edit it, quality)) }
 
 pub fn set_minimum(quality: Quality, minimum: Minimum?) {
   change(it => it.scheme.minimums[Int(quality)] = minimum)

@@ -12,7 +12,7 @@ import ./weights { Weights, draw_weights }
 pub const every_name: Names = name_every_id() catch _ { panic("they're all different") }
 
 fn name_every_id() -> Names {
-  var names = Names()
+  var names = Names([])
   for id in Quality.all { names.set(:quality(id), "Quality {Int(id) + 1}") }
   for id in Requirement.all { names.set(:requirement(id), "Requirement {Int(id) + 1}") }
   names

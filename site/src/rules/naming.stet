@@ -25,7 +25,19 @@ pub Names is Json
 
 fn are_alike(a: Str, b: Str) -> Bool { unicode.name_key(a) == unicode.name_key(b) }
 
-pub fn Names.new() -> Names { Names { given: Map() } }
+pub fn Names.new(pairs: [(Item, Name)]) -> Names {
+  given = Map.of(pairs, pair => pair)
+  has_clash = given.any((item, name) => {
+    are_alike(name, price_name)
+      or given.any((other, taken) => other != item and are_alike(name, taken))
+  })
+
+  if has_clash {
+    panic("these names are written in the code, and have to differ")
+  }
+
+  Names { given }
+}
 
 pub fn Names.get(self, item: Item) -> Text? { @given.get(item) }
 
@@ -52,4 +64,12 @@ pub fn Names.set(edit self, item: Item, typed: Str) {
   }
 
   @given[item] = name
+}
+
+pub fn Names.remove(edit self, item: Item) {
+  claim every other: Item {
+    @get(other) == if other == item { none } else { old @get(other) }
+  }
+
+  @given.retain((other, _) => other != item)
 }

@@ -2,5 +2,9 @@
 pub type Refusal =
   | name_length
   | name_taken(Text)
+  | no_room_for_quality
+  | locked(Text)
+  | last_quality(Text)
+  | others_locked(Text)
   // To start over, she has to unlock all of the first list, and any one of the second.
   | must_unlock(all_of: List<Text>, one_of: List<Text>)

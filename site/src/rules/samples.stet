@@ -12,17 +12,13 @@ pub const scheme = Scheme {
   budget: 1_200_000,
 }
 
-pub const names: Names = sample_names() catch _ { panic("the sample's names are valid") }
-
-fn sample_names() -> Names {
-  var given = Names()
-  given.set(:quality(:cleaning), "Cleaning plan")
-  given.set(:quality(:fleet), "Green fleet")
-  given.set(:quality(:jobs), "Local jobs")
-  given.set(:requirement(:insurance), "Liability insurance")
-  given.set(:requirement(:licence), "Waste carrier licence")
-  given
-}
+pub const names = Names([
+  (:quality(:cleaning), "Cleaning plan"),
+  (:quality(:fleet), "Green fleet"),
+  (:quality(:jobs), "Local jobs"),
+  (:requirement(:insurance), "Liability insurance"),
+  (:requirement(:licence), "Waste carrier licence"),
+])
 
 pub const bids: List<Bid> = [
   Bid {

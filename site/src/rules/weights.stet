@@ -150,6 +150,41 @@ pub fn Weights.moved(self, criterion: Criterion, wanted: Percent) -> Weights {
   Weights { ..copy self, percents, moving: criterion, proportions }
 }
 
+// The new criterion goes last, unlocked, at 0%.
+pub fn Weights.add(edit self, quality: Quality) {
+  proved require @qualities.size < max_qualities and not @qualities.has(quality)
+  claim @qualities == old @qualities + [quality]
+  claim @percent(quality.criterion) == 0 and not @is_locked(quality.criterion)
+  claim every it: Criterion {
+    @percent(it) == old @percent(it) and @is_locked(it) == old @is_locked(it)
+  }
+
+  @qualities.push(quality)
+  @proportions[Int(quality.criterion)] = 0
+
+  // Weights that all began at nothing take turns, and the new one would be owed some.
+  if @moving is some(moved)
+      and not @criteria().any(it => @gives_way(it, moved) and @proportions[Int(it)] > 0) {
+    @moving = none
+  }
+}
+
+// Its weight is shared out just as moving it to 0% would.
+pub fn Weights.without(self, quality: Quality) -> Weights {
+  proved require @qualities.size > 1
+    and @qualities.has(quality)
+    and not @is_locked(quality.criterion)
+  proved require @percent(quality.criterion) == 0 or @can_move(quality.criterion)
+  claim result.qualities == @qualities.filter(it => it != quality)
+  claim every it: Criterion {
+    result.percent(it) == @moved(quality.criterion, 0).percent(it)
+      and result.is_locked(it) == @is_locked(it)
+  }
+
+  emptied = @moved(quality.criterion, 0).at_rest()
+  Weights { ..emptied, qualities: @qualities.filter(it => it != quality) }
+}
+
 // Whether the locks hold all the criteria of `fresh`, at less than 100% between them.
 pub fn Weights.would_fall_short(self, fresh: Weights) -> Bool {
   Criterion.all.any(it => @percent(it) > 0 and not fresh.has(it))

@@ -135,3 +135,15 @@ test "with nothing locked, a reset gives exactly the fresh weights" (seed: u32) 
   (was, fresh) = (draw_weights(edit rng), draw_weights(edit rng))
   expect shown(Weights { ..was, locks: [false; criterion_ids] }.reset_to(fresh)) == shown(fresh)
 }
+
+test "adding a criterion leaves the others their proportions" {
+  var weights = start.moved(:price, 100)
+  weights.add(:own_1)
+  expect shown(weights.moved(:price, 40)) == [40, 30, 20, 10, 0]
+}
+
+test "a new criterion isn't owed the turns that the others have had" {
+  var weights = Weights(100, 0, 0, 0).moved(:price, 70)
+  weights.add(:own_1)
+  expect shown(weights.moved(:price, 70)) == [70, 10, 10, 10, 0]
+}

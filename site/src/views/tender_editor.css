@@ -9,3 +9,4 @@ p { font-size: 0.85rem; }
 .item { display: flex; flex-direction: row; align-items: center; gap: 0.4rem; }
 input { flex: 1; min-width: 0; text-overflow: ellipsis; }
 select { flex: none; width: 6.2rem; }
+.item button { flex: none; }

@@ -5,7 +5,9 @@ import widgets/dialog
 import ../rules/bid { Quality }
 import ../rules/naming { Item }
 import ../rules/scoring { Minimum }
+import ../rules/weights { max_qualities }
 import ../state
+import ../words/refusals { reason }
 import ./criterion_icon { CriterionIcon }
 import ./refusing { explain }
 import ./toolbar { run_shortcut }
@@ -36,6 +38,13 @@ pub view TenderEditor() {
 }
 
 view Qualities() {
+  var typed = ""
+
+  fn add() {
+    state.add_quality(@typed) catch refused { return explain(refused) }
+    @typed = ""
+  }
+
   <section aria-labelledby="qualities-title" tabindex="-1">
     <h3 id="qualities-title">"Quality criteria"</h3>
     <p class="muted">"Each is marked out of 10. A bid below a minimum mark is ruled out."</p>
@@ -44,7 +53,16 @@ view Qualities() {
         <CriterionIcon criterion={quality.criterion}/>
         <NameField item={:quality(quality)}/>
         <MinimumField quality={quality}/>
+        <RemoveButton
+          item={:quality(quality)}
+          on.remove={state.remove_quality(quality) catch refused { explain(refused) }}
+        />
       </div>
+    }
+    if state.qualities.size < max_qualities {
+      <AddForm noun="criterion" typed={edit @typed} on.add={add()}/>
+    } else {
+      <p class="muted" role="status">{reason(:no_room_for_quality)}</p>
     }
   </section>
 }
@@ -94,4 +112,22 @@ view MinimumField(quality: Quality) {
     <option value="">"No min"</option>
     for least in 1..=10 { <option value="{least}">"Min {least}"</option> }
   </select>
+}
+
+view RemoveButton(item: Item, on.remove) {
+  <button class="icon ghost" aria-label="Remove {state.names.name(item)}" on.click={on.remove()}>
+    <Icon name={icons.trash_2}/>
+  </button>
+}
+
+view AddForm(noun: Str, edit typed: Text, on.add) {
+  <form class="item" on.submit={on.add()}>
+    <input
+      aria-label="New {noun}"
+      placeholder="Name a new {noun}"
+      autocomplete="off"
+      value={edit @typed}
+    />
+    <button class="small" aria-label="Add {noun}"><Icon name={icons.plus}/>"Add"</button>
+  </form>
 }

@@ -21,6 +21,12 @@ test "a bad name is refused with a reason, and is no step" {
     tab.press("enter")
     expect tab.value("Name of Green fleet") == "Green fleet"
     expect_refusal(tab, why)
+    for noun in ["criterion"] {
+      tab.type("New {noun}", typed)
+      tab.click("Add {noun}")
+      expect tab.value("New {noun}") == typed
+      expect_refusal(tab, why)
+    }
   }
 
   tab.click("Done")

@@ -1,11 +1,19 @@
 // What the page says when it won't make a change.
 import ../rules/naming { max_name_length }
 import ../rules/refusal { Refusal }
+import ../rules/weights { max_qualities }
 
 pub fn reason(refused: Refusal) -> Text {
   match refused {
     :name_length => "A name needs 1 to {max_name_length} characters."
     :name_taken(name) => "You already have “{name}”. Choose a different name."
+    :no_room_for_quality =>
+      "There's room for {max_qualities} quality criteria. Remove one to add another."
+    :locked(name) => "{name} is locked. Unlock its weight to remove it."
+    :last_quality(name) =>
+      "{name} is your last quality criterion. Add another before you remove it."
+    :others_locked(name) =>
+      "Every other weight is locked, so none can take the share of {name}. Unlock one first."
     :must_unlock(all_of, one_of) => what_to_unlock(all_of, one_of)
   }
 }

@@ -14,6 +14,8 @@ pub fn rename(tab: BrowserTab, name: Str, typed: Str) { enter(tab, "Name of {nam
 
 pub fn add_criterion(tab: BrowserTab, typed: Str) { enter(tab, "New criterion", typed) }
 
+pub fn add_requirement(tab: BrowserTab, typed: Str) { enter(tab, "New requirement", typed) }
+
 pub fn remove(tab: BrowserTab, name: Str) {
   open_editor(tab)
   tab.click("Remove {name}")

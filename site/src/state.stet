@@ -41,6 +41,12 @@ pub fn set_minimum(quality: Quality, minimum: Minimum?) {
   change(it => it.scheme.minimums[Int(quality)] = minimum)
 }
 
+pub fn add_requirement(typed: Str) { change(it => tender.add_requirement(edit it, typed)) }
+
+pub fn remove_requirement(requirement: Requirement) {
+  change(it => tender.remove_requirement(edit it, requirement))
+}
+
 pub fn rename_item(item: Item, typed: Str) { change(it => it.names.set(item, typed)) }
 
 pub fn rename(at: Int, name: Str) { adjust(it => it.bids[at].name = name) }

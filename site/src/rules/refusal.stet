@@ -3,6 +3,7 @@ pub type Refusal =
   | name_length
   | name_taken(Text)
   | no_room_for_quality
+  | no_room_for_requirement
   | locked(Text)
   | last_quality(Text)
   | others_locked(Text)

@@ -1,12 +1,14 @@
 // The changes that the buyer can make to her criteria and requirements.
-import ./bid { Quality, starting_mark }
+import ./bid { Quality, Requirement, starting_mark }
 import ./refusal { Refusal }
 import ./rehearsal { Rehearsal }
 import ./samples
+import ./scoring { max_requirements }
 import ./weights { max_qualities }
 
 // The sample's ids are never given to one of her own, whatever it's called.
 const own_qualities: List<Quality> = [:own_1, :own_2, :own_3, :own_4, :own_5, :own_6]
+const own_requirements: List<Requirement> = [:own_1, :own_2, :own_3, :own_4, :own_5, :own_6]
 
 pub fn add_quality(edit draft: Rehearsal, typed: Str) {
   claim if fails { identical(draft, old draft) }
@@ -40,6 +42,27 @@ pub fn remove_quality(edit draft: Rehearsal, removed: Quality) {
 fn clear_quality(edit draft: Rehearsal, quality: Quality) {
   draft.scheme.minimums[Int(quality)] = none
   for edit bid in draft.bids { bid.marks[Int(quality)] = starting_mark }
+}
+
+pub fn add_requirement(edit draft: Rehearsal, typed: Str) {
+  claim if fails { identical(draft, old draft) }
+
+  in_use = draft.scheme.requirements
+  if in_use.size == max_requirements { fail Refusal.no_room_for_requirement }
+  added = own_requirements.first_where(it => not in_use.has(it)) else panic("there's room")
+  draft.names.set(:requirement(added), typed)
+  draft.scheme.requirements.push(added)
+  clear_requirement(edit draft, added)
+}
+
+pub fn remove_requirement(edit draft: Rehearsal, removed: Requirement) {
+  draft.scheme.requirements.retain(it => it != removed)
+  draft.names.remove(:requirement(removed))
+  clear_requirement(edit draft, removed)
+}
+
+fn clear_requirement(edit draft: Rehearsal, requirement: Requirement) {
+  for edit bid in draft.bids { bid.requirements_met[Int(requirement)] = true }
 }
 
 // Brings back the sample, with the same locks on the same weights.

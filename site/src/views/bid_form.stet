@@ -33,21 +33,23 @@ pub view BidForm(at: Int, outcome: Outcome) {
         on.input={state.set_mark(at, quality, value)}
       />
     }
-    <div class="requirements" role="group" aria-label="Mandatory requirements">
-      <p class="muted" aria-hidden="true">"Must have"</p>
-      for requirement in state.requirements {
-        name = state.names.name(:requirement(requirement))
-        <label class.danger={not @bid.meets(requirement)}>
-          <input
-            type="checkbox"
-            aria-label="{@bid.title()} has {name}"
-            checked={@bid.meets(requirement)}
-            on.change={state.set_requirement(at, requirement, checked)}
-          />
-          {name}
-        </label>
-      }
-    </div>
+    if not state.requirements.is_empty() {
+      <div class="requirements" role="group" aria-label="Mandatory requirements">
+        <p class="muted" aria-hidden="true">"Must have"</p>
+        for requirement in state.requirements {
+          name = state.names.name(:requirement(requirement))
+          <label class.danger={not @bid.meets(requirement)}>
+            <input
+              type="checkbox"
+              aria-label="{@bid.title()} has {name}"
+              checked={@bid.meets(requirement)}
+              on.change={state.set_requirement(at, requirement, checked)}
+            />
+            {name}
+          </label>
+        }
+      </div>
+    }
   </div>
 }
 

@@ -4,7 +4,7 @@ import icons { Icon }
 import widgets/dialog
 import ../rules/bid { Quality }
 import ../rules/naming { Item }
-import ../rules/scoring { Minimum }
+import ../rules/scoring { Minimum, max_requirements }
 import ../rules/weights { max_qualities }
 import ../state
 import ../words/refusals { reason }
@@ -68,13 +68,29 @@ view Qualities() {
 }
 
 view Requirements() {
+  var typed = ""
+
+  fn add() {
+    state.add_requirement(@typed) catch refused { return explain(refused) }
+    @typed = ""
+  }
+
   <section aria-labelledby="requirements-title" tabindex="-1">
     <h3 id="requirements-title">"Mandatory requirements"</h3>
     <p class="muted">"A bid that fails any of these is ruled out."</p>
     for requirement in state.requirements {
       <div class="item">
         <NameField item={:requirement(requirement)}/>
+        <RemoveButton
+          item={:requirement(requirement)}
+          on.remove={state.remove_requirement(requirement)}
+        />
       </div>
+    }
+    if state.requirements.size < max_requirements {
+      <AddForm noun="requirement" typed={edit @typed} on.add={add()}/>
+    } else {
+      <p class="muted" role="status">{reason(:no_room_for_requirement)}</p>
     }
   </section>
 }

@@ -21,7 +21,7 @@ test "a bad name is refused with a reason, and is no step" {
     tab.press("enter")
     expect tab.value("Name of Green fleet") == "Green fleet"
     expect_refusal(tab, why)
-    for noun in ["criterion"] {
+    for noun in ["criterion", "requirement"] {
       tab.type("New {noun}", typed)
       tab.click("Add {noun}")
       expect tab.value("New {noun}") == typed

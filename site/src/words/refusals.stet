@@ -1,6 +1,7 @@
 // What the page says when it won't make a change.
 import ../rules/naming { max_name_length }
 import ../rules/refusal { Refusal }
+import ../rules/scoring { max_requirements }
 import ../rules/weights { max_qualities }
 
 pub fn reason(refused: Refusal) -> Text {
@@ -9,6 +10,8 @@ pub fn reason(refused: Refusal) -> Text {
     :name_taken(name) => "You already have “{name}”. Choose a different name."
     :no_room_for_quality =>
       "There's room for {max_qualities} quality criteria. Remove one to add another."
+    :no_room_for_requirement =>
+      "There's room for {max_requirements} requirements. Remove one to add another."
     :locked(name) => "{name} is locked. Unlock its weight to remove it."
     :last_quality(name) =>
       "{name} is your last quality criterion. Add another before you remove it."

@@ -27,6 +27,7 @@ h1, h2, h3 { font-weight: 800; }
 h1, h2, h3, p { margin: 0; }
 h2 { font-size: 1.15rem; }
 .muted { color: var(--soft-ink); }
+.toast { overflow-wrap: anywhere; }
 
 .panel {
   padding: 1.1rem 1.2rem;

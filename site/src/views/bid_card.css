@@ -65,14 +65,23 @@ header {
 /* The tags are all one height, so that the controls below hold still while the words change. */
 .price-tag {
   display: grid;
-  align-content: space-between;
+  grid-template: 1fr auto / minmax(0, 1fr);
   gap: 0.4rem;
   min-height: 8.1rem;
   padding: 0.6rem 0.7rem 0.7rem;
   border-radius: 12px;
   background: color-mix(in srgb, var(--bidder) 24%, var(--surface));
   font-size: 0.82rem;
+  overflow-wrap: anywhere;
 }
+
+.price-tag span { white-space: pre-wrap; }
+.price-tag p { grid-area: 1 / 1; }
+.price-tag button { grid-area: 2 / 1; }
+.price-tag:not(:has(button)) p { grid-row: 1 / 3; }
+
+/* This keeps room, below the tag's first two lines, for the reason that a lower mark would bring. */
+.spacer { grid-area: 1 / 1 / 3; padding-top: calc(1lh + 1.3 * 1.4rem); visibility: hidden; }
 
 .excluded .price-tag { background: color-mix(in srgb, var(--track) 55%, var(--surface)); }
 .price-tag strong { display: block; font: 800 1.4rem/1.3 var(--font-heading); }

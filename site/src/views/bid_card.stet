@@ -70,7 +70,7 @@ view WinningPrice(outcome: Outcome, on.accept) {
   live tag = card.price_tag(outcome, state.names)
 
   <div class="price-tag">
-    <p>"{@tag.lead} " <strong>{@tag.amount}</strong> " {@tag.note}"</p>
+    <p>"{@tag.lead} " <strong>{@tag.amount}</strong> " " <span>{@tag.note}</span></p>
     if outcome.winning_price is some(price) {
       <button
         class="small"
@@ -80,6 +80,12 @@ view WinningPrice(outcome: Outcome, on.accept) {
       >
         "Try this price"
       </button>
+    }
+    for quality in state.qualities {
+      least = state.current.scheme.minimum(quality) else continue
+      <span class="spacer">
+        {card.below_minimum(state.names.name(:quality(quality)), 0, least)}
+      </span>
     }
   </div>
 }

@@ -57,21 +57,19 @@ view Heading(criterion: Criterion, outcome: Outcome, mark: Mark? = none, minimum
   live name = state.names.criterion(criterion)
 
   <p class="heading">
-    <CriterionIcon criterion={criterion}/>
-    <span>
-      {@name}
+    <span class="name"><CriterionIcon criterion={criterion}/>{@name}</span>
+    <span class="figures" class.has-minimum={minimum is not none}>
       if mark is some(given) {
-        " "
         <span class="grade">
-          <b class="mark">"{given}/10"</b>
+          <b class="mark">" {given}/10"</b>
           if minimum is some(least) {
             <span class="minimum" class.danger={given < least}>" (min {least})"</span>
           }
         </span>
       }
+      if outcome.tenths.get(criterion) is some(tenths) {
+        <span class="muted points" title="Points from {@name}">"+{card.points(tenths)}"</span>
+      }
     </span>
-    if outcome.tenths.get(criterion) is some(tenths) {
-      <span class="muted points" title="Points from {@name}">"+{card.points(tenths)}"</span>
-    }
   </p>
 }

@@ -1,4 +1,4 @@
-.tender { width: min(29rem, 100vw); max-width: none; }
+.tender { width: min(35rem, 100vw); max-width: none; color: var(--ink); }
 .tender::backdrop { background: #14172b33; backdrop-filter: none; }
 
 header { display: flex; align-items: center; justify-content: space-between; }
@@ -10,3 +10,9 @@ p { font-size: 0.85rem; }
 input { flex: 1; min-width: 0; text-overflow: ellipsis; }
 select { flex: none; width: 6.2rem; }
 .item button { flex: none; }
+
+/* On a phone, a criterion's name gets a line of its own. */
+@media (max-width: 30rem) {
+  .quality { flex-wrap: wrap; justify-content: end; margin-bottom: 0.5rem; }
+  .quality input { flex-basis: 85%; }
+}

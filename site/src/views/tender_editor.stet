@@ -1,5 +1,5 @@
 // Where the buyer sets up her own criteria and requirements. It opens at the side, so that she can
-// watch the cards change.
+// watch the weights and the cards change.
 import icons { Icon }
 import widgets/dialog
 import ../rules/bid { Quality }
@@ -22,7 +22,7 @@ pub view TenderEditor() {
     // A key that's pressed in a dialog never reaches the page.
     <dialog.Sheet
       class="tender"
-      side={:left}
+      side={:right}
       aria-labelledby="tender-title"
       on.close={@is_open = false}
       on.keydown={run_shortcut(event)}
@@ -49,7 +49,7 @@ view Qualities() {
     <h3 id="qualities-title">"Quality criteria"</h3>
     <p class="muted">"Each is marked out of 10. A bid below a minimum mark is ruled out."</p>
     for quality in state.qualities {
-      <div class="item">
+      <div class="item quality">
         <CriterionIcon criterion={quality.criterion}/>
         <NameField item={:quality(quality)}/>
         <MinimumField quality={quality}/>

@@ -6,12 +6,13 @@ header { display: flex; align-items: baseline; justify-content: space-between; }
 
 .weight {
   display: grid;
-  grid-template-columns: auto 1fr auto auto auto;
+  grid-template-columns: auto minmax(0, 1fr) auto auto auto;
   align-items: center;
   gap: 0.1rem 0.4rem;
 }
 
-label { color: var(--ink); font-size: 1em; font-weight: 700; }
+label { color: var(--ink); font-size: 1em; font-weight: 700; line-height: 1.15; overflow-wrap: anywhere; white-space: pre-wrap; }
+.long { font-size: 0.8rem; }
 .percent { width: 3.1rem; padding-inline: 0.45rem; font-weight: 700; text-align: end; }
 .percent:disabled { border-color: transparent; background: none; color: var(--ink); opacity: 1; }
 .lock[aria-pressed="true"] { background: var(--ink); color: var(--surface); }

@@ -56,7 +56,7 @@ view Weight(criterion: Criterion) {
 
   <div class="weight criterion-{criterion.name}">
     <CriterionIcon criterion={criterion}/>
-    <label for="percent-{criterion.name}">{@name}</label>
+    <label for="percent-{criterion.name}" class.long={@name.char_count() > 24}>{@name}</label>
     <input
       id="percent-{criterion.name}"
       class="percent"

@@ -117,9 +117,12 @@ pub proof fn a_price_tag_keeps_its_word(rehearsal: Rehearsal, at: Int) {
 fn why_no_price(outcome: Outcome, names: Names) -> Text {
   match outcome.exclusion {
     some(:failed(unmet)) => "It fails a mandatory requirement: {names.name(:requirement(unmet))}."
-    some(:below_minimum(quality, least)) => "Its mark for {names.name(:quality(quality))} is "
-      + "{outcome.bid.mark(quality)}, below the minimum of {least}."
+    some(:below_minimum(quality, least)) => below_minimum(names.name(:quality(quality)), outcome.bid.mark(quality), least)
     some(:sitting_out) => "It's sitting out, as if it had never bid."
     some(:over_budget) | none => "Even at £1 it wouldn't come first."
   }
+}
+
+pub fn below_minimum(name: Str, mark: Int, least: Int) -> Text {
+  "Its mark for {name} is {mark}, below the minimum of {least}."
 }

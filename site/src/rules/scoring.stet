@@ -58,8 +58,10 @@ pub fn Scheme.exclusion(self, bid: Bid) -> Exclusion? {
   }
 
   if bid.is_sitting_out { return :sitting_out }
-  if @method == :fixed_budget and bid.price > @budget { :over_budget } else { none }
+  if @can_afford(bid.price) { none } else { :over_budget }
 }
+
+pub fn Scheme.can_afford(self, price: Price) -> Bool { @method == :lowest_bid or price <= @budget }
 
 pub fn Scheme.admits(self, bid: Bid) -> Bool {
   claim result == rulebook.is_valid(self, bid)
@@ -120,8 +122,13 @@ pub fn Scheme.score(self, bid: Bid, lowest: Price) -> Score {
   // Nobody scores more than 100 points.
   claim if lowest <= bid.price { result.numerator <= 1000 * result.denominator }
 
-  (share, whole) = @price_share(bid.price, lowest)
-  numerator = @quality_tenths(bid) * whole + 10 * @weights.percent(:price) * share
+  @score_for(@quality_tenths(bid), bid.price, lowest)
+}
+
+// The same, for a bid whose points for quality have already been added up.
+pub fn Scheme.score_for(self, quality: Tenths, price: Price, lowest: Price) -> Score {
+  (share, whole) = @price_share(price, lowest)
+  numerator = quality * whole + 10 * @weights.percent(:price) * share
   Score { numerator, denominator: whole }
 }
 

@@ -1,8 +1,8 @@
 // The highest price at which a bid would come first, if every other bid stayed as it is.
 import ./bid { Bid, Price, max_price }
-import ./ranking { is_first, place, standing, winner }
+import ./ranking { Standing, is_first, standing, winner }
 import ./rulebook
-import ./scoring { Scheme }
+import ./scoring { Scheme, Tenths }
 
 part proofs/winning_price
 
@@ -21,6 +21,32 @@ pub spec fn wins_at(scheme: Scheme, bids: [Bid], at: Int, price: Price) -> Bool 
   winner(scheme, bids.with_item_at(at, Bid { ..bids[at], price })) == at
 }
 
+// What the search needs of a bid. The chart tries some 20,000 prices at each step of a slider,
+// which is too many to go through the marks and requirements again for each.
+type Entry { is_admitted: Bool, quality: Tenths, price: Price }
+
+fn entry(scheme: Scheme, bid: Bid) -> Entry {
+  Entry { is_admitted: scheme.admits(bid), quality: scheme.quality_tenths(bid), price: bid.price }
+}
+
+fn beats_the_rest(scheme: Scheme, entries: [Entry], at: Int, price: Price, lowest: Price) -> Bool {
+  require 0 <= at < entries.size
+
+  own = Standing {
+    score: scheme.score_for(entries[at].quality, price, lowest),
+    price,
+    position: at,
+  }
+
+  for position, rival in entries {
+    if position == at or not rival.is_admitted { continue }
+    score = scheme.score_for(rival.quality, rival.price, lowest)
+    if not own.beats(Standing { score, price: rival.price, position }) { return false }
+  }
+
+  true
+}
+
 // This searches with the real ranking, since a new lowest price changes the rivals' scores too.
 pub fn winning_price(scheme: Scheme, bids: [Bid], at: Int) -> Price? {
   require 0 <= at < bids.size
@@ -32,13 +58,18 @@ pub fn winning_price(scheme: Scheme, bids: [Bid], at: Int) -> Price? {
     every price: Price { not wins_at(scheme, bids, at, price) }
   }
 
+  if not scheme.admits(Bid { ..bids[at], price: 1 }) { return none }
+  entries = bids.map(it => entry(scheme, it))
+  lowest_rival = scheme.lowest_price(repriced(bids, at, max_price))
   var winning = 0, losing = max_price + 1
   while losing - winning > 1 {
     invariant winning == 0 or wins_at(scheme, bids, at, winning)
     invariant losing > max_price or not wins_at(scheme, bids, at, losing)
 
     price = (winning + losing) / 2
-    if place(scheme, repriced(bids, at, price), at) == 1 { winning = price } else { losing = price }
+    wins = scheme.can_afford(price)
+      and beats_the_rest(scheme, entries, at, price, min(price, lowest_rival))
+    if wins { winning = price } else { losing = price }
   }
 
   prove every price: Price { wins_at(scheme, bids, at, price) == (price <= winning) } by {

@@ -27,7 +27,7 @@ test "the scoreboard marks each bid in a group that decides who wins" {
 
 test "the widest names and sums stay inside their panels" {
   set_time_limit(120s)
-  var widest = samples.opening
+  var widest = samples.opening()
   widest.scheme.weights = each(samples.scheme.weights, Weights(9, 89, 1, 1))
   for edit bid in widest.bids {
     bid.name = "W".repeat(24)

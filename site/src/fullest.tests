@@ -11,7 +11,7 @@ with test_tabs
 
 // Each name is the stem, which has 39 characters, and one more.
 fn fullest(stem: Str) -> Rehearsal {
-  var draft = samples.opening
+  var draft = samples.opening()
   for number in 0..3 { tender.add_quality(edit draft, "Criterion {number}") }
   for number in 0..4 { tender.add_requirement(edit draft, "Requirement {number}") }
   while samples.newcomer(draft.bids) is some(firm) { draft.bids.push(firm) }

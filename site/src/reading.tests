@@ -21,7 +21,7 @@ pub fn price_tags(tab: BrowserTab) -> List<Text> { tab.texts(css(".price-tag p")
 
 pub const sample_criteria = samples.scheme.weights.criteria()
 
-pub fn label(criterion: Criterion) -> Text { samples.names.criterion(criterion) }
+pub fn label(criterion: Criterion) -> Text { samples.names().criterion(criterion) }
 
 pub fn criteria(tab: BrowserTab) -> List<Text> { tab.texts(css(".weight label")) }
 

@@ -7,7 +7,7 @@ import ./rules/samples
 import ./rules/tender
 import ./rules/weights { Criterion, Weights }
 
-live saved = storage.slot("rehearsal", samples.opening, on.outside_change: follow_other_tab())
+live saved = storage.slot("rehearsal", samples.opening(), on.outside_change: follow_other_tab())
 
 pub var current: Rehearsal = @saved.value
 
@@ -45,7 +45,7 @@ fn overwrite<E>(make_change: fn(edit Rehearsal) fails E) fails E {
   make_change(edit @current)
 
   // Saved text that couldn't be read is left alone until something really changes.
-  if @is_stand_in and @current.looks_like(samples.opening) { return }
+  if @is_stand_in and @current.looks_like(samples.opening()) { return }
   @is_stand_in = false
   @saved.set(@current)
 }

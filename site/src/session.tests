@@ -158,7 +158,7 @@ test "a rehearsal that can't be read is mentioned until the first change" {
 
 test "whatever the damage, it's mentioned, and no press that changes nothing erases it" {
   set_time_limit(240s)
-  whole = json.encode(samples.opening)
+  whole = json.encode(samples.opening())
   damaged: Text = each(
     "",
     "null",
@@ -202,7 +202,7 @@ test "any change ends the message, and undoing it doesn't bring that back" {
   expect not tab.is_visible(lost_message)
   tab.click("Undo")
   expect not tab.is_visible(lost_message)
-  expect tab.stored(:local, "rehearsal") == json.encode(samples.opening)
+  expect tab.stored(:local, "rehearsal") == json.encode(samples.opening())
 }
 
 test "so does a change that can't be saved" {

@@ -14,30 +14,22 @@ pub type Name = Text where 1 <= unicode.grapheme_count(it) <= max_name_length
 // Something that she can name, which Price isn't.
 pub type Item = quality(Quality) | requirement(Requirement)
 
-pub type Names { given: Map<Item, Name> }
-  // allow(slow-guard): There are only a few items.
-  claim every item, name in @given {
-    not are_alike(name, price_name)
-      and every other, other_name in @given { item == other or not are_alike(name, other_name) }
-  }
-
+pub type Names { given: Map<Item, Name> } where all_differ(given)
 pub Names is Json
 
-fn are_alike(a: Str, b: Str) -> Bool { unicode.name_key(a) == unicode.name_key(b) }
-
-pub fn Names.new(pairs: [(Item, Name)]) -> Names {
-  given = Map.of(pairs, pair => pair)
-  has_clash = given.any((item, name) => {
-    are_alike(name, price_name)
-      or given.any((other, taken) => other != item and are_alike(name, taken))
+fn all_differ(given: Map<Item, Name>) -> Bool {
+  given.all((item, name) => {
+    not unicode.equals_no_case(name, price_name)
+      and given.all((other, taken) => other == item or not unicode.equals_no_case(name, taken))
   })
-
-  if has_clash {
-    panic("these names are written in the code, and have to differ")
-  }
-
-  Names { given }
 }
+
+// Typing an accent another way doesn't make a different name either.
+fn are_alike(a: Str, b: Str) -> Bool {
+  unicode.equals_no_case(a, b) or unicode.name_key(a) == unicode.name_key(b)
+}
+
+pub fn Names.new(pairs: [(Item, Name)]) -> Names { Names { given: Map.of(pairs, pair => pair) } }
 
 pub fn Names.get(self, item: Item) -> Text? { @given.get(item) }
 

@@ -1,7 +1,7 @@
 import ./samples
 
 fn renamed(typed: Str) -> Text {
-  var names = samples.names
+  var names = samples.names()
   names.set(:quality(:fleet), typed)
   names.criterion(:fleet)
 }
@@ -23,7 +23,7 @@ test "a name must differ from every other, ignoring case" {
   expect renamed(" LOCAL JOBS ") fails Refusal.name_taken("Local jobs")
   expect renamed("Liability insurance") fails Refusal.name_taken("Liability insurance")
 
-  var names = samples.names
+  var names = samples.names()
   names.set(:quality(:fleet), "Dŵr")
   expect names.set(:requirement(:licence), each("DŴR", "dw\u{302}r")) fails Refusal.name_taken(
     "Dŵr"

@@ -16,7 +16,7 @@ pub const max_bids = 8
 
 pub data Rehearsal {
   scheme: Scheme,
-  names: Names = samples.names,
+  names: Names = samples.names(),
   bids: List<Bid> where it.size <= max_bids,
 } where names.cover(scheme.weights.qualities, scheme.requirements)
 
@@ -49,6 +49,8 @@ fn Rehearsal.at_rest(self) -> Rehearsal {
 pub data Outcome {
   bid: Bid,
   exclusion: Exclusion?,
+  // The name of the requirement or criterion that ruled it out. It's empty if none did.
+  missed: Text,
   score: Score?,
   tenths: Map<Criterion, Int>,
   place: Int?,
@@ -135,10 +137,19 @@ fn Rehearsal.outcome(self, at: Int) -> Outcome {
   Outcome {
     bid: @bids[at],
     exclusion: @scheme.exclusion(@bids[at]),
+    missed: @missed(@bids[at]),
     score: @scheme.score_among(@bids, @bids[at]),
     tenths: @breakdown(@bids[at]),
     place: ranking.place(@scheme, @bids, at),
     winning_price: winning_price(@scheme, @bids, at),
+  }
+}
+
+fn Rehearsal.missed(self, bid: Bid) -> Text {
+  match @scheme.exclusion(bid) {
+    some(:failed(unmet)) => @names.name(:requirement(unmet))
+    some(:below_minimum(quality, _)) => @names.name(:quality(quality))
+    some(:sitting_out) | some(:over_budget) | none => ""
   }
 }
 
@@ -152,11 +163,14 @@ fn Rehearsal.breakdown(self, bid: Bid) -> Map<Criterion, Int> {
     result.is_empty()
   }
 
+  claim every criterion, _ in result { @scheme.weights.has(criterion) }
+
   var tenths = Map<Criterion, Int>()
   score = @scheme.score_among(@bids, bid) else return tenths
   tenths[:price] = score.rounded_tenths() - @scheme.quality_tenths(bid)
   for done, quality in @scheme.weights.qualities {
     invariant tenths.get(:price) == score.rounded_tenths() - @scheme.quality_tenths(bid)
+    invariant every criterion, _ in tenths { @scheme.weights.has(criterion) }
     invariant every earlier in @scheme.weights.qualities[..done] {
       tenths.get(earlier.criterion) == @scheme.tenths_for(bid, earlier)
     }
@@ -171,7 +185,9 @@ fn Rehearsal.breakdown(self, bid: Bid) -> Map<Criterion, Int> {
 // Every other card is just as it would be had a bid that's ruled out never been sent.
 pub proof fn a_failed_bid_changes_no_other_card(all: Rehearsal, failed: Int, rest: Rehearsal) {
   require 0 <= failed < all.bids.size and not rulebook.is_compliant(all.scheme, all.bids[failed])
-  require rest.scheme == all.scheme and rest.bids == all.bids.without(failed)
+  require rest.scheme == all.scheme
+    and rest.names == all.names
+    and rest.bids == all.bids.without(failed)
   claim rest.outcomes() == all.outcomes().without(failed)
 
   prove every at in 0..rest.bids.size {

@@ -58,5 +58,5 @@ test "a saved tender that she couldn't have set up doesn't load" {
     ("Green fleet", "local jobs"),
   )
 
-  expect json.try_decode<Rehearsal>(json.encode(samples.opening).replace(good, bad)) is none
+  expect json.try_decode<Rehearsal>(json.encode(samples.opening()).replace(good, bad)) is none
 }

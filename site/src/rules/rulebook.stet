@@ -1,6 +1,6 @@
 // The rules that the buyer publishes, written a second time for claims to check the code against.
 // Nothing here may call the code that scores or ranks, or one slip would change both.
-import ./bid { Bid, Quality }
+import ./bid { Bid, Quality, Requirement }
 import ./ranking { Standing }
 import ./scoring { Scheme, Score }
 import ./weights { Criterion }
@@ -9,11 +9,28 @@ pub spec fn is_below_minimum(scheme: Scheme, bid: Bid, quality: Quality) -> Bool
   scheme.minimums[Int(quality)] is some(least) and bid.marks[Int(quality)] < least
 }
 
-// It meets every requirement, and reaches every minimum mark.
+pub spec fn meets_requirements(scheme: Scheme, bid: Bid) -> Bool {
+  every it in scheme.requirements { bid.requirements_met[Int(it)] }
+}
+
 pub spec fn is_compliant(scheme: Scheme, bid: Bid) -> Bool {
-  meets_all = every it in scheme.requirements { bid.requirements_met[Int(it)] }
-  meets_all
+  meets_requirements(scheme, bid)
     and every quality in scheme.weights.qualities { not is_below_minimum(scheme, bid, quality) }
+}
+
+pub spec fn is_first_unmet(scheme: Scheme, bid: Bid, unmet: Requirement) -> Bool {
+  listed = scheme.requirements
+  not bid.requirements_met[Int(unmet)] and any at in 0..listed.size {
+    listed[at] == unmet and every earlier in 0..at { bid.requirements_met[Int(listed[earlier])] }
+  }
+}
+
+pub spec fn is_first_missed(scheme: Scheme, bid: Bid, missed: Quality) -> Bool {
+  listed = scheme.weights.qualities
+  is_below_minimum(scheme, bid, missed) and any at in 0..listed.size {
+    listed[at] == missed
+      and every earlier in 0..at { not is_below_minimum(scheme, bid, listed[earlier]) }
+  }
 }
 
 pub spec fn is_valid(scheme: Scheme, bid: Bid) -> Bool {
@@ -28,8 +45,14 @@ pub spec fn is_lowest_valid_price(scheme: Scheme, bids: [Bid], price: Int) -> Bo
 }
 
 // Each earns its weight × its mark ÷ 10 in points, which is its weight × its mark in tenths.
+pub spec fn tenths_for(scheme: Scheme, bid: Bid, quality: Quality) -> Int {
+  scheme.weights.percent(quality.criterion) * bid.marks[Int(quality)]
+}
+
 pub spec fn tenths_for_quality(scheme: Scheme, bid: Bid) -> Int {
-  scheme.weights.qualities.sum(it => scheme.weights.percent(it.criterion) * bid.marks[Int(it)])
+  opaque
+
+  scheme.weights.qualities.sum(it => tenths_for(scheme, bid, it))
 }
 
 // Price earns its weight × lowest ÷ price, or its weight × (budget − price) ÷ budget. Each formula
@@ -56,7 +79,7 @@ pub spec fn is_breakdown(
   tenths: Map<Criterion, Int>,
 ) -> Bool {
   has_each_quality = every it in scheme.weights.qualities {
-    tenths.get(it.criterion) == scheme.weights.percent(it.criterion) * bid.marks[Int(it)]
+    tenths.get(it.criterion) == tenths_for(scheme, bid, it)
   }
 
   has_each_quality

@@ -12,13 +12,15 @@ pub const scheme = Scheme {
   budget: 1_200_000,
 }
 
-pub const names = Names([
-  (:quality(:cleaning), "Cleaning plan"),
-  (:quality(:fleet), "Green fleet"),
-  (:quality(:jobs), "Local jobs"),
-  (:requirement(:insurance), "Liability insurance"),
-  (:requirement(:licence), "Waste carrier licence"),
-])
+pub fn names() -> Names {
+  Names([
+    (:quality(:cleaning), "Cleaning plan"),
+    (:quality(:fleet), "Green fleet"),
+    (:quality(:jobs), "Local jobs"),
+    (:requirement(:insurance), "Liability insurance"),
+    (:requirement(:licence), "Waste carrier licence"),
+  ])
+}
 
 pub const bids: List<Bid> = [
   Bid {
@@ -52,7 +54,7 @@ pub const bids: List<Bid> = [
   },
 ]
 
-pub const opening = Rehearsal { scheme, names, bids }
+pub fn opening() -> Rehearsal { Rehearsal { scheme, names: names(), bids } }
 
 const reserves: List<Bid> = [
   Bid {

@@ -1,9 +1,10 @@
 // Which bids are scored, and what each one scores.
 import json { Json }
 import ./bid { Bid, Price, Quality, Requirement, max_price, quality_ids }
-import ./lists { has_no_repeats }
 import ./rulebook
 import ./weights { Weights }
+
+part proofs/scoring
 
 must not panic
 
@@ -15,7 +16,11 @@ pub table Method | label: Str {
 
 pub const max_requirements = 6
 
-pub type Requirements = List<Requirement> where it.size <= max_requirements and has_no_repeats(it)
+pub type Requirements = List<Requirement>
+  where it.size <= max_requirements and every later in 0..it.size {
+    every earlier in 0..later { it[earlier] != it[later] }
+  }
+
 pub type Minimum = Int where 1 <= it <= 10
 
 // All the rules that the buyer publishes.
@@ -43,8 +48,10 @@ pub type Exclusion =
 pub fn Scheme.exclusion(self, bid: Bid) -> Exclusion? {
   claim match result {
     none => rulebook.is_valid(self, bid)
-    some(:failed(unmet)) => not bid.meets(unmet)
-    some(:below_minimum(quality, least)) => @minimum(quality) == least and bid.mark(quality) < least
+    some(:failed(unmet)) => rulebook.is_first_unmet(self, bid, unmet)
+    some(:below_minimum(quality, least)) => rulebook.meets_requirements(self, bid)
+      and rulebook.is_first_missed(self, bid, quality)
+      and @minimum(quality) == least
     some(:sitting_out) => bid.is_sitting_out and rulebook.is_compliant(self, bid)
     some(:over_budget) =>
       not rulebook.is_valid(self, bid) and rulebook.is_valid(self, Bid { ..bid, price: @budget })
@@ -96,7 +103,10 @@ pub fn Scheme.tenths_for(self, bid: Bid, quality: Quality) -> Tenths {
 
 pub fn Scheme.quality_tenths(self, bid: Bid) -> Tenths {
   claim result <= 10 * (100 - @weights.percent(:price))
+  claim result == rulebook.tenths_for_quality(self, bid)
+  claim never panics
 
+  proof quality_earns_no_more_than_its_weight(self, bid)
   @weights.qualities.sum(it => Int(@tenths_for(bid, it)))
 }
 
@@ -158,5 +168,6 @@ pub proof fn more_marks_never_score_less(scheme: Scheme, better: Bid, plain: Bid
   require every quality in scheme.weights.qualities { better.mark(quality) >= plain.mark(quality) }
   claim not scheme.score(plain, lowest).exceeds(scheme.score(better, lowest))
 
+  more_marks_earn_no_less(scheme, better, plain)
   prove scheme.quality_tenths(better) >= scheme.quality_tenths(plain)
 }

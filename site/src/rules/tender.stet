@@ -69,11 +69,12 @@ fn clear_requirement(edit draft: Rehearsal, requirement: Requirement) {
 pub fn start_over(edit draft: Rehearsal) {
   claim if fails { identical(draft, old draft) }
 
-  (weights, fresh) = (draft.scheme.weights, samples.scheme.weights)
+  sample = samples.opening()
+  (weights, fresh) = (draft.scheme.weights, sample.scheme.weights)
   her_own = weights.qualities.filter(it => {
     weights.is_locked(it.criterion)
       and not (fresh.qualities.has(it)
-        and draft.names.get(:quality(it)) == samples.names.get(:quality(it)))
+        and draft.names.get(:quality(it)) == sample.names.get(:quality(it)))
   })
 
   // Unlocking one that she only renamed would let it take up the slack too.
@@ -85,6 +86,6 @@ pub fn start_over(edit draft: Rehearsal) {
     )
   }
 
-  draft = samples.opening
+  draft = sample
   draft.scheme.weights = weights.reset_to(fresh)
 }

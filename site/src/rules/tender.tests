@@ -82,7 +82,7 @@ fn figures(draft: Rehearsal) -> List<(scoring.Score?, Int?, bid.Price?)> {
 
 test "everything stays in its own row, and adding or renaming changes no figure" (seed: u32) {
   var rng = random.new(seed)
-  var draft = samples.opening, sheet = sheet_of(samples.opening)
+  var draft = samples.opening(), sheet = sheet_of(samples.opening())
   for _ in 0..80 {
     before = figures(draft)
     add_or_rename(edit draft, edit sheet, edit rng) catch _ {}
@@ -94,7 +94,7 @@ test "everything stays in its own row, and adding or renaming changes no figure"
 }
 
 test "what's added and removed again leaves nothing behind" {
-  var draft = samples.opening
+  var draft = samples.opening()
   add_quality(edit draft, "Noise")
   add_requirement(edit draft, "ISO 14001")
   draft.scheme.minimums[Int(Quality.own_1)] = 3
@@ -102,11 +102,11 @@ test "what's added and removed again leaves nothing behind" {
   draft.bids[0].requirements_met[Int(Requirement.own_1)] = false
   remove_quality(edit draft, :own_1)
   remove_requirement(edit draft, :own_1)
-  expect draft.looks_like(samples.opening)
+  expect draft.looks_like(samples.opening())
 }
 
 test "she can have six of her own of each, and no more" {
-  var draft = samples.opening
+  var draft = samples.opening()
   add_quality(edit draft, "Criterion 1")
   for id in samples.scheme.weights.qualities { remove_quality(edit draft, id) }
   for id in samples.scheme.requirements { remove_requirement(edit draft, id) }
@@ -115,11 +115,11 @@ test "she can have six of her own of each, and no more" {
   expect add_quality(edit draft, "Seventh") fails Refusal.no_room_for_quality
   expect add_requirement(edit draft, "Seventh") fails Refusal.no_room_for_requirement
   start_over(edit draft)
-  expect draft == samples.opening
+  expect draft == samples.opening()
 }
 
 test "to Start over, one that she added is her own even if it has a name from the sample" {
-  var draft = samples.opening
+  var draft = samples.opening()
   remove_quality(edit draft, :fleet)
   add_quality(edit draft, "Green fleet")
   for criterion in draft.scheme.weights.criteria() { draft.scheme.weights.toggle_lock(criterion) }

@@ -1,7 +1,6 @@
 // The scoring weights, and how the others give way when one of them moves.
 import json { Json }
 import ./bid { Quality }
-import ./lists { has_no_repeats }
 import ./old_saves { WeightsV1 }
 
 // A criterion's id, under which its weight, lock, name, minimum and marks are kept, so that none of
@@ -28,7 +27,11 @@ pub type Weights {
   proportions: Percents,
 }
   claim total(@percents) == 100
-  claim 1 <= @qualities.size <= max_qualities and has_no_repeats(@qualities)
+  claim 1 <= @qualities.size <= max_qualities
+  // allow(slow-guard): There are at most six.
+  claim every later in 0..@qualities.size {
+    every earlier in 0..later { @qualities[earlier] != @qualities[later] }
+  }
   // An id that isn't in use has no weight and no lock.
   claim every quality in Quality.all {
     at = Int(quality.criterion)
@@ -52,7 +55,18 @@ fn with_unused_ids<T: Copy>(sample: [T; 4], unused: T) -> [T; criterion_ids] {
   [sample[0], sample[1], sample[2], sample[3], unused, unused, unused, unused, unused, unused]
 }
 
-fn total(percents: Percents) -> Int { percents.sum(it => Int(it)) }
+fn total(percents: Percents) -> Int {
+  percents[0]
+    + percents[1]
+    + percents[2]
+    + percents[3]
+    + percents[4]
+    + percents[5]
+    + percents[6]
+    + percents[7]
+    + percents[8]
+    + percents[9]
+}
 
 // Weights for the sample's criteria.
 pub fn Weights.new(price: Percent, cleaning: Percent, fleet: Percent, jobs: Percent) -> Weights {
@@ -86,11 +100,27 @@ pub fn Weights.percent(self, criterion: Criterion) -> Percent { @percents[Int(cr
 
 pub proof fn weights_make_the_whole(weights: Weights) {
   claim weights.criteria().sum(criterion => weights.percent(criterion)) == 100
+  claim weights.qualities.sum(it => weights.percent(it.criterion)) == 100 - weights.percent(:price)
+
+  each_is_counted_once(weights, weights.qualities)
+}
+
+proof fn each_is_counted_once(weights: Weights, listed: [Quality]) {
+  require listed.all_distinct(it => it)
+  claim listed.sum(it => weights.percent(it.criterion))
+    == Quality.all.sum(it => if listed.has(it) { weights.percent(it.criterion) } else { 0 })
+
+  last = listed.last() else return
+  rest = listed[..listed.size - 1]
+  each_is_counted_once(weights, rest)
+  prove listed == rest + [last] and not rest.has(last)
+  prove every it: Quality { listed.has(it) == (it == last or rest.has(it)) }
 }
 
 pub fn Weights.is_locked(self, criterion: Criterion) -> Bool { @locks[Int(criterion)] }
 
 pub fn Weights.toggle_lock(edit self, criterion: Criterion) {
+  require @has(criterion)
   claim every other: Criterion { @percent(other) == old @percent(other) }
   claim every other: Criterion {
     (@is_locked(other) != old @is_locked(other)) == (other == criterion)
@@ -130,6 +160,7 @@ fn Weights.gives_way(self, other: Criterion, moved: Criterion) -> Bool {
 pub fn Weights.moved(self, criterion: Criterion, wanted: Percent) -> Weights {
   claim never panics
   claim terminates
+  claim result.qualities == @qualities
   claim every other: Criterion { result.is_locked(other) == @is_locked(other) }
   claim every other: Criterion {
     if @is_locked(other) { result.percent(other) == @percent(other) }
@@ -198,12 +229,18 @@ pub fn Weights.reset_to(self, fresh: Weights) -> Weights {
   proved require not @would_fall_short(fresh)
   claim never panics
   claim terminates
+  claim result.qualities == fresh.qualities
   claim every criterion: Criterion {
     result.is_locked(criterion) == @is_locked(criterion)
       and if @is_locked(criterion) { result.percent(criterion) == @percent(criterion) }
   }
 
   sharers = fresh.criteria().filter(it => not @is_locked(it))
+  prove every it: Criterion { sharers.has(it) == (fresh.has(it) and not @is_locked(it)) }
+  prove if sharers.is_empty() {
+    every it: Criterion { @is_locked(it) or @percent(it) == 0 }
+  }
+
   percents = share_the_rest(@locked_percents(), sharers, fresh.percents)
   Weights {
     qualities: fresh.qualities,

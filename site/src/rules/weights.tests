@@ -73,7 +73,7 @@ test "raising a weight never raises another" (seed: u32, steps: List<Step>, to: 
   for step in steps {
     match step {
       :move(criterion, percent) => weights = weights.moved(criterion, percent)
-      :toggle(criterion) => weights.toggle_lock(criterion)
+      :toggle(criterion) => if weights.has(criterion) { weights.toggle_lock(criterion) }
     }
   }
 

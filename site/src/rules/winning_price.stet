@@ -29,19 +29,17 @@ fn entry(scheme: Scheme, bid: Bid) -> Entry {
   Entry { is_admitted: scheme.admits(bid), quality: scheme.quality_tenths(bid), price: bid.price }
 }
 
+fn Entry.standing(self, scheme: Scheme, position: Int, lowest: Price) -> Standing {
+  Standing { score: scheme.score_for(@quality, @price, lowest), price: @price, position }
+}
+
 fn beats_the_rest(scheme: Scheme, entries: [Entry], at: Int, price: Price, lowest: Price) -> Bool {
   require 0 <= at < entries.size
 
-  own = Standing {
-    score: scheme.score_for(entries[at].quality, price, lowest),
-    price,
-    position: at,
-  }
-
-  for position, rival in entries {
-    if position == at or not rival.is_admitted { continue }
-    score = scheme.score_for(rival.quality, rival.price, lowest)
-    if not own.beats(Standing { score, price: rival.price, position }) { return false }
+  own = Entry { ..entries[at], price }.standing(scheme, at, lowest)
+  for other, rival in entries {
+    if other == at or not rival.is_admitted { continue }
+    if not own.beats(rival.standing(scheme, other, lowest)) { return false }
   }
 
   true
@@ -67,6 +65,7 @@ pub fn winning_price(scheme: Scheme, bids: [Bid], at: Int) -> Price? {
     invariant losing > max_price or not wins_at(scheme, bids, at, losing)
 
     price = (winning + losing) / 2
+    proof entries_rank_as_bids_do(scheme, bids, entries, at, price, lowest_rival)
     wins = scheme.can_afford(price)
       and beats_the_rest(scheme, entries, at, price, min(price, lowest_rival))
     if wins { winning = price } else { losing = price }

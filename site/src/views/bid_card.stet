@@ -67,7 +67,7 @@ view ScoreBar(outcome: Outcome) {
 }
 
 view WinningPrice(outcome: Outcome, on.accept) {
-  live tag = card.price_tag(outcome, state.names)
+  live tag = card.price_tag(outcome)
 
   <div class="price-tag">
     <p>"{@tag.lead} " <strong>{@tag.amount}</strong> " " <span>{@tag.note}</span></p>

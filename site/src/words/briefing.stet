@@ -51,7 +51,7 @@ pub fn Briefing.new(
     } else {
       []
     },
-    rows: ranked_rows(outcomes, names),
+    rows: ranked_rows(outcomes),
     findings: findings.map(it => "{it.headline}. {it.detail}"),
   }
 }
@@ -90,21 +90,21 @@ fn worth(chosen: Scheme, price: Price, quality: Quality) -> Text {
   }
 }
 
-fn ranked_rows(outcomes: [Outcome], names: Names) -> List<Row> {
+fn ranked_rows(outcomes: [Outcome]) -> List<Row> {
   positions = List.filled_by(outcomes.size, at => at)
   positions
     .sorted_by(at => outcomes[at].place else Int.max_value())
-    .map(at => row(at, outcomes[at], names))
+    .map(at => row(at, outcomes[at]))
 }
 
-fn row(id: Int, outcome: Outcome, names: Names) -> Row {
+fn row(id: Int, outcome: Outcome) -> Row {
   Row {
     id,
     bidder: outcome.bid.title(),
     place: card.place(outcome),
     price: pounds(outcome.bid.price),
     score: card.score(outcome),
-    winning_price: card.bare_winning_price(outcome, names),
+    winning_price: card.bare_winning_price(outcome),
   }
 }
 

@@ -1,7 +1,6 @@
 // What a card says about its bid.
 import ../rules/bid { Bid, Price, max_price }
 import ../rules/money { a_stated_price_reads_back, pounds, read_price }
-import ../rules/naming { Names }
 import ../rules/ranking { winner }
 import ../rules/rehearsal { Outcome, Rehearsal }
 import ../rules/winning_price { wins_at }
@@ -29,7 +28,7 @@ pub fn place(outcome: Outcome) -> Text {
 
 pub data PriceTag { lead: Text, amount: Text, note: Text }
 
-pub fn price_tag(outcome: Outcome, names: Names) -> PriceTag {
+pub fn price_tag(outcome: Outcome) -> PriceTag {
   claim never panics
   claim (result.amount == "No price wins") == (outcome.winning_price is none)
   claim (result.amount == "Any price") == (outcome.winning_price == max_price)
@@ -44,7 +43,7 @@ pub fn price_tag(outcome: Outcome, names: Names) -> PriceTag {
   highest = outcome.winning_price else return PriceTag {
     lead: "Out of reach",
     amount: "No price wins",
-    note: why_no_price(outcome, names),
+    note: why_no_price(outcome),
   }
 
   if highest == max_price {
@@ -67,15 +66,13 @@ pub fn price_tag(outcome: Outcome, names: Names) -> PriceTag {
 
 pub fn brief_price_tag(outcome: Outcome) -> Text {
   // It says what the card says.
-  claim every names: Names {
-    amount = price_tag(outcome, names).amount
-    if amount == "No price wins" {
-      result == amount
-    } else if amount == "Any price" {
-      result == "Wins even at {pounds(max_price)}"
-    } else {
-      result == "Wins up to {amount}"
-    }
+  spec amount = price_tag(outcome).amount
+  claim if amount == "No price wins" {
+    result == amount
+  } else if amount == "Any price" {
+    result == "Wins even at {pounds(max_price)}"
+  } else {
+    result == "Wins up to {amount}"
   }
 
   highest = outcome.winning_price else return "No price wins"
@@ -84,9 +81,9 @@ pub fn brief_price_tag(outcome: Outcome) -> Text {
 }
 
 // For a reader who hasn't seen the page, and so can't know what "Any price" is limited to.
-pub fn bare_winning_price(outcome: Outcome, names: Names) -> Text {
+pub fn bare_winning_price(outcome: Outcome) -> Text {
   if outcome.winning_price == max_price { return "{pounds(max_price)} or more" }
-  price_tag(outcome, names).amount
+  price_tag(outcome).amount
 }
 
 // Whatever a card says of its price comes true, from the bids all the way to the words.
@@ -95,7 +92,7 @@ pub proof fn a_price_tag_keeps_its_word(rehearsal: Rehearsal, at: Int) {
 
   spec scheme = rehearsal.scheme
   spec bids = rehearsal.bids
-  spec tag = price_tag(rehearsal.outcomes()[at], rehearsal.names)
+  spec tag = price_tag(rehearsal.outcomes()[at])
   claim if tag.amount == "No price wins" {
     every price: Price { not wins_at(scheme, bids, at, price) }
   } else if tag.amount == "Any price" {
@@ -114,10 +111,11 @@ pub proof fn a_price_tag_keeps_its_word(rehearsal: Rehearsal, at: Int) {
   prove bids.with_item_at(at, Bid { ..bids[at], price: bids[at].price }) == bids
 }
 
-fn why_no_price(outcome: Outcome, names: Names) -> Text {
+fn why_no_price(outcome: Outcome) -> Text {
   match outcome.exclusion {
-    some(:failed(unmet)) => "It fails a mandatory requirement: {names.name(:requirement(unmet))}."
-    some(:below_minimum(quality, least)) => below_minimum(names.name(:quality(quality)), outcome.bid.mark(quality), least)
+    some(:failed(_)) => "It fails a mandatory requirement: {outcome.missed}."
+    some(:below_minimum(quality, least)) =>
+      below_minimum(outcome.missed, outcome.bid.mark(quality), least)
     some(:sitting_out) => "It's sitting out, as if it had never bid."
     some(:over_budget) | none => "Even at £1 it wouldn't come first."
   }

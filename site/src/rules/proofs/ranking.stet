@@ -143,4 +143,6 @@ proof fn only_quality_makes_up_for_price(scheme: Scheme, dear: Bid, cheap: Bid, 
   claim any quality in scheme.weights.qualities { dear.mark(quality) > cheap.mark(quality) }
 
   prove scheme.quality_tenths(dear) > scheme.quality_tenths(cheap)
+
+  scoring.more_marks_earn_no_less(scheme, cheap, dear)
 }

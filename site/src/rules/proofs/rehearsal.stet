@@ -7,7 +7,9 @@ proof fn price_earns_no_more_than_its_weight(scheme: Scheme, bid: Bid, lowest: P
 
 proof fn one_card_is_unchanged(all: Rehearsal, failed: Int, rest: Rehearsal, at: Int) {
   require 0 <= failed < all.bids.size and not rulebook.is_compliant(all.scheme, all.bids[failed])
-  require rest.scheme == all.scheme and rest.bids == all.bids.without(failed)
+  require rest.scheme == all.scheme
+    and rest.names == all.names
+    and rest.bids == all.bids.without(failed)
   require 0 <= at < rest.bids.size
 
   spec was_at = if at < failed { at } else { at + 1 }
@@ -18,4 +20,7 @@ proof fn one_card_is_unchanged(all: Rehearsal, failed: Int, rest: Rehearsal, at:
   a_failed_bid_changes_no_winning_price(all.scheme, all.bids, failed, rest.bids, at)
   prove rest.scheme.score_among(rest.bids, rest.bids[at])
     == all.scheme.score_among(all.bids, rest.bids[at])
+  prove identical(rest.scheme, all.scheme) and identical(rest.bids[at], all.bids[was_at])
+  prove rest.missed(rest.bids[at]) == all.missed(rest.bids[at])
+  prove rest.breakdown(rest.bids[at]) == all.breakdown(rest.bids[at])
 }

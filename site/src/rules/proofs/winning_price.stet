@@ -1,5 +1,44 @@
 part of winning_price
 
+proof fn entries_rank_as_bids_do(
+  scheme: Scheme,
+  bids: [Bid],
+  entries: [Entry],
+  at: Int,
+  price: Price,
+  lowest_rival: Price,
+) {
+  require 0 <= at < bids.size and scheme.admits(Bid { ..bids[at], price: 1 })
+  require entries.size == bids.size
+    and every other in 0..bids.size { entries[other] == entry(scheme, bids[other]) }
+  require lowest_rival
+    == scheme.lowest_price(bids.with_item_at(at, Bid { ..bids[at], price: max_price }))
+
+  spec lowest = min(price, lowest_rival)
+  claim wins_at(scheme, bids, at, price)
+    == (scheme.can_afford(price) and beats_the_rest(scheme, entries, at, price, lowest))
+
+  tried = bids.with_item_at(at, Bid { ..bids[at], price })
+  prove scheme.admits(tried[at]) == scheme.can_afford(price)
+  prove wins_at(scheme, bids, at, price) == is_first(scheme, tried, at)
+  if not scheme.can_afford(price) { return }
+  prove scheme.lowest_price(tried) == lowest
+  prove scheme.quality_tenths(tried[at]) == entries[at].quality by {
+    scoring.more_marks_earn_no_less(scheme, tried[at], bids[at])
+    scoring.more_marks_earn_no_less(scheme, bids[at], tried[at])
+  }
+
+  prove standing(scheme, tried[at], at, lowest)
+    == Entry { ..entries[at], price }.standing(scheme, at, lowest)
+  prove every other in 0..bids.size {
+    if other != at {
+      standing(scheme, tried[other], other, lowest)
+          == entries[other].standing(scheme, other, lowest)
+        and scheme.admits(tried[other]) == entries[other].is_admitted
+    }
+  }
+}
+
 // A winner that cuts its price still wins, which is why a binary search finds the winning price.
 proof fn a_price_cut_never_loses(scheme: Scheme, bids: [Bid], at: Int, high: Price, low: Price) {
   require 0 <= at < bids.size and low <= high
@@ -45,7 +84,16 @@ proof fn own_score_never_falls(
   require was_lowest <= before.price and lowest == min(was_lowest, after.price)
   claim not scheme.score(before, was_lowest).exceeds(scheme.score(after, lowest))
 
+  scoring.more_marks_earn_no_less(scheme, after, before)
+  scoring.more_marks_earn_no_less(scheme, before, after)
   prove scheme.quality_tenths(after) == scheme.quality_tenths(before)
+  scoring.a_cut_earns_no_less(
+    scheme,
+    scheme.quality_tenths(after),
+    before.price,
+    after.price,
+    was_lowest,
+  )
 }
 
 proof fn rival_score_never_rises(scheme: Scheme, rival: Bid, was_lowest: Price, lowest: Price) {

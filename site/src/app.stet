@@ -11,7 +11,7 @@ import ./views/weights_panel { WeightsPanel }
 import ./views/what_if { WhatIf }
 
 // No other control can get around a lock, by releasing it or by bringing back other weights.
-claim never uses session.toggle_lock except [WeightsPanel]
+claim never uses session.toggle_lock except [weights_panel.Weight]
 claim never uses session.start_over except [Toolbar]
 claim never uses session.undo except [Toolbar, run_shortcut]
 claim never uses session.redo except [Toolbar, run_shortcut]

@@ -47,7 +47,7 @@ pub fn remove_requirement(requirement: Requirement) {
   change(it => tender.remove_requirement(edit it, requirement))
 }
 
-pub fn rename_item(item: Item, typed: Str) { change(it => it.names.set(item, typed)) }
+pub fn rename_item(item: Item, typed: Str) { change(it => tender.rename(edit it, item, typed)) }
 
 pub fn rename(at: Int, name: Str) { adjust(it => it.bids[at].name = name) }
 

@@ -36,7 +36,7 @@ live hint: Text = match state.criteria.count(it => not @weights.is_locked(it)) {
   else => "Move one and the others give way. Lock any that you've settled on."
 }
 
-view Weight(criterion: Criterion) {
+pub view Weight(criterion: Criterion) {
   live name = state.names.criterion(criterion)
   live percent: Int = @weights.percent(criterion)
   live is_locked = @weights.is_locked(criterion)

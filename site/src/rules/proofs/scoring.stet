@@ -59,3 +59,11 @@ pub proof fn a_cut_earns_no_less(
   prove after.numerator * was_whole - before.numerator * whole
     == 10 * scheme.weights.percent(:price) * gain
 }
+
+pub proof fn equal_marks_earn_the_same(scheme: Scheme, a: Bid, b: Bid) {
+  require a.marks == b.marks
+  claim scheme.quality_tenths(a) == scheme.quality_tenths(b)
+
+  more_marks_earn_no_less(scheme, a, b)
+  more_marks_earn_no_less(scheme, b, a)
+}

@@ -23,11 +23,7 @@ proof fn entries_rank_as_bids_do(
   prove wins_at(scheme, bids, at, price) == is_first(scheme, tried, at)
   if not scheme.can_afford(price) { return }
   prove scheme.lowest_price(tried) == lowest
-  prove scheme.quality_tenths(tried[at]) == entries[at].quality by {
-    scoring.more_marks_earn_no_less(scheme, tried[at], bids[at])
-    scoring.more_marks_earn_no_less(scheme, bids[at], tried[at])
-  }
-
+  scoring.equal_marks_earn_the_same(scheme, tried[at], bids[at])
   prove standing(scheme, tried[at], at, lowest)
     == Entry { ..entries[at], price }.standing(scheme, at, lowest)
   prove every other in 0..bids.size {
@@ -84,9 +80,7 @@ proof fn own_score_never_falls(
   require was_lowest <= before.price and lowest == min(was_lowest, after.price)
   claim not scheme.score(before, was_lowest).exceeds(scheme.score(after, lowest))
 
-  scoring.more_marks_earn_no_less(scheme, after, before)
-  scoring.more_marks_earn_no_less(scheme, before, after)
-  prove scheme.quality_tenths(after) == scheme.quality_tenths(before)
+  scoring.equal_marks_earn_the_same(scheme, after, before)
   scoring.a_cut_earns_no_less(
     scheme,
     scheme.quality_tenths(after),

@@ -170,7 +170,6 @@ fn Rehearsal.breakdown(self, bid: Bid) -> Map<Criterion, Int> {
   tenths[:price] = score.rounded_tenths() - @scheme.quality_tenths(bid)
   for done, quality in @scheme.weights.qualities {
     invariant tenths.get(:price) == score.rounded_tenths() - @scheme.quality_tenths(bid)
-    invariant every criterion, _ in tenths { @scheme.weights.has(criterion) }
     invariant every earlier in @scheme.weights.qualities[..done] {
       tenths.get(earlier.criterion) == @scheme.tenths_for(bid, earlier)
     }

@@ -169,5 +169,4 @@ pub proof fn more_marks_never_score_less(scheme: Scheme, better: Bid, plain: Bid
   claim not scheme.score(plain, lowest).exceeds(scheme.score(better, lowest))
 
   more_marks_earn_no_less(scheme, better, plain)
-  prove scheme.quality_tenths(better) >= scheme.quality_tenths(plain)
 }

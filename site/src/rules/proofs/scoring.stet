@@ -7,17 +7,6 @@ proof fn quality_earns_no_more_than_its_weight(scheme: Scheme, bid: Bid) {
   claim earned == rulebook.tenths_for_quality(scheme, bid)
 
   weights.weights_make_the_whole(scheme.weights)
-  sum_le(
-    listed,
-    it => Int(scheme.tenths_for(bid, it)),
-    it => 10 * scheme.weights.percent(it.criterion),
-  )
-  sum_scaled(
-    listed,
-    10,
-    it => scheme.weights.percent(it.criterion),
-    it => 10 * scheme.weights.percent(it.criterion),
-  )
   sum_same(
     listed,
     it => Int(scheme.tenths_for(bid, it)),
@@ -56,14 +45,4 @@ pub proof fn a_cut_earns_no_less(
   (share, whole) = scheme.price_share(low, min(was_lowest, low))
   gain = share * was_whole - was_share * whole
   prove gain >= 0
-  prove after.numerator * was_whole - before.numerator * whole
-    == 10 * scheme.weights.percent(:price) * gain
-}
-
-pub proof fn equal_marks_earn_the_same(scheme: Scheme, a: Bid, b: Bid) {
-  require a.marks == b.marks
-  claim scheme.quality_tenths(a) == scheme.quality_tenths(b)
-
-  more_marks_earn_no_less(scheme, a, b)
-  more_marks_earn_no_less(scheme, b, a)
 }

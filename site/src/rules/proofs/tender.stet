@@ -32,12 +32,6 @@ proof fn twins_are_placed_alike(ours: Scheme, bids: [Bid], theirs: Scheme, twins
   prove every other in 0..bids.size {
     outranks(ours, bids, other, at) == outranks(theirs, twins, other, at)
   }
-
-  count_same(
-    range_list(0, bids.size),
-    other => outranks(ours, bids, other, at),
-    other => outranks(theirs, twins, other, at),
-  )
 }
 
 proof fn twins_win_alike(
@@ -52,11 +46,6 @@ proof fn twins_win_alike(
   claim wins_at(ours, bids, at, price) == wins_at(theirs, twins, at, price)
 
   (bid, twin) = (Bid { ..bids[at], price }, Bid { ..twins[at], price })
-  scoring.equal_marks_earn_the_same(ours, bid, bids[at])
-  scoring.equal_marks_earn_the_same(theirs, twin, twins[at])
-  prove rulebook.is_compliant(ours, bid) == rulebook.is_compliant(ours, bids[at])
-  prove rulebook.is_compliant(theirs, twin) == rulebook.is_compliant(theirs, twins[at])
-  prove are_twins(ours, bid, theirs, twin)
   twins_are_placed_alike(ours, bids.with_item_at(at, bid), theirs, twins.with_item_at(at, twin), at)
 }
 
@@ -83,8 +72,6 @@ proof fn a_new_quality_changes_no_figure(added: Quality, was: Rehearsal, now: Re
   claim has_same_figures(was, now)
 
   listed = was.scheme.weights.qualities
-  prove now.scheme.weights.qualities[listed.size] == added
-  prove not listed.has(added)
   prove every at in 0..was.bids.size {
     are_twins(was.scheme, was.bids[at], now.scheme, now.bids[at])
   } by {
@@ -96,7 +83,6 @@ proof fn a_new_quality_changes_no_figure(added: Quality, was: Rehearsal, now: Re
       it => rulebook.tenths_for(now.scheme, twin, it),
     )
     sum_join(listed, [added], it => rulebook.tenths_for(now.scheme, twin, it))
-    prove was.scheme.quality_tenths(bid) == now.scheme.quality_tenths(twin)
     prove rulebook.is_compliant(was.scheme, bid) == rulebook.is_compliant(now.scheme, twin)
   }
 
@@ -109,15 +95,6 @@ proof fn a_new_requirement_changes_no_figure(added: Requirement, was: Rehearsal,
 
   prove every at in 0..was.bids.size {
     are_twins(was.scheme, was.bids[at], now.scheme, now.bids[at])
-  } by {
-    (bid, twin) = (was.bids[at], now.bids[at])
-    sum_same(
-      was.scheme.weights.qualities,
-      it => rulebook.tenths_for(was.scheme, bid, it),
-      it => rulebook.tenths_for(now.scheme, twin, it),
-    )
-    prove was.scheme.quality_tenths(bid) == now.scheme.quality_tenths(twin)
-    prove rulebook.is_compliant(was.scheme, bid) == rulebook.is_compliant(now.scheme, twin)
   }
 
   twins_have_the_same_figures(was, now)

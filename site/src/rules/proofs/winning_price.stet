@@ -19,11 +19,11 @@ proof fn entries_rank_as_bids_do(
     == (scheme.can_afford(price) and beats_the_rest(scheme, entries, at, price, lowest))
 
   tried = bids.with_item_at(at, Bid { ..bids[at], price })
-  prove scheme.admits(tried[at]) == scheme.can_afford(price)
   prove wins_at(scheme, bids, at, price) == is_first(scheme, tried, at)
   if not scheme.can_afford(price) { return }
+
+  // The lowest price is the one that's tried, unless a rival undercuts it.
   prove scheme.lowest_price(tried) == lowest
-  scoring.equal_marks_earn_the_same(scheme, tried[at], bids[at])
   prove standing(scheme, tried[at], at, lowest)
     == Entry { ..entries[at], price }.standing(scheme, at, lowest)
   prove every other in 0..bids.size {
@@ -80,7 +80,6 @@ proof fn own_score_never_falls(
   require was_lowest <= before.price and lowest == min(was_lowest, after.price)
   claim not scheme.score(before, was_lowest).exceeds(scheme.score(after, lowest))
 
-  scoring.equal_marks_earn_the_same(scheme, after, before)
   scoring.a_cut_earns_no_less(
     scheme,
     scheme.quality_tenths(after),

@@ -100,3 +100,30 @@ test "a mark's slider holds still as it passes the minimum" {
     expect (tab.bounding_box(slider).y - tab.bounding_box(css(".bids")).y - before).abs() < 1.0
   }
 }
+
+test "each criterion has its own style in the bars, and the same in all of them" {
+  set_time_limit(120s)
+  var draft = fullest(stems[1])
+  for id in samples.scheme.weights.qualities[..each(0, 3)] {
+    tender.remove_quality(edit draft, id)
+    tender.add_quality(edit draft, "In place of {id.name}")
+  }
+
+  for criterion in draft.scheme.weights.criteria() {
+    draft.scheme.weights = draft.scheme.weights.moved(criterion, 15)
+  }
+
+  tab = open_rehearsal(draft)
+  styles = [".weights", ".bid.color-violet"].map(owner => {
+    List
+      .filled_by(7, at => tab.attribute(css("{owner} .bar > :nth-child({at + 1})"), "class"))
+      .filter_map(
+        it => (try it).words()
+          .list()
+          .first_where(word => word.starts_with("criterion-"))
+          .map(word => "{word}")
+      )
+  })
+
+  expect styles[0] == styles[1] and Set.of(styles[0]).size == 7
+}

@@ -75,3 +75,12 @@ test "Start over brings back the names, unless a renamed criterion is locked" {
   tab.click("Start over")
   expect criteria(tab)[2] == "Green fleet" and tab.is_checked("Gleam & Co has Liability insurance")
 }
+
+test "Escape closes the editor, and drops a name that hasn't been entered" {
+  tab = open_tab("/")
+  open_editor(tab)
+  tab.type("Name of Green fleet", "Vans")
+  tab.press("escape")
+  expect criteria(tab)[2] == "Green fleet" and tab.is_disabled("Undo")
+  expect tab.is_focused("Edit criteria and requirements")
+}

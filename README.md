@@ -9,9 +9,15 @@ It's written in Stet, whose pages are experimental. It has only been tried in Ch
     stet test           # runs the tests, some of which need Chromium
     stet release        # writes the site to site/dist
 
+## Open questions
+
+- **May a list of weights move a locked one?** Its ticket doesn't mention locks. SPEC.md says that a locked weight never moves, and a list can't be partly used, so such a list is refused.
+- **Should a list that matches the weights in use reset their proportions?** It's meant to change nothing, so it doesn't. After moving Price to 100% and using "100, 0, 0, 0", moving Price back still restores the others.
+
 ## Using it
 
 - **Move the weights,** and lock any that are settled. Each card shows its score, and the highest price at which it would win if the other bids stayed as they are.
+- **Type or paste a whole list** under "Enter all weights", which shows the order. Nothing changes until you press Enter or "Use these weights", and Escape drops it.
 - **Set up your own tender** under "Edit criteria and requirements", which also has the minimum marks. A new name for one is used on Enter, or on leaving its field, and Escape drops it.
 - **Change a card's** name, price, marks or mandatory requirements. Add bidders, remove them, or have one sit out.
 - **Score price** against the lowest bid or a fixed budget. The budget's field only shows with that method, but its strip always names the sum.
@@ -36,8 +42,11 @@ Every change can be undone, including Start over. A refusal, or an edit that lea
 - **Add a bidder** gives a firm its usual marks and ticks for whichever of the sample's criteria and requirements remain, even renamed. For those she added, it gets 5 and a tick.
 - **Ties** go to the cheaper bid, and then to the one listed first. Scores are compared as exact fractions, and rounded only to be shown.
 - **The warning** shows whenever taking away any group of losing bids would change the winner. It names the smallest such group, in the cards' order, and who would win without just those. The note, the scoreboard and the strips' hatching follow it. "See it without them" has the whole group sit out, as one step.
-- **Weights** are whole percentages. When one moves, the other unlocked ones give way in proportion, so the last unlocked one can't move. They keep the proportions that they had when it first moved, until another weight is moved, a criterion is removed or a lock is changed. Points are shared out by the Sainte-Laguë method. When up to three weights give way, each ends within a point of its exact share. With more, several small ones may round the same way, and leave a large one a point or two from its own.
+- **Weights** are whole percentages. When one moves, the other unlocked ones give way in proportion, so the last unlocked one can't move. They keep the proportions that they had when it first moved, until another weight is moved, a list changes the weights, a criterion is removed or a lock is changed. Points are shared out by the Sainte-Laguë method. When up to three weights give way, each ends within a point of its exact share. With more, several small ones may round the same way, and leave a large one a point or two from its own.
 - **A typed weight** is a whole number, with or without a percent sign, and spaces around either are ignored. One that's out of range goes as far as it can. Anything else changes no weight and isn't a step: on Enter, or on leaving the box, the page puts back the weight in use and says so.
+- **A list of weights** has Price first, and then her quality criteria in order. Each entry is a whole number from 0 to 100, with or without a percent sign, which may follow spaces but not a tab or a line break. Any run of commas, slashes, spaces, tabs or line breaks separates entries, and those at the ends are ignored. So "7,5" is two entries, and an empty cell is none.
+- **A list is used exactly as given, or not at all.** Using it is one step, and changes only the weights. One that matches the weights in use changes nothing. Either way its box closes, and it always opens empty.
+- **A list that's refused** stays in its box, with one reason: its first bad entry, else how many weights are needed and how many it has, else its total that isn't 100%, else the locked weights that it would move. A list that gives each locked weight its present value is fine. The reason goes when she changes the text or the rehearsal.
 - **Start over** brings back the sample, with its criteria, requirements and names and no minimums, but keeps each lock and its weight. The unlocked weights share the rest in the sample's proportions. It changes nothing, and says what to unlock, if a criterion that she added or renamed is locked, or if the locks would leave the sample's weights short of 100%.
 - **Start over and Remove don't ask first, and Undo isn't saved.** A reload, or an edit in another tab, ends Undo, and what they erased is then lost.
 - **A rehearsal saved before she could set up her own tender** still opens, with the same figures and locks.

@@ -1,4 +1,4 @@
-// A weight, as a person types it.
+// A weight, or a list of them, as a person types it.
 import unicode
 import ./weights { Percent }
 
@@ -13,6 +13,26 @@ pub fn read_weight(typed: Str) -> Percent? {
   }
 
   amount.clamp(0, 100)
+}
+
+const cell_breaks = ascii_set(",/\t\r\n")
+
+// Spaces separate entries too, except between one and its percent sign.
+pub fn list_entries(typed: Str) -> List<Text> {
+  var entries = List<Text>()
+  for cell in typed.split_in(cell_breaks) {
+    for at, word in unicode.words(cell) {
+      if word == "%" and at > 0 { entries[entries.size - 1] += " %" } else { entries.push(word) }
+    }
+  }
+
+  entries
+}
+
+// A list is used exactly as given, so here a number that's out of range is refused.
+pub fn read_entry(entry: Str) -> Percent? {
+  number = unicode.trim(entry.trim_suffix("%"))
+  Percent.of(try in_ascii(number).to_int())
 }
 
 // A keyboard may have its own digits and minus sign.

@@ -21,3 +21,72 @@ test "anything else is refused, and not rounded or guessed at" {
 test "so is a fraction, however it's written" {
   expect read_weight(each("37.5", "60.0", "37,5", "0,050", ",050", "{"9".repeat(30)}.5")) is none
 }
+
+test list_entries {
+  ""                    => []
+  " ,/\t\r\n"           => []
+  " 50% 30 % 5% 15%, "  => ["50%", "30 %", "5%", "15%"]
+  "60\u{a0}%\r\n40\r\n" => ["60 %", "40"]
+  "7,5\t\t7.5 %"        => ["7", "5", "7.5 %"]
+  "60;40 60%40"         => ["60;40", "60%40"]
+  "% 60 %40"            => ["%", "60", "%40"]
+  "60, % 40\n%"         => ["60", "%", "40", "%"]
+}
+
+test "an entry is read exactly, and only from 0 to 100" {
+  for number in -20..=120 {
+    for entry in ["{number}", "{number}%", "{number} %", number.zero_pad(30)] {
+      expect read_entry(entry) == Percent.of(number)
+    }
+  }
+
+  expect read_entry("+60") == 60 and read_entry("６０") == 60
+}
+
+test "any other entry is refused" {
+  expect read_entry(
+    each(
+      "%",
+      "-",
+      "fifty",
+      "7.5",
+      "60.0",
+      "%60",
+      "60%%",
+      "60 % %",
+      "60%40",
+      "1e1",
+      "−5",
+      "9".repeat(30),
+    )
+  ) is none
+}
+
+table Gap      | text: Str {
+  comma        | ","
+  slash        | "/"
+  space        | " "
+  tab          | "\t"
+  line         | "\n"
+  windows_line | "\r\n"
+  hard_space   | "\u{a0}"
+}
+
+table Sign | text: Str {
+  bare     | ""
+  close    | "%"
+  spaced   | " %"
+  far      | "  %"
+}
+
+test "a list reads back, however its entries are separated" (
+  lead: List<Gap>,
+  items: List<(Percent, Sign, Gap, List<Gap>)>,
+) {
+  var typed = lead.map(it => it.text).join("")
+  for (percent, sign, gap, more) in items {
+    typed += "{percent}{sign.text}{gap.text}{more.map(it => it.text).join("")}"
+  }
+
+  expect list_entries(typed).map(it => read_entry(it)) == items.map(it => some(it.0))
+}

@@ -1,4 +1,5 @@
-// Why a change to the tender wasn't made. Each text is the name of a criterion or a requirement.
+// Why a change to the tender wasn't made. Each text but `entry` is the name of a criterion or a
+// requirement.
 pub type Refusal =
   | name_length
   | name_taken(Text)
@@ -9,3 +10,8 @@ pub type Refusal =
   | others_locked(Text)
   // To start over, she has to unlock all of the first list, and any one of the second.
   | must_unlock(all_of: List<Text>, one_of: List<Text>)
+  // The rest are about a list of weights.
+  | bad_entry(entry: Text)
+  | wrong_count(needed: Int, given: Int)
+  | wrong_total(Int)
+  | would_move_locked(held_at: List<(Text, Int)>)

@@ -181,6 +181,16 @@ pub fn Weights.moved(self, criterion: Criterion, wanted: Percent) -> Weights {
   Weights { ..copy self, percents, moving: criterion, proportions }
 }
 
+// Sets them all at once, in the tender's order.
+pub fn Weights.set_all(edit self, listed: [Percent]) {
+  proved require listed.size == @criteria().size and listed.sum(it => Int(it)) == 100
+
+  var percents: Percents = [0; criterion_ids]
+  for at, criterion in @criteria() { percents[Int(criterion)] = listed[at] }
+  if percents == @percents { return }
+  self = Weights { ..self, percents, moving: none, proportions: percents }
+}
+
 // The new criterion goes last, unlocked, at 0%.
 pub fn Weights.add(edit self, quality: Quality) {
   proved require @qualities.size < max_qualities and not @qualities.has(quality)

@@ -18,7 +18,18 @@ pub fn reason(refused: Refusal) -> Text {
     :others_locked(name) =>
       "Every other weight is locked, so none can take the share of {name}. Unlock one first."
     :must_unlock(all_of, one_of) => what_to_unlock(all_of, one_of)
+    :bad_entry(entry) => "“{entry}” isn't a whole number from 0 to 100."
+    :wrong_count(needed, 0) => "The list needs {needed} weights, and has none."
+    :wrong_count(needed, given) => "The list needs {needed} weights, and has {given}."
+    :wrong_total(total) => "The list makes {total}%, and needs to make 100%."
+    :would_move_locked(held_at) => what_to_keep(held_at)
   }
+}
+
+fn what_to_keep(held_at: [(Text, Int)]) -> Text {
+  weights = listed(held_at.map(((name, percent)) => "{name} at {percent}%"), "and")
+  them = if held_at.size == 1 { "it" } else { "them" }
+  "A locked weight can't move. Keep {weights}, or unlock {them}."
 }
 
 fn what_to_unlock(all_of: [Text], one_of: [Text]) -> Text {

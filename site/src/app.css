@@ -17,7 +17,7 @@ main, .controls, .results { display: grid; grid-template-columns: minmax(0, 1fr)
 
 /* Here the scoreboard sticks to the top, so a control that gets the focus has to clear its four rows. */
 @media (width < 52rem) and (height > 36rem) {
-  .controls :global(:is(input, button)) { scroll-margin-top: 24rem; }
+  .controls :global(:is(input, textarea, button)) { scroll-margin-top: 24rem; }
 }
 
 @media (min-width: 52rem) {

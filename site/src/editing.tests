@@ -28,6 +28,15 @@ pub fn set_minimum(tab: BrowserTab, name: Str, minimum: Int?) {
   tab.click("Done")
 }
 
+// The list's box stays open if it's refused.
+pub fn use_weights(tab: BrowserTab, typed: Str) {
+  if not tab.is_visible(list_field) { tab.click("Enter all weights") }
+  tab.type(list_field, typed)
+  tab.click("Use these weights")
+}
+
+pub const list_field = "Weights, in this order"
+
 // Reads the one reason that's showing, and dismisses it.
 pub fn expect_refusal(tab: BrowserTab, reason: Str) {
   expect tab.has_text(css(".toast"), reason)

@@ -6,6 +6,7 @@ import ./rules/samples
 import ./rules/scoring { Method, Minimum }
 import ./rules/spoilers { find_spoiler, sat_out }
 import ./rules/tender
+import ./rules/weight_list
 import ./rules/weights { Criterion, Percent }
 import ./session { adjust, change }
 
@@ -21,6 +22,8 @@ pub live spoiler = find_spoiler(@current.scheme, @current.bids)
 pub fn move_weight(criterion: Criterion, percent: Percent) {
   adjust(it => it.scheme.weights = it.scheme.weights.moved(criterion, percent))
 }
+
+pub fn use_weight_list(typed: Str) { change(it => weight_list.use_list(edit it, typed)) }
 
 pub fn set_method(method: Method) { change(it => it.scheme.method = method) }
 

@@ -4,6 +4,7 @@ import ../rules/typed_weight { read_weight }
 import ../rules/weights { Criterion }
 import ../session
 import ../state
+import ./all_weights { AllWeights }
 import ./criterion_icon { CriterionIcon }
 import ./tender_editor { TenderEditor }
 
@@ -25,6 +26,7 @@ pub view WeightsPanel() {
     </div>
     for criterion in state.criteria { <Weight criterion={criterion}/> }
     <p class="muted hint">{@hint}</p>
+    <AllWeights/>
     <TenderEditor/>
   </section>
 }

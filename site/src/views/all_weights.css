@@ -1,0 +1,12 @@
+.all-weights, form { display: grid; grid-template-columns: minmax(0, 1fr); gap: 0.45rem; }
+form { padding-bottom: 0.4rem; }
+label { color: var(--ink); font-weight: 700; }
+
+ol { margin: 0; padding-inline-start: 1.3rem; }
+li { margin: 0; white-space: pre-wrap; }
+ol, p { font-size: 0.85rem; line-height: 1.35; overflow-wrap: anywhere; }
+p { font-weight: 600; }
+
+/* A stray paste may be any length, and so may the entry that's quoted from it. */
+textarea, p { max-height: 9lh; overflow-y: auto; }
+textarea { min-height: 0; resize: none; }

@@ -1,6 +1,6 @@
 // The largest tender that the limits allow.
 import test_tabs { BrowserTab, css }
-import ./editing { open_editor }
+import ./editing { list_field, open_editor }
 import ./reading { criteria, open_rehearsal, percents, places }
 import ./rules/naming { Item }
 import ./rules/rehearsal { Rehearsal }
@@ -59,6 +59,29 @@ test "nothing overlaps or scrolls sideways, and every weight and method can be r
   tab.resize(718, 1000)  // That's a sheet of A4, less its margins.
   tab.set_printing(true)
   expect not tab.overflows_horizontally(css("html"))
+}
+
+test "a list of weights and its reason are in sight, however long either is" {
+  set_time_limit(480s)
+  var draft = fullest(stems[0])
+  for criterion in draft.scheme.weights.criteria() { draft.scheme.weights.toggle_lock(criterion) }
+  tab = open_rehearsal(draft)
+  for (width, height) in [(320, 640), (390, 800), (1280, 800)] {
+    tab.resize(width, height)
+    for pasted in ["100\n0\n0\n0\n0\n0\n0\n", "W".repeat(5000), "1\n".repeat(5000)] {
+      tab.press_in("Enter all weights", "enter")
+      tab.paste(list_field, pasted)
+      tab.press("enter")
+      expect not tab.overflows_horizontally(css("html, .controls, .panel, .all-weights *"))
+      for target in [css(".all-weights textarea"), css(".all-weights [role=alert]")] {
+        box = tab.bounding_box(target)
+        expect 0.0 <= box.y and (box.y + box.height).floor() <= F64(height)
+        expect width == 1280 or not box.overlaps(tab.bounding_box(css(".scoreboard")))
+      }
+
+      tab.press("escape")
+    }
+  }
 }
 
 test "a seventh criterion or requirement can't be added, and the page says why" {

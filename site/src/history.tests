@@ -1,6 +1,7 @@
 // Holds Undo and Redo to a plain list of what the buyer has seen.
 import random
 import test_tabs { BrowserTab, css, open_tab }
+import ./editing { use_weights }
 import ./reading
 import ./rules/scoring { Method }
 import ./rules/weights { Criterion }
@@ -20,7 +21,7 @@ fn seen(tab: BrowserTab) -> List<Text> {
 fn make_an_edit(tab: BrowserTab, edit rng: random.Rng) {
   label = reading.label(reading.sample_criteria[rng.below(4)])
   method = Method.all[rng.below(2)]
-  match rng.below(10) {
+  match rng.below(13) {
     0..=3 => if tab.is_enabled("{label} weight") {
       field = "{label} weight in percent"
       same = "0{tab.value("{label} weight")}"  // The zero makes the field report it.
@@ -35,6 +36,7 @@ fn make_an_edit(tab: BrowserTab, edit rng: random.Rng) {
       tab.type("Brook & Sons price", if rng.chance(0.5) { "860000" } else { "9" })
       tab.press("enter")
     }
+    9..=11 => use_weights(tab, ["40 30 15 15", "25 25 25 25", "25 25 25 20"][rng.below(3)])
     else => tab.click("Start over")
   }
 }
@@ -44,7 +46,7 @@ test "Undo and Redo step through just the changes that could be seen" {
   var rng = random.new(each(1, 2, 3))
   tab = open_tab("/")
   var steps: List<List<Text>> = [seen(tab)], at = 0
-  for _ in 0..40 {
+  for _ in 0..50 {
     roll = rng.below(10)
     if roll < 3 and at > 0 {
       tab.click("Undo")

@@ -1,5 +1,6 @@
 import json
 import test_tabs { css, open_tab }
+import ./editing
 import ./reading { open_saved, percents, places, scores }
 
 with test_tabs
@@ -182,6 +183,8 @@ test "whatever the damage, it's mentioned, and no press that changes nothing era
         tab.type(field, typed)
         tab.press("enter")
       }
+
+      for typed in ["40 30 15 15", "60 40"] { editing.use_weights(tab, typed) }
     },
   )
 }

@@ -7,6 +7,6 @@ li { margin: 0; white-space: pre-wrap; }
 ol, p { font-size: 0.85rem; line-height: 1.35; overflow-wrap: anywhere; }
 p { font-weight: 600; }
 
-/* A stray paste may be any length, and so may the entry that's quoted from it. */
-textarea, p { max-height: 9lh; overflow-y: auto; }
+/* However long a paste and the entry that's quoted from it, both fit below a phone's scoreboard. */
+textarea, p { max-height: 7lh; overflow-y: auto; }
 textarea { min-height: 0; resize: none; }

@@ -51,6 +51,37 @@ test "a list may be pasted with slashes or percent signs, or from a spreadsheet"
   expect scores(tab)[2] == "90.0" and winning_prices(tab)[2] == "Any price"
 }
 
+fn go_to(tab: BrowserTab, target: Str, key: Str) {
+  for _ in 0..40 {
+    if not tab.is_focused(target) { tab.press(key) }
+  }
+
+  expect tab.is_focused(target)
+}
+
+fn key_in(tab: BrowserTab, text: Str) {
+  tab.type(css(":focus"), text)
+  tab.press("enter")
+}
+
+test "seven weights are entered exactly, by keyboard alone, and on a phone" {
+  set_time_limit(240s)
+  tab = open_tab("/")
+  tab.resize(each(390, 1280), 800)
+  go_to(tab, "Edit criteria and requirements", "tab")
+  tab.press("enter")
+  go_to(tab, "New criterion", "tab")
+  for name in ["Social value", "Mobilisation", "Reporting"] { key_in(tab, name) }
+  tab.press("escape")
+  go_to(tab, "Enter all weights", "shift+tab")
+  tab.press("enter")
+  expect not tab.overflows_horizontally(css("html, .controls, .panel"))
+  key_in(tab, "40,20,10,5,10,10,5")
+  expect percents(tab) == ["40", "20", "10", "5", "10", "10", "5"]
+  expect places(tab)[2] == "Winner" and winning_prices(tab)[2] == "£860,189"
+  expect tab.is_focused("Enter all weights") and not tab.overflows_horizontally(css("html"))
+}
+
 test "the list follows her own order of criteria" {
   set_time_limit(120s)
   tab = open_tab("/")

@@ -88,6 +88,8 @@ pub fn Weights.new(price: Percent, cleaning: Percent, fleet: Percent, jobs: Perc
 // All the criteria that her tender has, in its order.
 pub fn Weights.criteria(self) -> List<Criterion> {
   claim every criterion: Criterion { result.has(criterion) == @has(criterion) }
+  claim result.size == 1 + @qualities.size and result[0] == :price
+  claim every at in 1..result.size { result[at] == @qualities[at - 1].criterion }
 
   [Criterion.price] + @qualities.map(it => it.criterion)
 }
@@ -184,9 +186,28 @@ pub fn Weights.moved(self, criterion: Criterion, wanted: Percent) -> Weights {
 // Sets them all at once, in the tender's order.
 pub fn Weights.set_all(edit self, listed: [Percent]) {
   proved require listed.size == @criteria().size and listed.sum(it => Int(it)) == 100
+  claim every at, criterion in @criteria() { @percent(criterion) == listed[at] }
+  claim @qualities == old @qualities
+  claim every it: Criterion { @is_locked(it) == old @is_locked(it) }
+
+  // The next move starts from these values, unless they're the ones in use.
+  spec was = old self
+  spec is_in_use = every at, criterion in was.criteria() { was.percent(criterion) == listed[at] }
+  claim if is_in_use { identical(self, old self) } else { self == @at_rest() }
 
   var percents: Percents = [0; criterion_ids]
-  for at, criterion in @criteria() { percents[Int(criterion)] = listed[at] }
+  criteria = @criteria()
+  for at, criterion in criteria {
+    invariant total(percents) == listed[..at].sum(it => Int(it))
+    invariant every place, it in criteria {
+      percents[Int(it)] == if place < at { listed[place] } else { 0 }
+    }
+
+    invariant every it: Criterion { criteria.has(it) or percents[Int(it)] == 0 }
+
+    percents[Int(criterion)] = listed[at]
+  }
+
   if percents == @percents { return }
   self = Weights { ..self, percents, moving: none, proportions: percents }
 }

@@ -17,7 +17,7 @@ It's written in Stet, whose pages are experimental. It has only been tried in Ch
 ## Using it
 
 - **Move the weights,** and lock any that are settled. Each card shows its score, and the highest price at which it would win if the other bids stayed as they are.
-- **Type or paste a whole list** under "Enter all weights", which shows the order. Nothing changes until you press Enter or "Use these weights", and Escape drops it.
+- **Type or paste a whole list** under "Enter all weights", which shows the order. Nothing changes until you press Enter or "Use these weights", and Escape there, or closing it, drops what you typed.
 - **Set up your own tender** under "Edit criteria and requirements", which also has the minimum marks. A new name for one is used on Enter, or on leaving its field, and Escape drops it.
 - **Change a card's** name, price, marks or mandatory requirements. Add bidders, remove them, or have one sit out.
 - **Score price** against the lowest bid or a fixed budget. The budget's field only shows with that method, but its strip always names the sum.
@@ -62,7 +62,8 @@ These hold for every tender that she can set up, with any weights and bids. A bi
 | Rule | File |
 |-|-|
 | The weights add up to 100%. Moving one never changes a locked one, and locking changes none. A weight that's free goes where it's sent, as far as the locks allow. | rules/weights.stet |
-| No edit to the weights, the criteria, the minimums, the requirements, the method, the budget or the bids moves a locked weight, or sets or releases a lock. That includes pressing a strip, and Start over. | session.stet |
+| No edit to the weights, the criteria, the minimums, the requirements, the method, the budget or the bids moves a locked weight, or sets or releases a lock. That includes pressing a strip, using a list, and Start over. | session.stet |
+| A list is used just when it has a good entry for each criterion, they make 100%, and no locked weight would move. Each weight is then exactly its entry, with Price first. No name, minimum, requirement, bid or lock changes, nor the method or the budget. A list that's refused, or that matches the weights in use, changes nothing. Splitting her text into entries, and reading each as a number, are only tested. | rules/weight_list.stet |
 | Adding, renaming or removing a criterion or a requirement changes no lock, and no other's name, minimum, marks, ticks or order. A refused edit, or a refused Start over, changes nothing. | rules/tender.stet |
 | Adding or renaming one changes no score, place or winning price. A new criterion is last, unlocked, at 0%, with no minimum and a 5 for every bid. A new requirement is last, and every bid meets it. | rules/tender.stet |
 | Removing a criterion is refused in just the three cases above, and otherwise leaves the weights that moving it to 0% would. | rules/tender.stet |
@@ -90,6 +91,7 @@ These hold for every tender that she can set up, with any weights and bids. A bi
 
 - All that the proofs stop short of in the first two points above. locks.tests presses the strips, Undo, Redo and Start over with locks set. contests.tests opens the page on drawn rehearsals, and types each stated price back in.
 - That weights give way in proportion, and come back after a drag to 100%, and that Start over resets the unlocked ones.
+- How a list of weights is split and its entries read, which reason a refused one gets, the order that's shown, and that the others then give way from its values.
 - Which names are accepted, that there's room for six criteria and six requirements, when Start over is refused and what it brings back, and the words of each refusal.
 - The marks and ticks that "Add a bidder" gives, the minimum that a card shows, each criterion's part of the bars, and that earlier saves open as they were.
 - That a mark's worth is measured from the cheapest valid bid, and the premium over that bid.
@@ -108,4 +110,4 @@ As a check on the claims themselves, rules/model.tests works out scores, places,
 
 In site/src, rules/ has the arithmetic, words/ turns its answers into sentences, session.stet keeps the rehearsal with its locks and history, state.stet has every edit that can be made to it, and views/ draws the page. Each criterion and requirement has a fixed id, under which all that belongs to it is kept, and the tender lists the ids that it uses. Tests and styles sit beside the files that they're for.
 
-It uses Stet's look, icons, dialog, menus, toasts, tooltips, shortcuts, data table and undo. It leaves out tabs, since the price method is a setting and has no panel of its own, and the dialog's questions, since Undo takes the place of asking "Are you sure?". This kit has no part for charts, so those are drawn here.
+It uses Stet's look, icons, dialog, menus, toasts, tooltips, shortcuts, data table and undo. It leaves out tabs, since the price method is a setting and has no panel of its own, and the dialog's questions, since Undo takes the place of asking "Are you sure?". A list of weights isn't in a popover or a dialog, since it has to stay open while she releases a lock, and its reason isn't a toast, since it belongs beside the text that she's correcting. This kit has no part for charts, so those are drawn here.

@@ -57,46 +57,59 @@ Every change can be undone, including Start over. A refusal, or an edit that lea
 
 ## What's proved
 
-These hold for every tender that she can set up, with any weights and bids. A bid is valid if it meets every requirement, reaches every minimum, isn't sitting out, and isn't over a fixed budget. The files are in site/src, where rules/rulebook.stet states the published rules a second time, so that the claims don't take the code's word for them.
+These hold for every tender that she can set up, with any weights and bids. They're about what the page works out. Showing it, and most of the wording, are only tested: see "Where the proofs stop".
 
-| Rule | File |
+A bid is valid if it meets every requirement, reaches every minimum, isn't sitting out, and isn't over a fixed budget. The files are in site/src. There, rules/rulebook.stet states the scoring rules a second time, and the code is proved against it.
+
+| Weights and her tender | File |
 |-|-|
-| The weights add up to 100%. Moving one never changes a locked one, and locking changes none. A weight that's free goes where it's sent, as far as the locks allow. | rules/weights.stet |
-| No edit to the weights, the criteria, the minimums, the requirements, the method, the budget or the bids moves a locked weight, or sets or releases a lock. That includes pressing a strip, using a list, and Start over. | session.stet |
-| A list is used just when it has a good entry for each criterion, they make 100%, and no locked weight would move. Each weight is then exactly its entry, with Price first. No name, minimum, requirement, bid or lock changes, nor the method or the budget. A list that's refused, or that matches the weights in use, changes nothing. Splitting her text into entries, and reading each as a number, are only tested. | rules/weight_list.stet |
-| Adding, renaming or removing a criterion or a requirement changes no lock, and no other's name, minimum, marks, ticks or order. A refused edit, or a refused Start over, changes nothing. | rules/tender.stet |
-| Adding or renaming one changes no score, place or winning price. A new criterion is last, unlocked, at 0%, with no minimum and a 5 for every bid. A new requirement is last, and every bid meets it. | rules/tender.stet |
-| Removing a criterion is refused in just the three cases above, and otherwise leaves the weights that moving it to 0% would. | rules/tender.stet |
-| Only a weight's row in the panel can toggle a lock, and only the toolbar and its shortcuts can undo, redo or start over. | app.stet |
-| Each valid bid gets exactly the score that the formulas above give, and no other bid gets one. Its parts add up to that score, rounded to the nearest tenth. The reason for leaving a bid out is a true one, and is its first unmet requirement, or else its first missed minimum, if it has either. | rules/scoring.stet, rules/rehearsal.stet |
-| A valid bid's place is one more than the number of valid bids ahead of it, by score and then by the tie rule. No two share a place, and if any bid is valid there's a winner. | rules/ranking.stet, rules/rehearsal.stet |
+| The weights add up to 100%. A weight that she moves goes where she sends it, as far as the locks allow. Locking one changes no weight. | rules/weights.stet |
+| No edit moves a locked weight, or sets or releases a lock. That includes moving another weight, using a list, pressing a strip and Start over. Undo and Redo aren't covered. | session.stet |
+| Only a weight's own row can lock or unlock it. Only the toolbar and its shortcuts can undo, redo or start over. | app.stet |
+| A list of weights is used if it has a number from 0 to 100 for each criterion, they make 100%, and no locked weight would move. Each weight is then exactly its number, with Price first, and only the weights change. Any other list changes nothing, and nor does one that matches the weights in use. | rules/weight_list.stet |
+| Adding, renaming or removing a criterion or a requirement leaves the others' names, minimums, marks, ticks and order alone. If that edit or Start over is refused, nothing changes. | rules/tender.stet |
+| Adding or renaming a criterion or a requirement changes no score, place or winning price. A new criterion is last, unlocked, at 0%, with no minimum and a 5 for every bid. A new requirement is last, and every bid meets it. | rules/tender.stet |
+| A criterion can be removed unless it's locked, or the last quality criterion, or above 0% while every other weight is locked. Its weight is shared out as if she'd moved it to 0%. | rules/tender.stet |
+
+| Scores and winning prices | File |
+|-|-|
+| Each valid bid gets exactly the score that the formulas above give, and no other bid gets one. Its points for each criterion add up to that score, rounded to the nearest tenth. | rules/scoring.stet, rules/rehearsal.stet |
+| A bid is only left out for a true reason. Its first unmet requirement comes before any other reason, and then its first missed minimum. | rules/scoring.stet |
+| Valid bids are placed by score, and then by the tie rule. No two share a place, none is skipped, and if any bid is valid there's a winner. | rules/ranking.stet, rules/rehearsal.stet |
 | Better marks never lower a score. No valid bid is placed behind one that costs more and is better at nothing. | rules/scoring.stet, rules/ranking.stet |
-| A bid that fails a mandatory requirement, or is below a minimum mark, has no score, place or winning price. Every other card's figures, and the bids that the warning names, are just what they'd be had it never been sent. | rules/rehearsal.stet, rules/spoilers.stet |
-| The price that a card states, read as a typed price is, puts that bid first. So does every lower price, and no higher one. It says "No price wins" or "Any price" exactly when that's so, and "Winner" and "Still wins" exactly when it's the winner. The scoreboard states the same price. | words/card.stet, rules/winning_price.stet |
-| A price that the page has written reads back as the same price, and so do its bare digits. | rules/money.stet |
-| The all-clear is given only when no group of losing bids, taken away, would change the winner. | words/verdict.stet, rules/spoilers.stet |
-| The group that's found is of valid losing bids, in the cards' order. Without them, the bid that's said to win does, whether they sit out or were never sent. Every group that changes the winner includes them all, so none is smaller. One of them has the lowest valid price, and a fixed budget never has such a group. | rules/spoilers.stet |
-| A stretch on a strip names the bid that wins, or one of the group that decides who wins, at every price weight that it covers. A point on the chart has that bid's winning price at that weight. No winner, deciding group or winning price is missed at a price weight that the locks allow. | rules/sweep.stet, rules/curves.stet |
-| The worth that the note states for one mark is the most that it would outweigh, however large. It says "Any amount" only if there's no such limit. With a minimum of 10, it says "Pass or fail" instead. | words/briefing.stet, rules/mark_worth.stet |
-| Moving a weight, working out the cards' figures and looking for also-rans always finish, and can't overflow or crash. | rules/weights.stet, rules/rehearsal.stet, rules/spoilers.stet |
+| A bid that fails a mandatory requirement, or is below a minimum mark, has no score, place or winning price. The other bids' figures, and the group that decides who wins, are as if it had never been sent. | rules/rehearsal.stet, rules/spoilers.stet |
+| A card's winning price puts that bid first. So does every lower price, and no higher one. The card says "No price wins", "Any price", "Winner" and "Still wins" exactly when they're true. The scoreboard states the same price. | words/card.stet, rules/winning_price.stet |
+| A price that the page has written is read back as the same price, and so are its bare digits. | rules/money.stet |
+| A mark's worth is the most extra that a bid could charge for one more mark, and still beat a bid that's otherwise the same. It's "Any amount" only if there's no limit, and "Pass or fail" if the minimum is 10. | words/briefing.stet, rules/mark_worth.stet |
+
+| Also-rans, the strips and the chart | File |
+|-|-|
+| The also-ran check gives the all-clear only if no group of losing bids, taken away, would change the winner. | words/verdict.stet, rules/spoilers.stet |
+| Otherwise it finds the smallest such group, in the cards' order, and the bid that would win without them. That bid wins whether they sit out or were never sent. | rules/spoilers.stet |
+| That group has only valid bids, and one of them has the lowest valid price. With a fixed budget, there's never such a group. | rules/spoilers.stet |
+| At every price weight that the locks allow, the strips have the right winner, and are hatched just where a group of losing bids decides. | rules/sweep.stet |
+| For the weights that it's given, the chart has each bid's winning price at every price weight that the locks allow. It's given her weights with Price moved to 0%, and it's only tested that this makes no difference. | rules/curves.stet |
+
+It's also proved that moving a weight, working out the cards' figures and looking for also-rans always finish, and never crash.
 
 ### Where the proofs stop
 
-- **At the screen.** They cover the figures and words that the views are given. Handing them over, drawing them, and turning a press or a keystroke into the right edit, are only tested.
-- **At changes that replace the whole rehearsal.** Undo, Redo, a reload and another tab each bring their own weights and locks. Those weights add up to 100%, but what becomes of a lock is only tested, and so is session.stet's own bookkeeping.
-- **At Stet's model of a page.** The claims in session.stet and app.stet assume that pages behave as that experimental model says.
-- **At crashes elsewhere.** Beyond the table's last row, a claim may only be about calls that return.
+- **At what she types and presses.** Turning a press or a keystroke into the right edit is only tested. So are splitting a list of weights, and reading a weight as a number.
+- **At what she reads.** Apart from the wording that the tables mention, putting the right figure or name on the screen is only tested. That includes a card's score, the requirement or criterion that it says a bid missed, and the names and prices in the result and the warning.
+- **At the note for councillors.** It's put together from the proved answers, and that step is only tested. That includes its table, its warning or all-clear, and giving each criterion its own mark's worth, measured from the cheapest valid bid.
+- **At Undo, Redo, a reload and another tab.** Each brings back a whole rehearsal, with its own weights and locks. Those weights are proved to add up to 100%. That it's the right rehearsal, with the right locks, is only tested.
+- **At Stet's model of a page.** The rules in session.stet and app.stet assume that pages behave as that experimental model says.
+- **At other crashes.** The rules say that an answer is right. Only the three jobs named just above this list are proved always to give one.
 
 ## What's only tested
 
-- All that the proofs stop short of in the first two points above. locks.tests presses the strips, Undo, Redo and Start over with locks set. contests.tests opens the page on drawn rehearsals, and types each stated price back in.
+- The first four points above. locks.tests presses the strips, Undo, Redo and Start over with locks set. contests.tests opens the page on random rehearsals, and types each stated price back in. history.tests compares Undo and Redo with a list of what was on the screen.
 - That weights give way in proportion, and come back after a drag to 100%, and that Start over resets the unlocked ones.
-- How a list of weights is split and its entries read, which reason a refused one gets, the order that's shown, and that the others then give way from its values.
+- Which reason a refused list gets, the order that's shown for a list, and that the weights then give way from its values.
 - Which names are accepted, that there's room for six criteria and six requirements, when Start over is refused and what it brings back, and the words of each refusal.
-- The marks and ticks that "Add a bidder" gives, the minimum that a card shows, each criterion's part of the bars, and that earlier saves open as they were.
-- That a mark's worth is measured from the cheapest valid bid, and the premium over that bid.
-- How scores, places after first and reasons for leaving a bid out are worded, why a card says that no price wins, the note's table, and the sentences in the findings and the note. That includes putting the right names and price into the warning.
-- Typed weights, half-typed prices, Undo, saving, the message about an unreadable save, two tabs, phones, the keyboard's focus and printing. history.tests compares Undo and Redo with a list of what was on the screen.
+- The marks and ticks that "Add a bidder" gives, and that earlier saves open as they were.
+- How much more the winner costs than the cheapest valid bid, and why a card says that no price wins.
+- Half-typed prices, saving, the message about an unreadable save, phones, the keyboard's focus and printing.
 
 As a check on the claims themselves, rules/model.tests works out scores, places, winning prices and also-rans a separate slow way, on up to eight bids with any criteria, requirements, minimums, weights, prices and marks. It tries taking away every group of losers.
 

@@ -35,6 +35,13 @@ pub fn percents(tab: BrowserTab) -> List<Text> {
   criteria(tab).map(name => tab.value("{name} weight in percent"))
 }
 
+// What the weights' boxes read, which has to be what their sliders do.
+pub fn weights_in_use(tab: BrowserTab) -> List<Text> {
+  boxes = percents(tab)
+  expect boxes == criteria(tab).map(name => tab.value("{name} weight"))
+  boxes
+}
+
 // Whether the note says so, which has to be the same as it's shown and as it's copied.
 pub fn note_says(tab: BrowserTab, words: Str) -> Bool {
   tab.click("Copy")

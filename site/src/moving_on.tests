@@ -1,8 +1,9 @@
 // She types in a box, and goes on to another control without pressing Enter.
-import test_tabs { css, open_tab }
+import random { Rng }
+import test_tabs { BrowserTab, css, open_tab }
 import ./editing { expect_refusal }
 import ./gestures { Gesture, open_phone, press, slide }
-import ./reading { locked, weights_in_use }
+import ./reading { label, locked, sample_criteria, scores, weights_in_use }
 
 with test_tabs
 
@@ -70,4 +71,80 @@ test "if that lock leaves the typed weight no room, the page says so" {
   tab.click("Lock Cleaning plan")
   expect weights_in_use(tab) == ["40", "30", "15", "15"]
   expect_refusal(tab, "Price is still 40%. The locks leave it no room to move.")
+}
+
+fn seen(tab: BrowserTab) -> List<Text> {
+  prices = ["Brook & Sons price", "Yearly budget"].map(it => tab.value(it))
+  weights_in_use(tab) + prices + scores(tab) + tab.texts(css(".mark, .toast"))
+}
+
+fn draw_typing(edit rng: Rng) -> (Text, Text) {
+  is_good = rng.chance(0.8)
+  if rng.chance(0.6) {
+    box = "{label(sample_criteria[rng.below(4)])} weight in percent"
+    (box, if is_good { "{rng.below(101)}" } else { "abc" })
+  } else {
+    box = ["Brook & Sons price", "Yearly budget"][rng.below(2)]
+    (box, if is_good { "{800_000 + rng.below(500_000)}" } else { "90000o" })
+  }
+}
+
+test "whatever she types and however she goes on, it's as if she'd pressed Enter first" {
+  set_time_limit(480s)
+  var rng = random.new(each(1, 2))
+  (hasty, careful) = (open_phone("hasty"), open_phone("careful"))
+  for tab in [hasty, careful] { tab.click("Fixed budget") }
+  for round in 0..12 {
+    (box, typed) = draw_typing(edit rng)
+    for tab in [hasty, careful] { tab.type(box, typed) }
+    careful.press("enter")
+
+    gesture = Gesture.all[round % 4]
+    (from, to) = (rng.below(11), rng.below(11))
+    match round % 3 {
+      0 => {
+        stretch = css(".method-fixed_budget .stretch:last-of-type")
+        offer = hasty.attribute(stretch, "data-tip") else panic("it names its percentage")
+        press(hasty, gesture, stretch)
+        careful.type("Price weight", offer.trim_prefix("Try ").cut('%').0)
+      }
+      1 => {
+        slider = "Gleam & Co mark for {label(sample_criteria[1 + rng.below(3)])}"
+        slide(hasty, gesture, slider, 10 * from, 10 * to)
+        careful.type(slider, "{to}")
+      }
+      else => {
+        slider = "{label(sample_criteria[rng.below(4)])} weight"
+        slide(hasty, gesture, slider, 10 * from, 10 * to)
+        careful.type(slider, "{10 * to}")
+      }
+    }
+
+    expect seen(hasty) == seen(careful)
+    for tab in [hasty, careful] {
+      if tab.is_visible(css(".toast")) { tab.click(css(".toast button")) }
+    }
+  }
+
+  // The steps were the same too. The first of them showed the budget.
+  loop {
+    for tab in [hasty, careful] { tab.click("Undo") }
+    expect hasty.is_enabled("Undo") == careful.is_enabled("Undo")
+    if hasty.is_disabled("Undo") { break }
+    expect seen(hasty) == seen(careful)
+  }
+}
+
+test "whatever she has typed, a lock holds the figure that its box showed" {
+  set_time_limit(240s)
+  var rng = random.new(1)
+  tab = open_tab("/")
+  for _ in 0..16 {
+    tab.type("{label(sample_criteria[rng.below(4)])} weight in percent", "{rng.below(101)}")
+    name = label(sample_criteria[rng.below(4)])
+    shown = tab.value("{name} weight in percent")
+    press(tab, Gesture.all[rng.below(4)], "Lock {name}")
+    expect locked(tab) == [name] and tab.value("{name} weight") == shown
+    tab.click("Lock {name}")
+  }
 }

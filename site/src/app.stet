@@ -24,13 +24,7 @@ claim never uses session.overwrite except [
 ]
 
 view Page() {
-  // A field sends `change` when a drag or a burst of typing is over.
-  <div
-    class="page"
-    on.keydown={run_shortcut(event)}
-    on.change={session.settle()}
-    on.focusout={session.settle()}
-  >
+  <div class="page" on.keydown={run_shortcut(event)}>
     <header>
       <img src="/icon.svg" alt="" width="44" height="44"/>
       <div class="title">

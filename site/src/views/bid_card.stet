@@ -2,6 +2,7 @@ import icons { Icon }
 import widgets/menus
 import ../rules/bid { Bid }
 import ../rules/rehearsal { Outcome }
+import ../session
 import ../state
 import ../words/card
 import ./bid_form { BidForm }
@@ -28,6 +29,7 @@ pub view BidCard(at: Int, outcome: Outcome) {
           placeholder={@bid.title()}
           value={@bid.name}
           on.input={state.rename(at, value)}
+          on.change={session.settle()}
         />
         <p>{@bid.character}</p>
         <CardMenu at={at} bid={@bid}/>

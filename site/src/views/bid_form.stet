@@ -7,6 +7,7 @@ import ../state
 import ../words/card
 import ./criterion_icon { CriterionIcon }
 import ./price_field { PriceField }
+import ./slider { Slider }
 
 pub view BidForm(at: Int, outcome: Outcome) {
   live bid = outcome.bid
@@ -22,15 +23,12 @@ pub view BidForm(at: Int, outcome: Outcome) {
       mark = @bid.mark(quality)
       minimum = state.current.scheme.minimum(quality)
       <Heading criterion={quality.criterion} outcome={outcome} mark={mark} minimum={minimum}/>
-      <input
-        type="range"
-        min="0"
-        max="10"
+      <Slider
         class="criterion-{quality.criterion.name}"
         aria-label="{@bid.title()} mark for {state.names.name(:quality(quality))}"
-        style.--filled="{10 * mark}%"
-        value={mark}
-        on.input={state.set_mark(at, quality, value)}
+        position={mark}
+        top={10}
+        on.move={state.set_mark(at, quality, value.clamp(0, 10))}
       />
     }
     if not state.requirements.is_empty() {

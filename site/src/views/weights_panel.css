@@ -16,4 +16,4 @@ label { color: var(--ink); font-size: 1em; font-weight: 700; line-height: 1.15; 
 .percent { width: 3.1rem; padding-inline: 0.45rem; font-weight: 700; text-align: end; }
 .percent:disabled { border-color: transparent; background: none; color: var(--ink); opacity: 1; }
 .lock[aria-pressed="true"] { background: var(--ink); color: var(--surface); }
-[type="range"] { grid-column: 1 / -1; }
+.slider { grid-column: 1 / -1; }

@@ -1,12 +1,12 @@
 import icons { Icon }
-import widgets/toasts
-import ../rules/typed_weight { read_weight }
 import ../rules/weights { Criterion }
 import ../session
 import ../state
 import ./all_weights { AllWeights }
 import ./criterion_icon { CriterionIcon }
+import ./slider { Slider }
 import ./tender_editor { TenderEditor }
+import ./typing
 
 live weights = state.current.scheme.weights
 
@@ -44,16 +44,19 @@ pub view Weight(criterion: Criterion) {
   live is_locked = @weights.is_locked(criterion)
   live is_stuck = not @weights.can_move(criterion)
 
-  fn move(wanted: Int) { state.move_weight(criterion, wanted.clamp(0, 100)) }
+  live typed: Text? = match typing.draft {
+    some(:weight(it, text)) if it == criterion => text
+    else => none
+  }
 
-  // Once this has run, the box goes back to showing the weight in use.
-  fn enter(typed: Str) {
-    if read_weight(typed) is some(wanted) {
-      move(wanted)
-    } else {
-      advice = "Use a whole number from 0 to 100."
-      toasts.show("{@name} is still {@percent}%. {advice}", kind: :warning)
-    }
+  // A weight that's typed in another box would move this one off the figure that she's locking, so
+  // that box keeps the focus, and its text, until the lock is set.
+  live locks_first = not @is_locked and @typed is none and typing.draft is some(:weight(_, _))
+
+  fn toggle_lock() {
+    if not @locks_first { typing.enter() }
+    session.toggle_lock(criterion)
+    typing.enter()
   }
 
   <div class="weight criterion-{criterion.name}">
@@ -65,27 +68,29 @@ pub view Weight(criterion: Criterion) {
       inputmode="numeric"
       aria-label="{@name} weight in percent"
       disabled={@is_stuck}
-      value="{@percent}"
-      on.change={enter(value)}
+      value={@typed else "{@percent}"}
+      on.input={typing.keep(:weight(criterion, value))}
+      on.change={typing.enter()}
+      on.blur={typing.enter()}
+      on.keydown.enter={typing.enter()}
     />
     <span aria-hidden="true">"%"</span>
     <button
       class="icon ghost lock"
       aria-label="Lock {@name}"
       aria-pressed={@is_locked}
-      on.click={session.toggle_lock(criterion)}
+      on.mousedown={if @locks_first { event.prevent_default() }}
+      on.click={toggle_lock()}
     >
       <Icon name={if @is_locked { icons.lock } else { icons.lock_open }}/>
     </button>
-    <input
-      type="range"
-      min="0"
-      max="100"
+    <Slider
+      class="slider"
       aria-label="{@name} weight"
-      style.--filled="{@percent}%"
       disabled={@is_stuck}
-      value={@percent}
-      on.input={move(value)}
+      position={@percent}
+      top={100}
+      on.move={state.move_weight(criterion, value.clamp(0, 100))}
     />
   </div>
 }

@@ -2,7 +2,9 @@
 import ../rules/money { pounds }
 import ../rules/scoring { Method, Scheme }
 import ../rules/sweep { Stretch, spoiling_stretches, winning_stretches }
+import ../rules/weights { Percent }
 import ../state
+import ./typing
 
 // Each of the 101 price weights gets an equal share of the strip's width.
 fn width_of(count: Int) -> F64 { F64(count) * 100.0 / 101.0 }
@@ -18,6 +20,11 @@ pub view WinnerStrip(method: Method) {
   live spoiling = spoiling_stretches(@scheme, @bids)
   live is_chosen = method == state.current.scheme.method
 
+  fn try_weight(percent: Percent) {
+    typing.enter()
+    state.try_price_weight(method, percent)
+  }
+
   <div class="method method-{method.name}">
     <h3>
       "Who wins against the {method.label.lower_ascii()}"
@@ -32,7 +39,9 @@ pub view WinnerStrip(method: Method) {
           data-tip="Try {stretch.middle()}% on price"
           style.left="{width_of(stretch.from)}%"
           style.width="{width_of(stretch.to - stretch.from + 1)}%"
-          on.click={state.try_price_weight(method, stretch.middle())}
+          // Leaving a box would enter it, and redraw the strip before the press was over.
+          on.mousedown={if typing.draft is not none { event.prevent_default() }}
+          on.click={try_weight(stretch.middle())}
         ></button>
       }
       for stretch in @spoiling {

@@ -1,5 +1,5 @@
 // Ways for the page tests to work a control with a finger or a mouse.
-import test_tabs { BrowserTab, open_blank_tab }
+import test_tabs { BrowserTab, css, open_blank_tab }
 
 pub fn open_phone(browser: Str = "tab") -> BrowserTab {
   tab = open_blank_tab(browser: browser)
@@ -36,4 +36,13 @@ pub fn slide(tab: BrowserTab, gesture: Gesture, slider: Str, from: Int, to: Int)
 
 pub fn press(tab: BrowserTab, gesture: Gesture, button: Str) {
   if gesture is :finger_drag | :tap { tab.tap(button) } else { tab.click(button) }
+}
+
+// Puts a finger on the target at `x`, and moves it so that the page has to scroll.
+pub fn swipe(tab: BrowserTab, target: Str, x: F64, right: F64 = 0.0, down: F64 = -120.0) {
+  tab.finger_down(target, x, 12.0)
+  top = tab.bounding_box(css("h1")).y
+  tab.finger_move(target, x + right, 12.0 + down)
+  tab.finger_up()
+  expect tab.bounding_box(css("h1")).y != top
 }

@@ -1,5 +1,6 @@
 // On a phone the sliders span the page, so a finger that scrolls it often lands on one.
-import test_tabs { css }
+import random
+import test_tabs { BrowserTab, css }
 import ./gestures { along, open_phone, slide, swipe }
 import ./reading { places, scores, weights_in_use }
 
@@ -25,4 +26,69 @@ test "a swipe from a slider or a strip only scrolls, and a sideways drag still m
     expect tab.value(mark) == "5" and places(tab)[2] == "Winner"
     expect scores(tab)[1..3] == ["59.8", "73.3"]
   }
+}
+
+// One of each kind of control, and a place that has none.
+const starts: List<Text> = [
+  "Price weight",
+  "Green fleet weight",
+  "Local jobs weight",
+  "Cleaning plan weight in percent",
+  "Lock Price",
+  "Fixed budget",
+  "See it without them",
+  "Name of bidder 2",
+  "Try this price for Brook & Sons",
+  "Gleam & Co price",
+  mark,
+  "Dust Devils mark for Local jobs",
+  "Dust Devils has Liability insurance",
+  "Add a bidder",
+  css(".method-lowest_bid .stretch:first-child"),
+  css(".briefing dl"),
+]
+
+fn kept(tab: BrowserTab) -> (Text?, Bool, Bool) {
+  (tab.stored(:local, "rehearsal"), tab.is_enabled("Undo"), tab.is_enabled("Redo"))
+}
+
+test "wherever a scroll starts, however it slants and whatever she's typing, it changes nothing" {
+  set_time_limit(480s)
+  (slant, typed) = each((0.0, none), (0.5, some("60")), (1.0, none))
+  var rng = random.new(1)
+  tab = open_phone()
+  tab.click("Lock Local jobs")
+  tab.type("Price weight", "45")
+  tab.click("Undo")
+  if typed is some(text) { tab.type("Price weight in percent", text) }
+  (was, shown) = (kept(tab), sliders(tab))
+  always(
+    () => kept(tab) == was,
+    () => for start in starts {
+      box = tab.bounding_box(start)
+      x = (box.width * (0.1 + 0.8 * rng.float())).floor()
+      toward_middle = if box.x + x < 195.0 { 120.0 } else { -120.0 }
+      swipe(tab, start, x, right: slant * toward_middle)
+      expect sliders(tab) == shown
+    },
+  )
+
+  // The sliders still listen.
+  tab.fire_event(mark, "input", value: "7")
+  expect tab.texts(css(".color-violet .mark"))[0] == "7/10"
+}
+
+fn sliders(tab: BrowserTab) -> List<Text> {
+  starts.filter(it => it.ends_with(" weight") or it.contains(" mark ")).map(it => tab.value(it))
+}
+
+test "a scroll doesn't cut the typing of a price into two steps" {
+  set_time_limit(120s)
+  tab = open_phone()
+  tab.type("Gleam & Co price", "900")
+  swipe(tab, mark, along(tab, mark, 50))
+  for _ in 0..3 { tab.press("0") }
+  expect tab.value("Gleam & Co price") == "900000"
+  tab.click("Undo")
+  expect tab.value("Gleam & Co price") == "1,150,000" and tab.is_disabled("Undo")
 }

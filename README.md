@@ -45,6 +45,7 @@ Every change can be undone, including Start over. A refusal, or an edit that lea
 - **Weights** are whole percentages. When one moves, the other unlocked ones give way in proportion, so the last unlocked one can't move. They keep the proportions that they had when it first moved, until another weight is moved, a list changes the weights, a criterion is removed or a lock is changed. Points are shared out by the Sainte-Laguë method. When up to three weights give way, each ends within a point of its exact share. With more, several small ones may round the same way, and leave a large one a point or two from its own.
 - **A typed weight** is a whole number, with or without a percent sign, and spaces around either are ignored. One that's out of range goes as far as it can. Anything else changes no weight and isn't a step: on Enter, or on leaving the box, the page puts back the weight in use and says so.
 - **When she goes on from a box to a slider or a strip,** what she typed is dealt with first, as if she'd pressed Enter. Her move follows, as its own step, and a strip gives the percentage that it offered as she pressed it. A list of weights still waits for its own Enter.
+- **A touch that scrolls the page changes nothing,** wherever it starts, and doesn't enter what she's typing. A slider moves for a tap as the finger lifts, and for a drag once it has gone sideways.
 - **A lock holds the figure that its box showed.** So if she types one weight and presses another's lock, the lock is set first, and the typed weight then goes as far as it can. If it can't move at all, the page says so.
 - **A list of weights** has Price first, and then her quality criteria in order. Each entry is a whole number from 0 to 100, with or without a percent sign, which may follow spaces but not a tab or a line break. Any run of commas, slashes, spaces, tabs or line breaks separates entries, and those at the ends are ignored. So "7,5" is two entries, and an empty cell is none.
 - **A list is used exactly as given, or not at all.** Using it is one step, and changes only the weights. One that matches the weights in use changes nothing. Either way its box closes, and it always opens empty.

@@ -38,10 +38,12 @@ pub fn press(tab: BrowserTab, gesture: Gesture, button: Str) {
   if gesture is :finger_drag | :tap { tab.tap(button) } else { tab.click(button) }
 }
 
-// Puts a finger on the target at `x`, and moves it so that the page has to scroll.
-pub fn swipe(tab: BrowserTab, target: Str, x: F64, right: F64 = 0.0, down: F64 = -120.0) {
+// Puts a finger on the target at `x`, and moves it so that the page has to scroll: upward, if
+// there's room.
+pub fn swipe(tab: BrowserTab, target: Str, x: F64, right: F64 = 0.0) {
   tab.finger_down(target, x, 12.0)
   top = tab.bounding_box(css("h1")).y
+  down = if tab.bounding_box(target).y > 120.0 { -120.0 } else { 120.0 }
   tab.finger_move(target, x + right, 12.0 + down)
   tab.finger_up()
   expect tab.bounding_box(css("h1")).y != top

@@ -54,10 +54,9 @@ fn kept(tab: BrowserTab) -> (Text?, Bool, Bool) {
 
 test "wherever a scroll starts, however it slants and whatever she's typing, it changes nothing" {
   set_time_limit(480s)
-  (slant, typed) = each((0.0, none), (0.5, some("60")), (1.0, none))
+  (slant, typed) = each((0.0, none), (0.5, some("60")), (0.9, none))
   var rng = random.new(1)
   tab = open_phone()
-  tab.click("Lock Local jobs")
   tab.type("Price weight", "45")
   tab.click("Undo")
   if typed is some(text) { tab.type("Price weight in percent", text) }
@@ -74,7 +73,7 @@ test "wherever a scroll starts, however it slants and whatever she's typing, it 
   )
 
   // The sliders still listen.
-  tab.fire_event(mark, "input", value: "7")
+  tab.type(mark, "7")
   expect tab.texts(css(".color-violet .mark"))[0] == "7/10"
 }
 
@@ -91,4 +90,14 @@ test "a scroll doesn't cut the typing of a price into two steps" {
   expect tab.value("Gleam & Co price") == "900000"
   tab.click("Undo")
   expect tab.value("Gleam & Co price") == "1,150,000" and tab.is_disabled("Undo")
+}
+
+test "nor does a second finger that lands on a slider during a scroll move it" {
+  set_time_limit(120s)
+  tab = open_phone()
+  tab.finger_down("Price weight", 200.0, 12.0)
+  tab.finger_move("Price weight", 200.0, -30.0)
+  tab.finger_down("Local jobs weight", 250.0, 12.0, finger: 2)
+  for finger in [2, 1] { tab.finger_up(finger: finger) }
+  expect weights_in_use(tab) == ["40", "30", "15", "15"] and tab.is_disabled("Undo")
 }

@@ -1,16 +1,62 @@
 import ../session
 import ./typing
 
+// The browser moves a slider as soon as a finger lands on it, before it knows whether that finger
+// will scroll the page. So the move waits, as `wanted`, until the finger lifts or goes sideways.
+type Touch = idle | undecided(x: F64, y: F64, wanted: Int?) | scrolling
+
+// By the time that a finger has gone this many pixels, the browser has chosen whether to scroll.
+const slop = 16.0
+
 // A slider from 0 to `top`. Whatever she was typing is entered first, and her move is then one step.
 pub view Slider(position: Int, top: Int, on.move: Int, ...input) {
+  var touch = Touch.idle
+
   fn move(wanted: Int) {
-    typing.enter()
-    on.move(wanted)
+    match @touch {
+      :idle => {
+        typing.enter()
+        on.move(wanted)
+      }
+      :undecided(x, y, _) => @touch = :undecided(x, y, wanted)
+      :scrolling => {}
+    }
   }
 
   fn press(pointer: PointerEvent) {
+    can_scroll = pointer.touch or pointer.pen
+    @touch = if can_scroll { :undecided(pointer.client_x, pointer.client_y, none) } else { :idle }
+
     // The browser reports no move for a press on the thumb, but her typing could take that away.
     if pointer.button == 0 and typing.draft is not none { move(position) }
+  }
+
+  fn follow(pointer: PointerEvent) {
+    :undecided(x, y, _) = @touch else return
+    (across, down) = ((pointer.client_x - x).abs(), (pointer.client_y - y).abs())
+    if max(across, down) <= slop { return }
+    if across > down { take_hold() } else { @touch = :scrolling }
+  }
+
+  fn take_hold() {
+    :undecided(_, _, wanted) = @touch else return
+    @touch = :idle
+    if wanted is some(held) { move(held) }
+  }
+
+  fn release() {
+    take_hold()
+    end_step()
+  }
+
+  fn end_touch() {
+    @touch = :idle
+    end_step()
+  }
+
+  // If she's still typing then this slider hasn't moved, and the step under way isn't its own.
+  fn end_step() {
+    if typing.draft is none { session.settle() }
   }
 
   <input
@@ -20,9 +66,15 @@ pub view Slider(position: Int, top: Int, on.move: Int, ...input) {
     style.--filled="{100 * position / top}%"
     value={position}
     on.input={move(value)}
-    on.change={session.settle()}
+    on.change={end_step()}
     on.pointerdown={press(event)}
-    on.pointerup={session.settle()}
+    on.pointermove={follow(event)}
+    on.pointerup={release()}
+    on.pointercancel={@touch = :scrolling}
+    // A finger that lands while another is scrolling the page sends no pointer events.
+    on.touchstart={if @touch == :idle { @touch = :scrolling }}
+    on.touchend={end_touch()}
+    on.touchcancel={end_touch()}
     ...
   />
 }

@@ -1,7 +1,8 @@
 // Ctrl+Z and Ctrl+Shift+Z, while she's in a box.
-import test_tabs { css, open_tab }
-import ./editing { list_field }
-import ./reading { places, weights_in_use }
+import random
+import test_tabs { BrowserTab, css, open_tab }
+import ./editing { list_field, open_editor }
+import ./reading { places, scores, weights_in_use }
 
 with test_tabs
 
@@ -39,4 +40,73 @@ test "in a price or the budget they undo and redo the whole figure, entered or n
   expect tab.value(box) == was and tab.has_text(css(".briefing"), "£{was}")
   tab.press(redo)
   expect tab.value(box) == "900,000" and tab.has_text(css(".briefing"), "£900,000")
+}
+
+const weight_boxes: List<Text> = ["Price weight in percent", "Green fleet weight in percent"]
+const price_boxes: List<Text> = ["Gleam & Co price", "Yearly budget"]
+
+fn seen(tab: BrowserTab) -> List<Text> {
+  steps = ["Undo", "Redo"].filter(it => tab.is_enabled(it)).map(it => "{it}")
+  weights_in_use(tab) + price_boxes.map(it => tab.value(it)) + scores(tab) + steps
+}
+
+// It opens with the budget's box showing, and with nothing to undo.
+fn open_with_budget(browser: Str) -> BrowserTab {
+  tab = open_tab("/", browser: browser)
+  tab.click("Fixed budget")
+  tab.reload()
+  tab
+}
+
+test "whatever she has typed, the keys in a figure's box do what the buttons do" {
+  set_time_limit(480s)
+  var rng = random.new(each(1, 2))
+  (keys, buttons) = (open_with_budget("keys"), open_with_budget("buttons"))
+  for _ in 0..14 {
+    is_weight = rng.chance(0.5)
+    box = (if is_weight { weight_boxes } else { price_boxes })[rng.below(2)]
+    figure = if is_weight { rng.below(101) } else { 900_000 + rng.below(300_000) }
+    typed = if rng.chance(0.85) { "{figure}" } else { "{figure}x" }
+    is_entered = rng.chance(0.5)
+    keys.type(box, typed)
+    if is_entered { keys.press("enter") }
+
+    for count in 0..1 + rng.below(3) {
+      (key, button) = if rng.chance(0.6) { (undo, "Undo") } else { (redo, "Redo") }
+      keys.press(key)
+      is_dropped = count == 0 and key == undo and is_weight and not is_entered
+      if count == 0 and not is_dropped {
+        buttons.type(box, typed)
+        buttons.press("enter")
+      }
+
+      if not is_dropped and buttons.is_enabled(button) { buttons.click(button) }
+      expect seen(keys) == seen(buttons)
+    }
+  }
+}
+
+test "however often they're pressed in another box, no figure changes" {
+  set_time_limit(240s)
+
+  // Each figure is typed just as the page would write it, or the browser would forget the typing.
+  (box, typed, other): (Text, Text, Text) = each(
+    ("Gleam & Co price", "1,000,000", list_field),
+    ("Yearly budget", "999", "Name of bidder 1"),
+    ("Price weight in percent", "25", "Name of bidder 1"),
+    ("Green fleet weight in percent", "25", "Name of Local jobs"),
+    ("Gleam & Co price", "999", "New requirement"),
+  )
+
+  tab = open_with_budget("tab")
+  tab.type(box, typed)
+  tab.press("enter")
+  was = seen(tab)
+  tab.click("Enter all weights")
+  if other is "Name of Local jobs" | "New requirement" { open_editor(tab) }
+  tab.focus(other)
+  for key in [undo, undo, redo, redo] {
+    tab.press(key)
+    expect tab.is_focused(other) and seen(tab) == was
+  }
 }

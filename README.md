@@ -54,6 +54,7 @@ Every change can be undone, including Start over. A refusal, or an edit that lea
 - **Start over and Remove don't ask first, and Undo isn't saved.** A reload, or an edit in another tab, ends Undo, and what they erased is then lost.
 - **A rehearsal saved before she could set up her own tender** still opens, with the same figures and locks.
 - **If a saved rehearsal can't be read,** the page opens on the sample and says so near the top, until her first change. The saved text is left alone until then. An edit that leaves everything as it was, such as Start over on the sample, isn't a change. A price is used as it's typed, so its first digit is one.
+- **Ctrl+Z and Ctrl+Shift+Z** do what Undo and Redo do, also in a weight's box, a price or the budget. But if a typed weight hasn't been entered yet, Ctrl+Z only drops that typing, and Ctrl+Shift+Z enters it first, as going to the Redo button would. In any other text box, they only undo and redo that box's own typing.
 - **Undo doesn't stop at a lock.** Setting one is a step like any other, so one Undo releases it and the next may move that weight.
 - **Commas in a price are ignored wherever they are,** so that it can be edited in place. A comma is never a decimal point: "400000,50" is £40,000,050.
 - **Limits.** There are at most eight bids, in whole pounds from £1 to £50,000,000 a year. "Any price" and "No price wins" are about that range. A mark's worth isn't limited to it.

@@ -6,7 +6,7 @@ import ./views/briefing_panel { BriefingPanel }
 import ./views/findings { Findings }
 import ./views/method_panel { MethodPanel }
 import ./views/scoreboard { Scoreboard }
-import ./views/toolbar { Toolbar, run_shortcut }
+import ./views/toolbar { Toolbar, confine_browser_undo, run_shortcut }
 import ./views/weights_panel { WeightsPanel }
 import ./views/what_if { WhatIf }
 
@@ -24,7 +24,7 @@ claim never uses session.overwrite except [
 ]
 
 view Page() {
-  <div class="page" on.keydown={run_shortcut(event)}>
+  <div class="page" on.keydown={run_shortcut(event)} on.beforeinput={confine_browser_undo(event.handle)}>
     <header>
       <img src="/icon.svg" alt="" width="44" height="44"/>
       <div class="title">

@@ -1,5 +1,6 @@
 import ../rules/bid { Price }
 import ../rules/money { read_price }
+import ./toolbar { run_shortcut_in_figure }
 import ./typing { PriceDraft, price_advice }
 
 // A field that reports its price at every key.
@@ -35,6 +36,7 @@ pub view PriceField(label: Str, price: Price, on.change: Price) {
         on.input={type_in(value)}
         on.change={typing.enter()}
         on.blur={typing.enter()}
+        on.keydown={run_shortcut_in_figure(event)}
         on.keydown.enter={typing.enter()}
         on.keydown.escape={cancel()}
       />

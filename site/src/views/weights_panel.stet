@@ -6,6 +6,7 @@ import ./all_weights { AllWeights }
 import ./criterion_icon { CriterionIcon }
 import ./slider { Slider }
 import ./tender_editor { TenderEditor }
+import ./toolbar { run_shortcut_in_figure }
 import ./typing
 
 live weights = state.current.scheme.weights
@@ -72,6 +73,7 @@ pub view Weight(criterion: Criterion) {
       on.input={typing.keep(:weight(criterion, value))}
       on.change={typing.enter()}
       on.blur={typing.enter()}
+      on.keydown={run_shortcut_in_figure(event)}
       on.keydown.enter={typing.enter()}
     />
     <span aria-hidden="true">"%"</span>

@@ -4,10 +4,11 @@ import storage
 import extra/undo { History }
 import ./rules/rehearsal { Rehearsal }
 import ./rules/samples
+import ./rules/saves { read_save }
 import ./rules/tender
 import ./rules/weights { Criterion, Weights }
 
-live saved = storage.slot("rehearsal", samples.opening(), on.outside_change: follow_other_tab())
+live saved = storage.slot("rehearsal", samples.opening(), from_text: read_save, on.outside_change: follow_other_tab())
 
 pub var current: Rehearsal = @saved.value
 

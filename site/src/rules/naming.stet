@@ -2,18 +2,18 @@
 import json { Json }
 import unicode
 import ./bid { Quality, Requirement }
+import ./likeness { is_blank, likeness_key, max_name_length, numbered }
 import ./refusal { Refusal }
 import ./weights { Criterion }
 
-pub const max_name_length = 40
 const price_name = "Price"
 
-// Its length is in characters as she would count them, so an accent never counts as another.
 pub type Name = Text where 1 <= unicode.grapheme_count(it) <= max_name_length
 
 // Something that she can name, which Price isn't.
 pub type Item = quality(Quality) | requirement(Requirement)
 
+// This asks less than `set` does, so that every earlier save can be read.
 pub type Names { given: Map<Item, Name> } where all_differ(given)
 pub Names is Json
 
@@ -22,11 +22,6 @@ fn all_differ(given: Map<Item, Name>) -> Bool {
     not unicode.equals_no_case(name, price_name)
       and given.all((other, taken) => other == item or not unicode.equals_no_case(name, taken))
   })
-}
-
-// Typing an accent another way doesn't make a different name either.
-fn are_alike(a: Str, b: Str) -> Bool {
-  unicode.equals_no_case(a, b) or unicode.name_key(a) == unicode.name_key(b)
 }
 
 pub fn Names.new(pairs: [(Item, Name)]) -> Names { Names { given: Map.of(pairs, pair => pair) } }
@@ -49,13 +44,37 @@ pub fn Names.set(edit self, item: Item, typed: Str) {
   claim if fails { identical(self, old self) } else { @get(item) == unicode.trim(typed) }
   claim every other: Item { other == item or @get(other) == old @get(other) }
 
+  if is_blank(typed) { fail Refusal.name_length }
   name = Name.of(unicode.trim(typed)) else fail Refusal.name_length
-  if are_alike(name, price_name) { fail Refusal.name_taken(price_name) }
+  if @lookalike(item, name) is some(taken) { fail Refusal.name_taken(taken) }
+  @given[item] = name
+}
+
+// Another item's name, or Price's, that a reader would take for this one.
+fn Names.lookalike(self, item: Item, name: Str) -> Text? {
+  key = likeness_key(name)
+  if key == likeness_key(price_name) { return price_name }
   for other, taken in @given {
-    if other != item and are_alike(name, taken) { fail Refusal.name_taken(taken) }
+    if other != item and likeness_key(taken) == key { return taken }
   }
 
-  @given[item] = name
+  none
+}
+
+// Numbers each name that repeats an earlier one, and calls a blank one "Unnamed".
+pub fn Names.tell_apart(edit self) {
+  var earlier = Set.of([likeness_key(price_name)])
+  for item, given in copy @given {
+    if not is_blank(given) and earlier.add(likeness_key(given)) { continue }
+    stem: Text = if is_blank(given) { "Unnamed" } else { given }
+    var name = copy stem, number = 1
+    while @lookalike(item, name) is not none {
+      number += 1
+      name = numbered(stem, number)
+    }
+
+    @set(item, name) catch _ { panic("it's visible, short enough and free") }
+  }
 }
 
 pub fn Names.remove(edit self, item: Item) {

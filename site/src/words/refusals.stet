@@ -1,5 +1,5 @@
 // What the page says when it won't make a change.
-import ../rules/naming { max_name_length }
+import ../rules/likeness { max_name_length }
 import ../rules/refusal { Refusal }
 import ../rules/scoring { max_requirements }
 import ../rules/weights { max_qualities }

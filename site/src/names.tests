@@ -1,7 +1,8 @@
 // Whatever she types, and whatever was saved, each name can be seen and told from the others.
 import json
-import test_tabs { css, open_tab }
+import test_tabs { BrowserTab, css, open_tab }
 import ./editing { expect_refusal, open_editor }
+import ./gestures { open_phone, slide }
 import ./reading { criteria, locked, open_saved, scores, weights_in_use }
 import ./rules/samples
 
@@ -42,6 +43,93 @@ test "a save with such names opens with the same figures, and they're told apart
   )
 
   expect criteria(tab) == ["Price", "Unnamed", "Green fleet", "Green fleet (2)"]
+  expect weights_in_use(tab) == ["45", "27", "14", "14"] and locked(tab) == ["Price"]
+  expect scores(tab) == ["64.2", "73.0", "73.4", "–"] and tab.is_disabled("Undo")
+}
+
+fn bidders(tab: BrowserTab) -> List<Text> {
+  List.filled_by(tab.count(css(".bid")), at => tab.name_of(css(".bid:nth-child({at + 1})")))
+}
+
+fn rename_bidder(tab: BrowserTab, number: Int, typed: Str) {
+  tab.type("Name of bidder {number}", typed)
+  tab.press("enter")
+}
+
+test "two long names that begin alike are both kept whole, and fit on a phone" {
+  set_time_limit(120s)
+  (north, south) = ("Westshire Environmental North", "Westshire Environmental South")
+  tab = open_phone()
+  rename_bidder(tab, 2, north)
+  rename_bidder(tab, 3, south)
+  expect tab.has_text(css(".also-rans"), "Without it, {south} would win instead of {north}.")
+  expect not tab.overflows_horizontally(css("html"))
+}
+
+test "a bidder's name that's taken or too long is refused with a reason, and is no step" {
+  set_time_limit(120s)
+  tab = open_tab("/")
+  for (typed, why) in [
+    ("penny  SWEEP", "You already have “Penny Sweep”. Choose a different name."),
+    ("x".repeat(41), "A bidder's name can have up to 40 characters."),
+  ] {
+    for key in ["enter", "tab"] {
+      tab.type("Name of bidder 4", typed)
+      tab.press(key)
+      expect tab.value("Name of bidder 4") == "Dust Devils"
+      expect_refusal(tab, why)
+    }
+  }
+
+  expect tab.is_disabled("Undo") and tab.stored(:local, "rehearsal") is none
+  rename_bidder(tab, 4, " {"x".repeat(40)} ")
+  expect tab.value("Name of bidder 4") == "x".repeat(40)
+}
+
+test "it's used on Enter or on leaving its field, as one step, and Escape drops it" {
+  set_time_limit(120s)
+  key = each("enter", "tab", "escape")
+  tab = open_tab("/")
+  tab.type("Name of bidder 1", "Acme")
+  expect bidders(tab)[0] == "Penny Sweep" and tab.is_disabled("Undo")
+  tab.press(key)
+  if key != "escape" {
+    expect bidders(tab)[0] == "Acme"
+    tab.click("Undo")
+  }
+
+  expect tab.value("Name of bidder 1") == "Penny Sweep"
+  tab.click(css("h1"))
+  expect bidders(tab)[0] == "Penny Sweep" and tab.is_disabled("Undo")
+}
+
+test "it's used before a finger moves a slider, too" {
+  set_time_limit(120s)
+  tab = open_phone()
+  tab.type("Name of bidder 2", "Acme")
+  slide(tab, :finger_drag, "Price weight", 40, 20)
+  tab.click("Undo")
+  expect bidders(tab)[1] == "Acme" and weights_in_use(tab) == ["40", "30", "15", "15"]
+}
+
+test "a new bidder, or a blank name, gets a number if it would be a repeat" {
+  set_time_limit(120s)
+  tab = open_tab("/")
+  rename_bidder(tab, 4, "Volt Clean")
+  tab.click("Add a bidder")
+  rename_bidder(tab, 1, "The green firm")
+  for number in [2, 3] { rename_bidder(tab, number, "\u{200b} ") }
+  rename_bidder(tab, 4, "the violet firm")
+  expect_refusal(tab, "You already have “The violet firm”.")
+  expect bidders(tab)
+    == ["The green firm", "The violet firm", "The green firm (2)", "Volt Clean", "Volt Clean (2)"]
+}
+
+test "a save that repeats a bidder's name opens with the same figures, here or from another tab" {
+  saved = earlier_save().replace("Brook & Sons", "Gleam & Co").replace("Local jobs", "Green  fleet")
+  tab = if each(true, false) { open_saved(saved) } else { open_tab("/") }
+  tab.store(:local, "rehearsal", saved)
+  expect bidders(tab) == ["Penny Sweep", "Gleam & Co", "Gleam & Co (2)", "Dust Devils"]
   expect weights_in_use(tab) == ["45", "27", "14", "14"] and locked(tab) == ["Price"]
   expect scores(tab) == ["64.2", "73.0", "73.4", "–"] and tab.is_disabled("Undo")
 }

@@ -24,7 +24,11 @@ claim never uses session.overwrite except [
 ]
 
 view Page() {
-  <div class="page" on.keydown={run_shortcut(event)} on.beforeinput={confine_browser_undo(event.handle)}>
+  <div
+    class="page"
+    on.keydown={run_shortcut(event)}
+    on.beforeinput={confine_browser_undo(event.handle)}
+  >
     <header>
       <img src="/icon.svg" alt="" width="44" height="44"/>
       <div class="title">

@@ -1,14 +1,22 @@
 // Keeps the rehearsal that's on the screen, saves it, and remembers its steps for Undo. Other files
-// can only edit it through `adjust` and `change`, where each edit is proved to respect the locks.
+// can only edit it through `adjust` and `change`, where each edit is proved to respect the locks,
+// and to keep the bidders' names apart.
 import storage
 import extra/undo { History }
+import ./rules/bid { Bid }
+import ./rules/bidders { are_told_apart }
 import ./rules/rehearsal { Rehearsal }
 import ./rules/samples
 import ./rules/saves { read_save }
 import ./rules/tender
 import ./rules/weights { Criterion, Weights }
 
-live saved = storage.slot("rehearsal", samples.opening(), from_text: read_save, on.outside_change: follow_other_tab())
+live saved = storage.slot(
+  "rehearsal",
+  samples.opening(),
+  from_text: read_save,
+  on.outside_change: follow_other_tab(),
+)
 
 pub var current: Rehearsal = @saved.value
 
@@ -26,9 +34,10 @@ pub live can_redo = @is_settled and @history.can_redo()
 // Makes one of a run of changes, such as a drag's, which Undo takes back together.
 pub fn adjust<E>(make_change: fn(edit Rehearsal) fails E) fails E {
   overwrite(it => {
-    was = copy it.scheme.weights
+    (weights, bids) = (copy it.scheme.weights, copy it.bids)
     make_change(edit it)
-    hold_to_locks(was, it.scheme.weights)
+    hold_to_locks(weights, it.scheme.weights)
+    hold_names_apart(bids, it.bids)
   })
 }
 
@@ -39,6 +48,11 @@ fn hold_to_locks(was: Weights, now: Weights) {
     now.is_locked(criterion) == was.is_locked(criterion)
       and if was.is_locked(criterion) { now.percent(criterion) == was.percent(criterion) }
   }
+}
+
+// Nor does this, but an edit that could give two bidders one name fails its proof here.
+fn hold_names_apart(was: [Bid], now: [Bid]) {
+  proved require if are_told_apart(was) { are_told_apart(now) }
 }
 
 // This takes no notice of the locks, so it has to stay private.

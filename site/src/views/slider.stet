@@ -8,7 +8,8 @@ type Touch = idle | undecided(x: F64, y: F64, wanted: Int?) | scrolling
 // By the time that a finger has gone this many pixels, the browser has chosen whether to scroll.
 const slop = 16.0
 
-// A slider from 0 to `top`. Whatever she was typing is entered first, and her move is then one step.
+// A slider from 0 to `top`. Whatever she was typing is entered first, and her move is then one
+// step.
 pub view Slider(position: Int, top: Int, on.move: Int, ...input) {
   var touch = Touch.idle
 

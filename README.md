@@ -37,8 +37,9 @@ Every change can be undone, including Start over. A refusal, or an edit that lea
 - **Mandatory requirements** number up to six, or none, and she can add, rename and remove them. A new one goes last, and every bid meets it. The sample's are Liability insurance and Waste carrier licence.
 - **A card gives one reason** for leaving its bid out: its first unmet requirement, else its first missed minimum, else that it's sitting out, else that it's over budget.
 - **A criterion's or a requirement's name** has 1 to 40 characters, once spaces at its ends are dropped. It can't be blank, and must differ from every other criterion's and requirement's, including Price. Otherwise nothing changes, and the page says why. Names appear just as typed. An accented letter or an emoji is one character, however it was typed.
+- **A bidder's name** has up to 40 characters, counted in the same way, and must differ from every other bidder's. It's used on Enter or on leaving its field, and Escape drops it. A refusal changes nothing, and says why. A blank one gives "The green firm" and the like, which no other bidder can then take.
 - **In comparing any names,** case and invisible characters are ignored, and a run of spaces of any kind counts as one. A name with nothing visible is blank. Other look-alikes aren't caught, such as "O" and "0", or a Latin "a" and a Cyrillic one.
-- **A repeat is told apart by a number.** Where a save would repeat a name, the later one gets the first free number from 2, as in "Green fleet (2)", and is shortened if that would pass 40 characters. A criterion or a requirement that was saved with a blank name is called "Unnamed".
+- **A repeat is told apart by a number.** Where a blank name or "Add a bidder" would repeat a name, that bidder gets the first free number from 2, as in "Volt Clean (2)". In a save, so does the newer of two bidders, criteria or requirements. The number is then part of the name, which is shortened if it would pass 40 characters. A criterion or a requirement that was saved with a blank name is called "Unnamed".
 - **Each mark, tick, minimum and lock stays with its own criterion or requirement,** whatever is added, renamed or removed. Adding or renaming one changes no score, place or winning price. A lock holds only the weight, not the name or the minimum.
 - **The note** lists the requirements and the minimums, in order. An empty list's sentence is left out.
 - **Add a bidder** gives a firm its usual marks and ticks for whichever of the sample's criteria and requirements remain, even renamed. For those she added, it gets 5 and a tick.

@@ -29,8 +29,8 @@ test "the widest names and sums stay inside their panels" {
   set_time_limit(120s)
   var widest = samples.opening()
   widest.scheme.weights = each(samples.scheme.weights, Weights(9, 89, 1, 1))
-  for edit bid in widest.bids {
-    bid.name = "W".repeat(24)
+  for at, edit bid in widest.bids {
+    bid.name = "{"W".repeat(39)}{at}"
     bid.price *= 40
   }
 

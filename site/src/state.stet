@@ -1,5 +1,6 @@
 // What follows from the rehearsal that's on the screen, and every edit that can be made to it.
 import ./rules/bid { Mark, Price, Quality, Requirement }
+import ./rules/bidders
 import ./rules/naming { Item }
 import ./rules/rehearsal { Rehearsal }
 import ./rules/samples
@@ -52,7 +53,7 @@ pub fn remove_requirement(requirement: Requirement) {
 
 pub fn rename_item(item: Item, typed: Str) { change(it => tender.rename(edit it, item, typed)) }
 
-pub fn rename(at: Int, name: Str) { adjust(it => it.bids[at].name = name) }
+pub fn rename(at: Int, typed: Str) { change(it => bidders.rename(edit it.bids, at, typed)) }
 
 pub fn set_price(at: Int, price: Price) { adjust(it => it.bids[at].price = price) }
 
@@ -77,7 +78,7 @@ pub fn sit_out(group: [Int]) { change(it => it.bids = sat_out(it.bids, group)) }
 
 pub fn add_bid() {
   bid = @newcomer else return
-  change(it => it.bids.push(bid))
+  change(it => bidders.add(edit it, bid))
 }
 
 pub fn remove_bid(at: Int) { change(it => _ = it.bids.remove(at)) }

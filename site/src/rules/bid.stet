@@ -1,5 +1,7 @@
 // What an imaginary bidder offers.
 import json { Json }
+import unicode
+import ./likeness { is_blank }
 import ./old_saves { BidV1 }
 import ./weights { Criterion }
 
@@ -81,5 +83,5 @@ pub fn Bid.meets(self, requirement: Requirement) -> Bool { @requirements_met[Int
 
 // The name to call it by, even while its name is blank.
 pub fn Bid.title(self) -> Text {
-  if @name.is_blank() { "The {@color.name} firm" } else { @name.trim() }
+  if is_blank(@name) { "The {@color.name} firm" } else { unicode.trim(@name) }
 }

@@ -50,7 +50,7 @@ fn draw_run(edit rng: Rng, choices: [Text]) -> Text {
   List.filled_by(rng.below(3), _ => choices[rng.below(choices.size)]).join("")
 }
 
-// Another way to type a plain name of up to 12 letters, which a reader would take for the same.
+// Another way to type a plain name, which a reader would take for the same.
 pub fn disguise(edit rng: Rng, plain: Str) -> Text {
   var typed = draw_run(edit rng, spaces + invisibles)
   for c in plain.chars {

@@ -1,7 +1,8 @@
-// Why a change to the tender wasn't made. Each text but `entry` is the name of a criterion or a
-// requirement.
+// Why a change wasn't made. Each text but `entry` is the name of a criterion, a requirement or a
+// bidder.
 pub type Refusal =
   | name_length
+  | bidder_name_length
   | name_taken(Text)
   | no_room_for_quality
   | no_room_for_requirement

@@ -1,6 +1,7 @@
 // The made-up tender that the page opens with. Its numbers are chosen so that each compliant firm
 // wins at some price weight, and so that the cheap one decides the result without winning.
 import ./bid { Bid, sample_marks, sample_ticks }
+import ./bidders { are_told_apart, tell_apart }
 import ./naming { Names }
 import ./rehearsal { Rehearsal, max_bids }
 import ./scoring { Scheme }
@@ -54,7 +55,14 @@ pub const bids: List<Bid> = [
   },
 ]
 
-pub fn opening() -> Rehearsal { Rehearsal { scheme, names: names(), bids } }
+pub fn opening() -> Rehearsal {
+  claim are_told_apart(result.bids)
+
+  // These names differ already, but the prover can't work through Unicode's tables to see that.
+  var sample = Rehearsal { scheme, names: names(), bids }
+  tell_apart(edit sample.bids)
+  sample
+}
 
 const reserves: List<Bid> = [
   Bid {

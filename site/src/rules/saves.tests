@@ -47,3 +47,22 @@ test "the first of two keeps its name, and a long one makes room for its number"
   expect names.criterion(:cleaning) == stem and names.criterion(:fleet) == "{"x".repeat(36)} (2)"
   expect names.name(:requirement(:insurance)) == "Price\u{200b} (3)"
 }
+
+test "so are any earlier bidders' names, and one that's no repeat is kept" (seed: u32) {
+  var rng = random.new(seed)
+  var was = draw_tender(edit rng)
+  plain: List<Text> = ["", "Acme", "Acme (2)", "The yellow firm", "W".repeat(40)]
+  chosen = was.bids.map(_ => plain[rng.below(plain.size)])
+  for at, edit bid in was.bids { bid.name = disguise(edit rng, chosen[at]) }
+  now = read_save(json.encode(was)) else panic("it opens")
+  expect Set.of(now.bids.map(it => likeness_key(it.title()))).size == was.bids.size
+
+  titles = chosen.map(it => if it.is_empty() { plain[3] } else { it })
+  for at, bid in now.bids {
+    expect (bid.name == was.bids[at].name) == not titles[..at].has(titles[at])
+    expect bid.name == was.bids[at].name or unicode.grapheme_count(bid.name) <= 40
+    was.bids[at].name = bid.name
+  }
+
+  expect now == was
+}

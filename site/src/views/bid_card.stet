@@ -2,14 +2,18 @@ import icons { Icon }
 import widgets/menus
 import ../rules/bid { Bid }
 import ../rules/rehearsal { Outcome }
-import ../session
 import ../state
 import ../words/card
 import ./bid_form { BidForm }
 import ./sweeper { Sweeper }
+import ./typing
 
 pub view BidCard(at: Int, outcome: Outcome) {
   live bid = outcome.bid
+  live name: Text = match typing.draft {
+    some(:name(title, typed)) if title == @bid.title() => typed
+    else => @bid.name
+  }
 
   <article
     class="bid color-{@bid.color.name}"
@@ -24,12 +28,14 @@ pub view BidCard(at: Int, outcome: Outcome) {
         <input
           class="name"
           aria-label="Name of bidder {at + 1}"
-          maxlength="24"
           autocomplete="off"
           placeholder={@bid.title()}
-          value={@bid.name}
-          on.input={state.rename(at, value)}
-          on.change={session.settle()}
+          value={@name}
+          on.input={typing.keep(:name(@bid.title(), value))}
+          on.change={typing.enter()}
+          on.blur={typing.enter()}
+          on.keydown.enter={typing.enter()}
+          on.keydown.escape={typing.drop()}
         />
         <p>{@bid.character}</p>
         <CardMenu at={at} bid={@bid}/>

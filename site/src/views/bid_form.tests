@@ -68,8 +68,10 @@ test "Enter keeps a price, and Escape goes back to it" {
 test "a bidder can be renamed, and goes by its color while it has no name" {
   tab = open_tab("/")
   tab.type("Name of bidder 1", "Acme")
+  tab.press("enter")
   expect tab.value("Acme price") == "640,000"
   tab.type("Name of bidder 1", " ")
+  tab.press("enter")
   expect tab.value("The yellow firm price") == "640,000"
 }
 

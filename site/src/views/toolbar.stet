@@ -20,7 +20,7 @@ pub fn run_shortcut(key: KeyEvent) {
     // A typed weight isn't a step until it's entered, but a price has been one since its first key.
     some(:weight(_, _)) => if step == :undo { return typing.drop() } else { typing.enter() }
     some(:price(_)) => typing.drop()
-    none => {}
+    some(:name(_, _)) | none => {}
   }
 
   match step {

@@ -7,8 +7,9 @@ import ../rules/typed_weight { read_weight }
 import ../rules/weights { Criterion }
 import ../session
 import ../state
+import ./refusing { explain }
 
-pub type Draft = weight(Criterion, Text) | price(PriceDraft)
+pub type Draft = weight(Criterion, Text) | price(PriceDraft) | name(title: Text, text: Text)
 
 // While the text isn't a price, the one from before the typing began applies, so a slip at the end
 // of "860,00x" doesn't leave £86,000 behind.
@@ -30,6 +31,7 @@ pub fn enter() {
   typed = @draft.take() else return
   match typed {
     :weight(criterion, text) => enter_weight(criterion, text)
+    :name(title, text) => enter_name(title, text)
     // A price is used at every key, so there's only a refusal left to give.
     :price(it) => if read_price(it.text) is none {
       toasts.show("{it.label} is still {pounds(it.fallback)}. {price_advice}", kind: :warning)
@@ -50,4 +52,10 @@ fn enter_weight(criterion: Criterion, text: Str) {
   } else {
     toasts.show("{unmoved} The locks leave it no room to move.", kind: :warning)
   }
+}
+
+fn enter_name(title: Str, text: Str) {
+  // Another tab may have removed that bidder.
+  at = state.current.bids.find_where(it => it.title() == title) else return
+  state.rename(at, text) catch refused { explain(refused) }
 }

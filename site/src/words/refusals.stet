@@ -7,6 +7,7 @@ import ../rules/weights { max_qualities }
 pub fn reason(refused: Refusal) -> Text {
   match refused {
     :name_length => "A name needs 1 to {max_name_length} characters."
+    :bidder_name_length => "A bidder's name can have up to {max_name_length} characters."
     :name_taken(name) => "You already have “{name}”. Choose a different name."
     :no_room_for_quality =>
       "There's room for {max_qualities} quality criteria. Remove one to add another."

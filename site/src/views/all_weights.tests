@@ -51,6 +51,21 @@ test "a list may be pasted with slashes or percent signs, or from a spreadsheet"
   expect scores(tab)[2] == "90.0" and winning_prices(tab)[2] == "Any price"
 }
 
+test "a spreadsheet's percentages are used if they're whole, and never rounded" {
+  set_time_limit(120s)
+  tab = open_tab("/")
+  tab.click("Enter all weights")
+  tab.paste(list_field, "50.00%\t30.00%\t5.00%\t15.00%")
+  tab.press("enter")
+  expect percents(tab) == ["50", "30", "5", "15"]
+  expect tab.has_text(css(".findings"), "Brook & Sons beats Gleam & Co by 74.7 points to 71.3.")
+  for (typed, quoted) in [("50, 30, 7.50, 12.50", "7.50"), ("101.0, 0, 0, 0", "101.0")] {
+    use_weights(tab, typed)
+    expect complaints(tab) == ["“{quoted}” isn't a whole number from 0 to 100."]
+    expect percents(tab) == ["50", "30", "5", "15"]
+  }
+}
+
 fn go_to(tab: BrowserTab, target: Str, key: Str) {
   for _ in 0..40 {
     if not tab.is_focused(target) { tab.press(key) }

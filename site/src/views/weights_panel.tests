@@ -55,10 +55,17 @@ test "a typed weight may have a percent sign" {
   expect percents(tab) == ["60", "20", "10", "10"]
 }
 
+test "a typed weight may end in a point and zeros" {
+  tab = open_tab("/")
+  tab.type("Price weight in percent", "60.0")
+  tab.press("enter")
+  expect percents(tab) == ["60", "20", "10", "10"] and tab.count(css(".toast")) == 0
+}
+
 test "a weight that isn't a whole number is refused aloud, and is no step" {
   set_time_limit(120s)
   tab = open_tab("/")
-  tab.type("Price weight in percent", each("37.5", "abc", ""))
+  tab.type("Price weight in percent", each("37.5", "60.01", "60.", "abc", ""))
   tab.press(each("enter", "tab"))
   expect percents(tab) == ["40", "30", "15", "15"] and tab.is_disabled("Undo")
   expect tab.has_text(css(".toast"), "Price is still 40%. Use a whole number from 0 to 100.")

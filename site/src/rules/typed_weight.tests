@@ -19,7 +19,7 @@ test "anything else is refused, and not rounded or guessed at" {
 }
 
 test "so is a fraction, however it's written" {
-  expect read_weight(each("37.5", "60.0", "37,5", "0,050", ",050", "{"9".repeat(30)}.5")) is none
+  expect read_weight(each("37.5", "60.01", "37,5", "0,050", ",050", "{"9".repeat(30)}.5")) is none
 }
 
 test list_entries {
@@ -50,7 +50,7 @@ test "any other entry is refused" {
       "-",
       "fifty",
       "7.5",
-      "60.0",
+      "60.01",
       "%60",
       "60%%",
       "60 % %",
@@ -60,6 +60,32 @@ test "any other entry is refused" {
       "9".repeat(30),
     )
   ) is none
+}
+
+type Number = Int where -20 <= it <= 120
+type Digit = Int where 0 <= it <= 9
+type Decimals = List<Digit> where it.size <= 30
+
+test "a number with a point is read just if it's whole, as it would be without one" (
+  number: Number,
+  decimals: Decimals,
+  sign: Sign,
+) {
+  zeros = "0".repeat(decimals.size)
+  for digits in [decimals.map(it => "{it}").join(""), zeros, "{zeros}1"] {
+    typed = "{number}.{digits}{sign.text}"
+    is_whole = digits.size > 0 and digits == "0".repeat(digits.size)
+    expect read_weight(typed) == if is_whole { some(number.clamp(0, 100)) } else { none }
+    expect read_entry(typed) == if is_whole { Percent.of(number) } else { none }
+  }
+}
+
+test "the point needs a whole number before it, and only zeros after it" {
+  typed = each(".0", "-.0", "60 .0", "60. 0", "60.0.0", "60..0", "60.0,000", "60.-0", "37,5.0")
+  expect read_weight(typed) is none and read_entry(typed) is none
+  expect read_weight("６０.０") == 60
+    and read_entry("６０.０") == 60
+    and read_weight("1,000.0") == 100
 }
 
 table Gap      | text: Str {

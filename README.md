@@ -47,6 +47,7 @@ Every change can be undone, including Start over. A refusal, or an edit that lea
 - **The warning** shows whenever taking away any group of losing bids would change the winner. It names the smallest such group, in the cards' order, and who would win without just those. The note, the scoreboard and the strips' hatching follow it. "See it without them" has the whole group sit out, as one step.
 - **Weights** are whole percentages. When one moves, the other unlocked ones give way in proportion, so the last unlocked one can't move. They keep the proportions that they had when it first moved, until another weight is moved, a list changes the weights, a criterion is removed or a lock is changed. Points are shared out by the Sainte-Laguë method. When up to three weights give way, each ends within a point of its exact share. With more, several small ones may round the same way, and leave a large one a point or two from its own.
 - **A typed weight** is a whole number, with or without a percent sign, and spaces around either are ignored. One that's out of range goes as far as it can. Anything else changes no weight and isn't a step: on Enter, or on leaving the box, the page puts back the weight in use and says so.
+- **A whole number may end in a point and zeros,** in a weight's box or a list, as a spreadsheet's "50.00%" does. Nothing is ever rounded, so "7.50" is refused, and so is "60.".
 - **When she goes on from a box to a slider or a strip,** what she typed is dealt with first, as if she'd pressed Enter. Her move follows, as its own step, and a strip gives the percentage that it offered as she pressed it. A list of weights still waits for its own Enter.
 - **A touch that scrolls the page changes nothing,** wherever it starts, and doesn't enter what she's typing. A slider moves for a tap as the finger lifts, and for a drag once it has gone sideways.
 - **A lock holds the figure that its box showed.** So if she types one weight and presses another's lock, the lock is set first, and the typed weight then goes as far as it can. If it can't move at all, the page says so.

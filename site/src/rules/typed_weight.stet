@@ -6,7 +6,8 @@ import ./weights { Percent }
 // can, however long it is.
 pub fn read_weight(typed: Str) -> Percent? {
   text = unicode.trim(typed)
-  number = try without_commas(in_ascii(unicode.trim(text.strip_suffix("%") else text)))
+  digits = in_ascii(unicode.trim(text.strip_suffix("%") else text))
+  number = try without_commas(without_zero_decimals(digits))
   amount = number.parse_int() catch problem {
     if problem == :malformed { return none }
     if number.starts_with("-") { 0 } else { 100 }
@@ -32,7 +33,7 @@ pub fn list_entries(typed: Str) -> List<Text> {
 // A list is used exactly as given, so here a number that's out of range is refused.
 pub fn read_entry(entry: Str) -> Percent? {
   number = unicode.trim(entry.trim_suffix("%"))
-  Percent.of(try in_ascii(number).to_int())
+  Percent.of(try without_zero_decimals(in_ascii(number)).to_int())
 }
 
 // A keyboard may have its own digits and minus sign.
@@ -43,6 +44,12 @@ fn in_ascii(number: Str) -> Text {
   }
 
   plain.replace("−", "-")
+}
+
+// A spreadsheet writes 50 as "50.00". Any other decimals stay, so that the number is refused.
+fn without_zero_decimals(number: Str) -> Text {
+  (whole, some(decimals)) = number.cut('.') else return number
+  if not decimals.is_empty() and decimals.bytes.all(it => it == '0') { whole } else { number }
 }
 
 // Commas may only mark thousands, so that "37,5" isn't taken for 375.

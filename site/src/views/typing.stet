@@ -47,6 +47,7 @@ fn enter_weight(criterion: Criterion, text: Str) {
   unmoved = "{state.names.criterion(criterion)} is still {weights.percent(criterion)}%."
   wanted = read_weight(text)
     else return toasts.show("{unmoved} Use a whole number from 0 to 100.", kind: :warning)
+  if wanted == weights.percent(criterion) { return }
   if weights.can_move(criterion) {
     state.move_weight(criterion, wanted)
   } else {

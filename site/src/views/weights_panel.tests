@@ -55,6 +55,14 @@ test "a typed weight may have a percent sign" {
   expect percents(tab) == ["60", "20", "10", "10"]
 }
 
+test "typing a weight as it stands isn't a move, so the others keep their proportions" {
+  tab = open_tab("/")
+  tab.type("Price weight", "100")
+  tab.type("Cleaning plan weight in percent", "0")
+  tab.type("Price weight", "40")
+  expect percents(tab) == ["40", "30", "15", "15"]
+}
+
 test "a typed weight may end in a point and zeros" {
   tab = open_tab("/")
   tab.type("Price weight in percent", "60.0")

@@ -64,6 +64,13 @@ test "two long names that begin alike are both kept whole, and fit on a phone" {
   rename_bidder(tab, 3, south)
   expect tab.has_text(css(".also-rans"), "Without it, {south} would win instead of {north}.")
   expect not tab.overflows_horizontally(css("html"))
+
+  // On a narrow card, the name takes more lines.
+  tab.resize(1280, 800)
+  expect tab.attribute(css(".color-violet .whole-name"), "data-name") == north
+  expect tab.bounding_box("Name of bidder 2").height
+    > 1.5 * tab.bounding_box("Name of bidder 1").height
+  expect not tab.overflows_horizontally(css(".bid"))
 }
 
 test "a bidder's name that's taken or too long is refused with a reason, and is no step" {

@@ -42,21 +42,29 @@ header {
 .more { position: absolute; right: -0.4rem; bottom: -0.2rem; color: inherit; }
 .more:hover, .more[aria-expanded="true"] { background: #fff9; }
 
+/* A field can't wrap, so until it has the focus, a copy of its name shows through it. */
+.whole-name { position: relative; min-height: 1.8rem; font: 800 1.2rem/1.15 var(--font-heading); }
+.whole-name::before { content: attr(data-name) / ""; display: block; padding-block: 0.21rem; overflow-wrap: anywhere; }
+.whole-name:focus-within::before { max-height: 7lh; overflow: hidden; visibility: hidden; }
+.name:not(:focus, :placeholder-shown) { color: transparent; forced-color-adjust: none; }
+
 .name {
+  position: absolute;
+  inset: 0 -0.3rem;
   width: calc(100% + 0.6rem);
-  height: 1.8rem;
+  height: 100%;
   min-height: 0;
-  margin-inline: -0.3rem;
   padding: 0 0.3rem;
   border: 0;
   background: none;
   box-shadow: none;
   color: inherit;
-  font: 800 1.2rem var(--font-heading);
+  font: inherit;
   text-overflow: ellipsis;
 }
 
-.name:hover, .name:focus { background: #fff9; }
+.name:hover { background: #fff4; }
+.name:focus { background: #fff9; }
 .name::placeholder { color: inherit; opacity: 0.7; }
 
 .score { display: grid; gap: 0.35rem; font-size: 0.85rem; }

@@ -25,18 +25,20 @@ pub view BidCard(at: Int, outcome: Outcome) {
       <span class="place">{card.place(outcome)}</span>
       <Sweeper outcome={outcome}/>
       <div class="identity">
-        <input
-          class="name"
-          aria-label="Name of bidder {at + 1}"
-          autocomplete="off"
-          placeholder={@bid.title()}
-          value={@name}
-          on.input={typing.keep(:name(@bid.title(), value))}
-          on.change={typing.enter()}
-          on.blur={typing.enter()}
-          on.keydown.enter={typing.enter()}
-          on.keydown.escape={typing.drop()}
-        />
+        <div class="whole-name" data-name={@name}>
+          <input
+            class="name"
+            aria-label="Name of bidder {at + 1}"
+            autocomplete="off"
+            placeholder={@bid.title()}
+            value={@name}
+            on.input={typing.keep(:name(@bid.title(), value))}
+            on.change={typing.enter()}
+            on.blur={typing.enter()}
+            on.keydown.enter={typing.enter()}
+            on.keydown.escape={typing.drop()}
+          />
+        </div>
         <p>{@bid.character}</p>
         <CardMenu at={at} bid={@bid}/>
       </div>

@@ -9,22 +9,17 @@ It's written in Stet, whose pages are experimental. It has only been tried in Ch
     stet test           # runs the tests, some of which need Chromium
     stet release        # writes the site to site/dist
 
-## Open questions
-
-- **May a list of weights move a locked one?** Its ticket doesn't mention locks. SPEC.md says that a locked weight never moves, and a list can't be partly used, so such a list is refused.
-- **Should a list that matches the weights in use reset their proportions?** It's meant to change nothing, so it doesn't. After moving Price to 100% and using "100, 0, 0, 0", moving Price back still restores the others.
-
 ## Using it
 
 - **Move the weights,** and lock any that are settled. Each card shows its score, and the highest price at which it would win if the other bids stayed as they are.
 - **Type or paste a whole list** under "Enter all weights", which shows the order. Nothing changes until you press Enter or "Use these weights", and Escape there, or closing it, drops what you typed.
-- **Set up your own tender** under "Edit criteria and requirements", which also has the minimum marks. A new name for one is used on Enter, or on leaving its field, and Escape drops it.
+- **Set up your own tender** under "Edit criteria and requirements", which also has the minimum marks. A new name for one is used on Enter, or on leaving its field, and Escape drops it. Done doesn't add a new name that's only been typed, so press Enter or Add first.
 - **Change a card's** name, price, marks or mandatory requirements. Add bidders, remove them, or have one sit out.
 - **Score price** against the lowest bid or a fixed budget. The budget's field only shows with that method, but its strip always names the sum.
 - **Watch for the warning** that a losing bidder, or a group of them, decides who wins. The page opens on such a case.
 - **Scroll down** for the winners and winning prices at every price weight, and for a note to copy or print for councillors.
 
-Every change can be undone, including Start over. A refusal, or an edit that leaves everything as it was, isn't a step.
+Any change can be undone, including Start over, and Undo keeps 1,000 steps. A refusal, or an edit that leaves everything as it was, isn't a step.
 
 ## Rules and limits
 
@@ -52,7 +47,7 @@ Every change can be undone, including Start over. A refusal, or an edit that lea
 - **A touch that scrolls the page changes nothing,** wherever it starts, and doesn't enter what she's typing. A slider moves for a tap as the finger lifts, and for a drag once it has gone sideways.
 - **A lock holds the figure that its box showed.** So if she types one weight and presses another's lock, the lock is set first, and the typed weight then goes as far as it can. If it can't move at all, the page says so.
 - **A list of weights** has Price first, and then her quality criteria in order. Each entry is a whole number from 0 to 100, with or without a percent sign, which may follow spaces but not a tab or a line break. Any run of commas, slashes, spaces, tabs or line breaks separates entries, and those at the ends are ignored. So "7,5" is two entries, and an empty cell is none.
-- **A list is used exactly as given, or not at all.** Using it is one step, and changes only the weights. One that matches the weights in use changes nothing. Either way its box closes, and it always opens empty.
+- **A list is used exactly as given, or not at all.** Using it is one step, and changes only the weights. One that matches the weights in use changes nothing, not even the proportions that they'd come back to. Either way its box closes, and it always opens empty.
 - **A list that's refused** stays in its box, with one reason: its first bad entry, else how many weights are needed and how many it has, else its total that isn't 100%, else the locked weights that it would move. A list that gives each locked weight its present value is fine. The reason goes when she changes the text or the rehearsal.
 - **Start over** brings back the sample, with its criteria, requirements and names and no minimums, but keeps each lock and its weight. The unlocked weights share the rest in the sample's proportions. It changes nothing, and says what to unlock, if a criterion that she added or renamed is locked, or if the locks would leave the sample's weights short of 100%.
 - **Start over and Remove don't ask first, and Undo isn't saved.** A reload, or an edit in another tab, ends Undo, and what they erased is then lost.
@@ -62,6 +57,8 @@ Every change can be undone, including Start over. A refusal, or an edit that lea
 - **Undo doesn't stop at a lock.** Setting one is a step like any other, so one Undo releases it and the next may move that weight.
 - **Commas in a price are ignored wherever they are,** so that it can be edited in place. A comma is never a decimal point: "400000,50" is £40,000,050.
 - **Limits.** There are at most eight bids, in whole pounds from £1 to £50,000,000 a year. "Any price" and "No price wins" are about that range. A mark's worth isn't limited to it.
+- **High-contrast mode loses the bars and the legends' colors.**
+- **A phone's scoreboard shortens a long name,** so there two bidders may differ only by color. The cards and the sentences give names whole.
 
 ## What's proved
 
@@ -78,6 +75,12 @@ A bid is valid if it meets every requirement, reaches every minimum, isn't sitti
 | Adding, renaming or removing a criterion or a requirement leaves the others' names, minimums, marks, ticks and order alone. If that edit or Start over is refused, nothing changes. | rules/tender.stet |
 | Adding or renaming a criterion or a requirement changes no score, place or winning price. A new criterion is last, unlocked, at 0%, with no minimum and a 5 for every bid. A new requirement is last, and every bid meets it. | rules/tender.stet |
 | A criterion can be removed unless it's locked, or the last quality criterion, or above 0% while every other weight is locked. Its weight is shared out as if she'd moved it to 0%. | rules/tender.stet |
+
+| Bidders' names | File |
+|-|-|
+| No edit gives two bidders the same name, counting a blank one as "The green firm" and the like. The sample, and any save once it's opened, have no two the same either. Which spellings count as the same is only tested. | session.stet, rules/samples.stet, rules/saves.stet |
+| Renaming a bidder changes only that name, and a refusal changes nothing. A name that isn't blank or refused is kept as typed, less the spaces at its ends. | rules/bidders.stet |
+| Telling a save's bidders apart changes only their names, and changes nothing if they all differ. | rules/bidders.stet |
 
 | Scores and winning prices | File |
 |-|-|
@@ -102,20 +105,21 @@ It's also proved that moving a weight, working out the cards' figures and lookin
 
 ### Where the proofs stop
 
-- **At what she types and presses.** Turning a press or a keystroke into the right edit is only tested. So are splitting a list of weights, and reading a weight as a number.
+- **At what she types and presses.** Turning a press or a keystroke into the right edit is only tested. So are the order of her typing and her next move, telling a scroll from a drag, splitting a list of weights, and reading a weight as a number.
 - **At what she reads.** Apart from the wording that the tables mention, putting the right figure or name on the screen is only tested. That includes a card's score, the requirement or criterion that it says a bid missed, and the names and prices in the result and the warning.
 - **At the note for councillors.** It's put together from the proved answers, and that step is only tested. That includes its table, its warning or all-clear, and giving each criterion its own mark's worth, measured from the cheapest valid bid.
-- **At Undo, Redo, a reload and another tab.** Each brings back a whole rehearsal, with its own weights and locks. Those weights are proved to add up to 100%. That it's the right rehearsal, with the right locks, is only tested.
+- **At Undo, Redo, a reload and another tab.** Each brings back a whole rehearsal, with its own weights and locks. Those weights are proved to add up to 100%. That it's the right rehearsal, with the right locks and names, is only tested.
 - **At Stet's model of a page.** The rules in session.stet and app.stet assume that pages behave as that experimental model says.
 - **At other crashes.** The rules say that an answer is right. Only the three jobs named just above this list are proved always to give one.
 
 ## What's only tested
 
-- The first four points above. locks.tests presses the strips, Undo, Redo and Start over with locks set. contests.tests opens the page on random rehearsals, and types each stated price back in. history.tests compares Undo and Redo with a list of what was on the screen.
+- The first four points above. locks.tests presses the strips, Undo, Redo and Start over with locks set. contests.tests opens the page on random rehearsals, and types each stated price back in. history.tests compares Undo and Redo with a list of what was on the screen. moving_on.tests compares going straight on from a box with pressing Enter first, and undo_keys.tests compares the keys with the buttons. scrolling.tests swipes from each kind of control. Touch is Chromium's emulation, and hasn't been tried on a real phone.
 - That weights give way in proportion, and come back after a drag to 100%, and that Start over resets the unlocked ones.
 - Which reason a refused list gets, the order that's shown for a list, and that the weights then give way from its values.
-- Which names are accepted, that there's room for six criteria and six requirements, when Start over is refused and what it brings back, and the words of each refusal.
-- The marks and ticks that "Add a bidder" gives, and that earlier saves open as they were.
+- Which names are accepted, the number that a repeat gets, and that criteria and requirements never look the same.
+- That there's room for six criteria and six requirements, when Start over is refused and what it brings back, and the words of each refusal.
+- The marks and ticks that "Add a bidder" gives, and that earlier saves open with the same figures.
 - How much more the winner costs than the cheapest valid bid, and why a card says that no price wins.
 - Half-typed prices, saving, the message about an unreadable save, phones, the keyboard's focus and printing.
 
@@ -129,6 +133,6 @@ As a check on the claims themselves, rules/model.tests works out scores, places,
 
 ## The code
 
-In site/src, rules/ has the arithmetic, words/ turns its answers into sentences, session.stet keeps the rehearsal with its locks and history, state.stet has every edit that can be made to it, and views/ draws the page. Each criterion and requirement has a fixed id, under which all that belongs to it is kept, and the tender lists the ids that it uses. Tests and styles sit beside the files that they're for.
+In site/src, rules/ has the arithmetic, words/ turns its answers into sentences, session.stet keeps the rehearsal with its locks and history, state.stet has every edit that can be made to it, and views/ draws the page. There, typing.stet holds what's been typed and not yet entered, and slider.stet tells a move from a scroll. Each criterion and requirement has a fixed id, under which all that belongs to it is kept, and the tender lists the ids that it uses. Tests and styles sit beside the files that they're for.
 
 It uses Stet's look, icons, dialog, menus, toasts, tooltips, shortcuts, data table and undo. It leaves out tabs, since the price method is a setting and has no panel of its own, and the dialog's questions, since Undo takes the place of asking "Are you sure?". A list of weights isn't in a popover or a dialog, since it has to stay open while she releases a lock, and its reason isn't a toast, since it belongs beside the text that she's correcting. This kit has no part for charts, so those are drawn here.

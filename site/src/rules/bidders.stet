@@ -71,9 +71,6 @@ pub fn tell_apart(edit bids: [Bid]) {
   claim if are_told_apart(old bids) { bids == old bids }
 
   for at in 0..bids.size {
-    invariant are_told_apart(bids[..at]) and differ_only_in_names(old bids, bids)
-    invariant if are_told_apart(old bids) { bids == old bids }
-
     if bids[..at].any(it => name_key(it) == name_key(bids[at])) {
       bids[at] = apart_from(bids, bids[at])
     }

@@ -101,3 +101,11 @@ test "nor does a second finger that lands on a slider during a scroll move it" {
   for finger in [2, 1] { tab.finger_up(finger: finger) }
   expect weights_in_use(tab) == ["40", "30", "15", "15"] and tab.is_disabled("Undo")
 }
+
+test "the keys still move a slider after a press on it was interrupted" {
+  set_time_limit(120s)
+  tab = open_phone()
+  tab.fire_event("Price weight", "pointercancel")
+  tab.press_in("Price weight", "right")
+  expect weights_in_use(tab)[0] == "41"
+}

@@ -76,6 +76,8 @@ pub view Slider(position: Int, top: Int, on.move: Int, ...input) {
     on.touchstart={if @touch == :idle { @touch = :scrolling }}
     on.touchend={end_touch()}
     on.touchcancel={end_touch()}
+    // A mouse or a pen may be interrupted too, with no end of a touch to follow.
+    on.keydown={@touch = :idle}
     ...
   />
 }

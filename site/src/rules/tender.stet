@@ -210,7 +210,10 @@ pub fn start_over(edit draft: Rehearsal) {
     )
   }
 
-  prove every it: Quality { fresh.qualities.has(it) or not weights.is_locked(it.criterion) }
+  prove every it: Quality {
+    fresh.qualities.has(it) or not weights.is_locked(it.criterion)
+  }
+
   draft = sample
   draft.scheme.weights = weights.reset_to(fresh)
 }

@@ -3,7 +3,6 @@
 // and to keep the bidders' names apart.
 import storage
 import extra/undo { History }
-import ./rules/bid { Bid }
 import ./rules/bidders { are_told_apart }
 import ./rules/rehearsal { Rehearsal }
 import ./rules/samples
@@ -34,10 +33,13 @@ pub live can_redo = @is_settled and @history.can_redo()
 // Makes one of a run of changes, such as a drag's, which Undo takes back together.
 pub fn adjust<E>(make_change: fn(edit Rehearsal) fails E) fails E {
   overwrite(it => {
-    (weights, bids) = (copy it.scheme.weights, copy it.bids)
+    // No edit gives two bidders one name. As a `proved require`, this would share the proof of the
+    // locks, which would then have to assume that comparing names returns.
+    claim if are_told_apart(old it.bids) { are_told_apart(it.bids) }
+
+    was = copy it.scheme.weights
     make_change(edit it)
-    hold_to_locks(weights, it.scheme.weights)
-    hold_names_apart(bids, it.bids)
+    hold_to_locks(was, it.scheme.weights)
   })
 }
 
@@ -48,11 +50,6 @@ fn hold_to_locks(was: Weights, now: Weights) {
     now.is_locked(criterion) == was.is_locked(criterion)
       and if was.is_locked(criterion) { now.percent(criterion) == was.percent(criterion) }
   }
-}
-
-// Nor does this, but an edit that could give two bidders one name fails its proof here.
-fn hold_names_apart(was: [Bid], now: [Bid]) {
-  proved require if are_told_apart(was) { are_told_apart(now) }
 }
 
 // This takes no notice of the locks, so it has to stay private.

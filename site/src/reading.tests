@@ -42,6 +42,11 @@ pub fn weights_in_use(tab: BrowserTab) -> List<Text> {
   boxes
 }
 
+// What's saved, and whether there's anything to undo and to redo.
+pub fn kept(tab: BrowserTab) -> (Text?, Bool, Bool) {
+  (tab.stored(:local, "rehearsal"), tab.is_enabled("Undo"), tab.is_enabled("Redo"))
+}
+
 // Whether the note says so, which has to be the same as it's shown and as it's copied.
 pub fn note_says(tab: BrowserTab, words: Str) -> Bool {
   tab.click("Copy")

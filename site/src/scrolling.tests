@@ -2,7 +2,7 @@
 import random
 import test_tabs { BrowserTab, css }
 import ./gestures { along, open_phone, slide, swipe }
-import ./reading { places, scores, weights_in_use }
+import ./reading { kept, places, scores, weights_in_use }
 
 with test_tabs
 
@@ -47,10 +47,6 @@ const starts: List<Text> = [
   css(".method-lowest_bid .stretch:first-child"),
   css(".briefing dl"),
 ]
-
-fn kept(tab: BrowserTab) -> (Text?, Bool, Bool) {
-  (tab.stored(:local, "rehearsal"), tab.is_enabled("Undo"), tab.is_enabled("Redo"))
-}
 
 test "wherever a scroll starts, however it slants and whatever she's typing, it changes nothing" {
   set_time_limit(480s)

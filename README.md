@@ -45,6 +45,8 @@ Any change can be undone, including Start over, and Undo keeps 1,000 steps. A re
 - **A whole number may end in a point and zeros,** in a weight's box or a list, as a spreadsheet's "50.00%" does. Nothing is ever rounded, so "7.50" is refused, and so is "60.".
 - **When she goes on from a box to a slider or a strip,** what she typed is dealt with first, as if she'd pressed Enter. Her move follows, as its own step, and a strip gives the percentage that it offered as she pressed it. A list of weights still waits for its own Enter.
 - **A touch that scrolls the page changes nothing,** wherever it starts, and doesn't enter what she's typing. A slider moves for a tap as the finger lifts, and for a drag once it has gone sideways.
+- **Two fingers move no slider** until both have lifted, if both were down before one moved. A drag that's already under way carries on, as one step, and the second finger does nothing.
+- **A pinch doesn't zoom if either finger is on a slider.** She has to start it somewhere else.
 - **A lock holds the figure that its box showed.** So if she types one weight and presses another's lock, the lock is set first, and the typed weight then goes as far as it can. If it can't move at all, the page says so.
 - **A list of weights** has Price first, and then her quality criteria in order. Each entry is a whole number from 0 to 100, with or without a percent sign, which may follow spaces but not a tab or a line break. Any run of commas, slashes, spaces, tabs or line breaks separates entries, and those at the ends are ignored. So "7,5" is two entries, and an empty cell is none.
 - **A list is used exactly as given, or not at all.** Using it is one step, and changes only the weights. One that matches the weights in use changes nothing, not even the proportions that they'd come back to. Either way its box closes, and it always opens empty.

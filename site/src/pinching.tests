@@ -40,6 +40,7 @@ test "a pinch moves no slider, and a tap works once both fingers have lifted" {
   for slider in [mark, "Price weight"] {
     for lands_first in [true, false] {
       pinch(tab, slider, lands_first)
+      expect_opening(tab)
       lift_both(tab)
       expect_opening(tab)
     }

@@ -169,9 +169,46 @@ class Phone {
   }
 
   // Flicks the page, and lands a finger on the target as it glides past. The finger stays down.
-  async stopGlideOn(selector, percent) {
+  stopGlideOn(selector, percent) {
+    return this.stopOn(selector, percent, async () => {
+      // The flick takes the page about 570 pixels toward its top, and is stopped 100 short of that.
+      const line = await this.ask(it => {
+        const box = document.querySelector(it).getBoundingClientRect();
+        const line = Math.min(400, box.y + scrollY - 120);
+        scrollBy({ top: box.y - line + 470, behavior: "instant" });
+        return line;
+      }, selector);
+      await this.flick({ x: 5, y: 300 }, 25);
+      return line;
+    });
+  }
+
+  // The same at twice the size, where her view glides up from the middle of the first screen.
+  stopZoomedGlideOn(selector, percent) {
+    return this.stopOn(selector, percent, async () => {
+      await this.send("Emulation.setPageScaleFactor", { pageScaleFactor: 2 });
+      await this.ask(() => document.querySelector("h1").scrollIntoView({ block: "end", inline: "end" }));
+      await this.ask(() => document.querySelector(".weights .hint").scrollIntoView({ block: "center" }));
+      const { y } = await this.pointOf(selector, percent);
+      await this.flick({ x: 3, y: 100 }, 8);
+      return y + 90;
+    });
+  }
+
+  // The same in a panel that has its own scroll bar, which glides up from its end.
+  stopPanelGlideOn(panel, selector, percent) {
+    return this.stopOn(selector, percent, async () => {
+      await this.ask(it => document.querySelector(it).scrollTo(0, 10_000), panel);
+      const { y } = await this.pointOf(selector, percent);
+      await this.flick({ x: 30, y: 200 }, 20);
+      return y + 280;
+    });
+  }
+
+  // `startGlide` gives the height on the screen at which to catch the target.
+  async stopOn(selector, percent, startGlide) {
     for (let tries = 0; tries < 20; tries++) {
-      const landing = await this.tryToStopGlideOn(selector, percent, 4 + 6 * (tries % 5));
+      const landing = await this.landAt(selector, percent, await startGlide(), 4 + 6 * (tries % 5));
       if (!landing.isGliding) throw new TooLate("the page was at rest before the finger landed");
       if (landing.isOnTarget) return;
       await this.lift();
@@ -180,22 +217,14 @@ class Phone {
     throw Error(`the finger kept missing ${selector}`);
   }
 
-  // The finger aims `lead` pixels ahead of the target.
-  async tryToStopGlideOn(selector, percent, lead) {
-    // The flick takes the page about 570 pixels toward its top, and is stopped 100 short of that.
-    const line = await this.ask(it => {
-      const target = document.querySelector(it), box = target.getBoundingClientRect();
-      const line = Math.min(400, box.y + scrollY - 120);
-      scrollBy({ top: box.y - line + 470, behavior: "instant" });
-      return line;
-    }, selector);
-    await this.frames(3);
-    await this.flick({ x: 5, y: 300 }, 25);
-    return this.landAt(selector, percent, line, lead);
+  // From now on, only these tests hear that a scroll has ended.
+  hideScrollEnds() {
+    return this.ask(() => addEventListener("scrollend", event => event.stopPropagation(), true));
   }
 
   // Each move says when it was made, so the speed is the same on any machine.
-  flick({ x, y }, pixelsEachFrame) {
+  async flick({ x, y }, pixelsEachFrame) {
+    await this.frames(3);
     const start = Date.now() / 1000 - 0.08;
     this.touch("touchStart", { x, y }, start);
     for (let frame = 1; frame <= 5; frame++) {
@@ -205,7 +234,8 @@ class Phone {
     return this.touch("touchEnd", undefined, start + 0.081);
   }
 
-  // Lands a finger once the target has come down the screen as far as `line`.
+  // Lands a finger once the target has come down the screen as far as `line`. It aims `lead`
+  // pixels ahead.
   async landAt(selector, percent, line, lead) {
     await this.ask(async (it, line) => {
       const target = document.querySelector(it);

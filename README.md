@@ -45,6 +45,7 @@ Any change can be undone, including Start over, and Undo keeps 1,000 steps. A re
 - **A whole number may end in a point and zeros,** in a weight's box or a list, as a spreadsheet's "50.00%" does. Nothing is ever rounded, so "7.50" is refused, and so is "60.".
 - **When she goes on from a box to a slider or a strip,** what she typed is dealt with first, as if she'd pressed Enter. Her move follows, as its own step, and a strip gives the percentage that it offered as she pressed it. A list of weights still waits for its own Enter.
 - **A touch that scrolls the page changes nothing,** wherever it starts, and doesn't enter what she's typing. A slider moves for a tap as the finger lifts, and for a drag once it has gone sideways.
+- **A touch that lands while the page is gliding isn't a tap,** however long it rests, so it changes nothing either. If it goes on sideways, the slider follows it. Where the browser doesn't report that a scroll has ended, as when she has zoomed in, the page counts as at rest after a fifth of a second without moving.
 - **Two fingers move no slider** until both have lifted, if both were down before one moved. A drag that's already under way carries on, as one step, and the second finger does nothing.
 - **A pinch doesn't zoom if either finger is on a slider.** She has to start it somewhere else.
 - **A lock holds the figure that its box showed.** So if she types one weight and presses another's lock, the lock is set first, and the typed weight then goes as far as it can. If it can't move at all, the page says so.

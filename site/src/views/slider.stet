@@ -18,6 +18,9 @@ pub view Slider(position: Int, top: Int, on.move: Int, ...input) {
   // The step that's under way is this slider's.
   var has_moved = false
 
+  // The finger landed to stop the page, so it may go on to drag, but it isn't a tap.
+  var stopped_glide = false
+
   fn move(wanted: Int) {
     match @touch {
       // A second finger doesn't interrupt a drag, but two that are down beforehand are a pinch.
@@ -43,6 +46,7 @@ pub view Slider(position: Int, top: Int, on.move: Int, ...input) {
   fn press(pointer: PointerEvent) {
     can_scroll = pointer.touch or pointer.pen
     @touch = if can_scroll { :undecided(pointer.client_x, pointer.client_y, none) } else { :idle }
+    @stopped_glide = can_scroll and screen.is_gliding
 
     // The browser reports no move for a press on the thumb, but her typing could take that away.
     if pointer.button == 0 and typing.draft is not none { move(position) }
@@ -62,7 +66,7 @@ pub view Slider(position: Int, top: Int, on.move: Int, ...input) {
   }
 
   fn release() {
-    take_hold()
+    if @stopped_glide { @touch = :scrolling } else { take_hold() }
     end_step()
   }
 

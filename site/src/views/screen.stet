@@ -17,7 +17,9 @@ task watch {
   document.on_scroll(event => if carries_sliders(event) { glide() }, capture: true)
   document.on_scrollend(event => if carries_sliders(event) { glide.stop() }, capture: true)
 
-  // Once she has zoomed in, her view can glide while the page stays still.
+  // Once she has zoomed in, her view can glide while the page stays still. This waits for a finger,
+  // since any test that reaches it needs Chromium.
+  _ = await document.next_touchstart()
   if window.visual_viewport is some(viewport) { viewport.on_scroll(_ => glide()) }
 }
 

@@ -1,5 +1,9 @@
 // She reads across the cards, so those that are side by side have to be level.
+import random { Rng }
 import test_tabs { BrowserTab, css, open_tab }
+import ./reading { open_rehearsal }
+import ./rules/model { draw_tender }
+import ./rules/naming { Item }
 
 with test_tabs
 
@@ -49,4 +53,34 @@ test "long names are shown whole, and leave the cards level" {
   expect_whole_names(tab)
   tab.resize(390, 800)
   expect_whole_names(tab)
+}
+
+// Up to 40 characters, in words of any length and width. The number keeps it apart from the others.
+fn draw_name(edit rng: Rng, number: Int) -> Text {
+  letters = ["Wm", "eaonr ", "Wmeaonril "][rng.below(3)]
+  var name = "{number}."
+  for _ in name.size..3 + rng.below(38) { name.push(letters[rng.below(letters.size)]) }
+  name
+}
+
+test "whatever the bidders, criteria and requirements are called, the cards are level" {
+  set_time_limit(240s)
+  var rng = random.new(each(0..6))
+  var draft = draw_tender(edit rng)
+  items = draft.scheme.weights.qualities.map(it => Item.quality(it))
+    + draft.scheme.requirements.map(it => Item.requirement(it))
+  for at, item in items { draft.names.set(item, draw_name(edit rng, at)) }
+  for at, edit bid in draft.bids {
+    bid.name = draw_name(edit rng, at)
+
+    // A card that's ruled out names the requirement in its price tag, and stresses it below.
+    for edit is_met in bid.requirements_met { is_met = rng.chance(0.7) }
+  }
+
+  tab = open_rehearsal(draft)
+  for width in [500, 700, 900, 1100, 1280, 1920] {
+    tab.resize(width, 900)
+    expect_level(tab)
+    expect_whole_names(tab)
+  }
 }

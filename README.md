@@ -60,6 +60,7 @@ Any change can be undone, including Start over, and Undo keeps 1,000 steps. A re
 - **Undo doesn't stop at a lock.** Setting one is a step like any other, so one Undo releases it and the next may move that weight.
 - **Commas in a price are ignored wherever they are,** so that it can be edited in place. A comma is never a decimal point: "400000,50" is £40,000,050.
 - **Limits.** There are at most eight bids, in whole pounds from £1 to £50,000,000 a year. "Any price" and "No price wins" are about that range. A mark's worth isn't limited to it.
+- **Cards that are side by side are level,** however long any name is, and each shows its name whole.
 - **High-contrast mode loses the bars and the legends' colors.**
 - **A phone's scoreboard shortens a long name,** so there two bidders may differ only by color. The cards and the sentences give names whole.
 

@@ -1,6 +1,8 @@
+/* Cards that are side by side share the heights of their four parts, so she can read across them. */
 .bid {
-  display: flex;
-  flex-direction: column;
+  display: grid;
+  grid-row: span 4;
+  grid-template: subgrid / minmax(0, 1fr);
   gap: 0.75rem;
   min-width: 0;
   padding: 0 0.85rem 0.9rem;
@@ -15,7 +17,7 @@
 
 header {
   display: grid;
-  grid-template-columns: 1fr auto;
+  grid-template: auto 1fr / 1fr auto;
   align-items: start;
   margin-inline: -0.85rem;
   padding: 0.75rem 0.85rem 0.6rem;

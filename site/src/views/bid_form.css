@@ -13,3 +13,8 @@
 .requirements { display: grid; gap: 0.3rem; margin-top: 0.35rem; padding-top: 0.5rem; border-top: 1px solid var(--track); }
 .requirements, label { font-size: 0.82rem; font-weight: 400; }
 .danger { font-weight: 700; }
+
+/* Each name keeps the room that it takes in bold, so an unmet one doesn't put its card out of line. */
+.requirement { display: grid; align-items: center; }
+.requirement > span, .requirement::after { grid-area: 1 / 1; }
+.requirement::after { content: attr(data-name) / ""; font-weight: 700; visibility: hidden; }

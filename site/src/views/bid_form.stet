@@ -43,7 +43,7 @@ pub view BidForm(at: Int, outcome: Outcome) {
               checked={@bid.meets(requirement)}
               on.change={state.set_requirement(at, requirement, checked)}
             />
-            {name}
+            <span class="requirement" data-name={name}><span>{name}</span></span>
           </label>
         }
       </div>

@@ -4,10 +4,10 @@ A page where a council buyer tries the scoring weights for a street cleaning con
 
 It's written in Stet, whose pages are experimental. It has only been tried in Chromium.
 
-    stet run --watch    # serves the page, and needs Node 22.15 or later
-    stet prove          # proves the rules
-    stet test           # runs the tests, some of which need Chromium
-    stet release        # writes the site to site/dist
+    stet run --watch       # serves the page, and needs Node 22.15 or later
+    stet prove             # proves the rules
+    stet test --scripts    # runs the tests, some of which need Chromium
+    stet release           # writes the site to site/dist
 
 ## Using it
 
@@ -109,7 +109,7 @@ It's also proved that moving a weight, working out the cards' figures and lookin
 
 ### Where the proofs stop
 
-- **At what she types and presses.** Turning a press or a keystroke into the right edit is only tested. So are the order of her typing and her next move, telling a scroll from a drag, splitting a list of weights, and reading a weight as a number.
+- **At what she types and presses.** Turning a press or a keystroke into the right edit is only tested. So are the order of her typing and her next move, telling a tap or a drag from a scroll, the stopping of one or a pinch, splitting a list of weights, and reading a weight as a number.
 - **At what she reads.** Apart from the wording that the tables mention, putting the right figure or name on the screen is only tested. That includes a card's score, the requirement or criterion that it says a bid missed, and the names and prices in the result and the warning.
 - **At the note for councillors.** It's put together from the proved answers, and that step is only tested. That includes its table, its warning or all-clear, and giving each criterion its own mark's worth, measured from the cheapest valid bid.
 - **At Undo, Redo, a reload and another tab.** Each brings back a whole rehearsal, with its own weights and locks. Those weights are proved to add up to 100%. That it's the right rehearsal, with the right locks and names, is only tested.
@@ -118,13 +118,14 @@ It's also proved that moving a weight, working out the cards' figures and lookin
 
 ## What's only tested
 
-- The first four points above. locks.tests presses the strips, Undo, Redo and Start over with locks set. contests.tests opens the page on random rehearsals, and types each stated price back in. history.tests compares Undo and Redo with a list of what was on the screen. moving_on.tests compares going straight on from a box with pressing Enter first, and undo_keys.tests compares the keys with the buttons. scrolling.tests swipes from each kind of control. Touch is Chromium's emulation, and hasn't been tried on a real phone.
+- The first four points above. locks.tests presses the strips, Undo, Redo and Start over with locks set. contests.tests opens the page on random rehearsals, and types each stated price back in. history.tests compares Undo and Redo with a list of what was on the screen. moving_on.tests compares going straight on from a box with pressing Enter first, and undo_keys.tests compares the keys with the buttons. scrolling.tests swipes from each kind of control, and pinching.tests draws what two fingers do. A page test's page never glides, so the scripts in test/ flick the built site in real time, and stop it on each kind of control. Touch is Chromium's emulation, and hasn't been tried on a real phone.
 - That weights give way in proportion, and come back after a drag to 100%, and that Start over resets the unlocked ones.
 - Which reason a refused list gets, the order that's shown for a list, and that the weights then give way from its values.
 - Which names are accepted, the number that a repeat gets, and that criteria and requirements never look the same.
 - That there's room for six criteria and six requirements, when Start over is refused and what it brings back, and the words of each refusal.
 - The marks and ticks that "Add a bidder" gives, and that earlier saves open with the same figures.
 - How much more the winner costs than the cheapest valid bid, and why a card says that no price wins.
+- That cards are level, which lining_up.tests tries with drawn names at six widths.
 - Half-typed prices, saving, the message about an unreadable save, phones, the keyboard's focus and printing.
 
 As a check on the claims themselves, rules/model.tests works out scores, places, winning prices and also-rans a separate slow way, on up to eight bids with any criteria, requirements, minimums, weights, prices and marks. It tries taking away every group of losers.
@@ -137,6 +138,6 @@ As a check on the claims themselves, rules/model.tests works out scores, places,
 
 ## The code
 
-In site/src, rules/ has the arithmetic, words/ turns its answers into sentences, session.stet keeps the rehearsal with its locks and history, state.stet has every edit that can be made to it, and views/ draws the page. There, typing.stet holds what's been typed and not yet entered, and slider.stet tells a move from a scroll. Each criterion and requirement has a fixed id, under which all that belongs to it is kept, and the tender lists the ids that it uses. Tests and styles sit beside the files that they're for.
+In site/src, rules/ has the arithmetic, words/ turns its answers into sentences, session.stet keeps the rehearsal with its locks and history, state.stet has every edit that can be made to it, and views/ draws the page. There, typing.stet holds what's been typed and not yet entered, and slider.stet tells a move from a scroll or a pinch, for which screen.stet watches the fingers and the scrolling on the whole screen. Each criterion and requirement has a fixed id, under which all that belongs to it is kept, and the tender lists the ids that it uses. Tests and styles sit beside the files that they're for.
 
 It uses Stet's look, icons, dialog, menus, toasts, tooltips, shortcuts, data table and undo. It leaves out tabs, since the price method is a setting and has no panel of its own, and the dialog's questions, since Undo takes the place of asking "Are you sure?". A list of weights isn't in a popover or a dialog, since it has to stay open while she releases a lock, and its reason isn't a toast, since it belongs beside the text that she's correcting. This kit has no part for charts, so those are drawn here.

@@ -28,6 +28,16 @@ pub fn set_minimum(tab: BrowserTab, name: Str, minimum: Int?) {
   tab.click("Done")
 }
 
+pub fn rename_bidder(tab: BrowserTab, number: Int, typed: Str) {
+  tab.type("Name of bidder {number}", typed)
+  tab.press("enter")
+}
+
+pub fn remove_bidder(tab: BrowserTab, name: Str) {
+  tab.click("More for {name}")
+  tab.click("Remove")
+}
+
 // The list's box stays open if it's refused.
 pub fn use_weights(tab: BrowserTab, typed: Str) {
   if not tab.is_visible(list_field) { tab.click("Enter all weights") }

@@ -1,9 +1,9 @@
 // Whatever she types, and whatever was saved, each name can be seen and told from the others.
 import json
 import test_tabs { BrowserTab, css, open_tab }
-import ./editing { expect_refusal, open_editor }
+import ./editing { add_criterion, expect_refusal, open_editor, rename_bidder, use_weights }
 import ./gestures { open_phone, slide }
-import ./reading { criteria, locked, open_saved, scores, weights_in_use }
+import ./reading { bidders, criteria, locked, open_saved, scores, weights_in_use }
 import ./rules/samples
 
 with test_tabs
@@ -45,15 +45,6 @@ test "a save with such names opens with the same figures, and they're told apart
   expect criteria(tab) == ["Price", "Unnamed", "Green fleet", "Green fleet (2)"]
   expect weights_in_use(tab) == ["45", "27", "14", "14"] and locked(tab) == ["Price"]
   expect scores(tab) == ["64.2", "73.0", "73.4", "–"] and tab.is_disabled("Undo")
-}
-
-fn bidders(tab: BrowserTab) -> List<Text> {
-  List.filled_by(tab.count(css(".bid")), at => tab.name_of(css(".bid:nth-child({at + 1})")))
-}
-
-fn rename_bidder(tab: BrowserTab, number: Int, typed: Str) {
-  tab.type("Name of bidder {number}", typed)
-  tab.press("enter")
 }
 
 test "two long names that begin alike are both kept whole, and fit on a phone" {
@@ -139,4 +130,26 @@ test "a save that repeats a bidder's name opens with the same figures, here or f
   expect bidders(tab) == ["Penny Sweep", "Gleam & Co", "Gleam & Co (2)", "Dust Devils"]
   expect weights_in_use(tab) == ["45", "27", "14", "14"] and locked(tab) == ["Price"]
   expect scores(tab) == ["64.2", "73.0", "73.4", "–"] and tab.is_disabled("Undo")
+}
+
+test "case is folded in full, look-alikes are let through, and bidders are a group of their own" {
+  set_time_limit(120s)
+  tab = open_tab("/")
+  for name in ["Straße", "STRASSE"] { add_criterion(tab, name) }
+  expect_refusal(tab, "You already have “Straße”. Choose a different name.")
+  for name in ["Lot O", "Lot 0"] { add_criterion(tab, name) }
+  rename_bidder(tab, 1, "Price")
+  rename_bidder(tab, 2, "Lot O")
+  tab.reload()
+  expect criteria(tab)
+    == ["Price", "Cleaning plan", "Green fleet", "Local jobs", "Straße", "Lot O", "Lot 0"]
+  expect bidders(tab) == ["Price", "Lot O", "Brook & Sons", "Dust Devils"]
+
+  // Six weights now give way, so the small ones can all round up at the large one's expense.
+  use_weights(tab, "0 95 1 1 1 1 1")
+  for (price, cleaning) in [("47", "48"), ("0", "95")] {
+    tab.type("Price weight in percent", price)
+    tab.press("enter")
+    expect weights_in_use(tab) == [price, cleaning, "1", "1", "1", "1", "1"]
+  }
 }

@@ -14,6 +14,10 @@ pub fn open_saved(text: Str) -> BrowserTab {
   tab
 }
 
+pub fn bidders(tab: BrowserTab) -> List<Text> {
+  List.filled_by(tab.count(css(".bid")), at => tab.name_of(css(".bid:nth-child({at + 1})")))
+}
+
 pub fn places(tab: BrowserTab) -> List<Text> { tab.texts(css(".bid .place")) }
 pub fn scores(tab: BrowserTab) -> List<Text> { tab.texts(css(".bid .score strong")) }
 pub fn winning_prices(tab: BrowserTab) -> List<Text> { tab.texts(css(".price-tag strong")) }

@@ -29,6 +29,19 @@ test "in a weight's box they undo and redo steps, and in a list they leave the w
   expect weights_in_use(tab) == ["45", "27", "14", "14"]
 }
 
+test "Redo's keys enter a typed weight first, which leaves nothing to redo" {
+  set_time_limit(120s)
+  tab = open_tab("/")
+  tab.type("Price weight in percent", "45")
+  tab.press("enter")
+  tab.click("Undo")
+  tab.type("Price weight in percent", "60")
+  tab.press(redo)
+  expect weights_in_use(tab) == ["60", "20", "10", "10"] and tab.is_disabled("Redo")
+  tab.press(undo)
+  expect weights_in_use(tab) == ["40", "30", "15", "15"] and tab.is_disabled("Undo")
+}
+
 test "in a price or the budget they undo and redo the whole figure, entered or not" {
   set_time_limit(120s)
   (box, was) = each(("Gleam & Co price", "1,150,000"), ("Yearly budget", "1,200,000"))

@@ -1,5 +1,6 @@
 import test_tabs { BrowserTab, css, open_tab }
 import ../editing { add_criterion, list_field, remove, use_weights }
+import ../gestures { Gesture, open_phone, slide }
 import ../reading { locked, note_says, percents, places, price_tags, scores, winning_prices }
 
 with test_tabs
@@ -202,4 +203,17 @@ test "a list that's being typed is held to what another tab has done meanwhile" 
     and order(first)[4] == "Noise"
   use_weights(first, "50, 30, 5, 10, 5")
   expect percents(second) == ["50", "30", "5", "10", "5"]
+}
+
+test "a list waits in its box while she drags a weight, and is then a step of its own" {
+  set_time_limit(120s)
+  tab = open_phone()
+  tab.click("Enter all weights")
+  tab.type(list_field, "60,0 40,0")
+  slide(tab, each(Gesture.mouse_drag, Gesture.finger_drag), "Price weight", 40, 20)
+  expect percents(tab) == ["20", "40", "20", "20"] and tab.value(list_field) == "60,0 40,0"
+  tab.click("Use these weights")
+  expect percents(tab) == ["60", "0", "40", "0"] and scores(tab) == ["72.0", "69.4", "68.7", "–"]
+  tab.click("Undo")
+  expect percents(tab) == ["20", "40", "20", "20"]
 }

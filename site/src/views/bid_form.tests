@@ -86,3 +86,13 @@ test "one pound still decides between the largest prices" {
   tab.type("Brook & Sons price", "£49,999,999")
   expect places(tab) == ["2nd", "3rd", "Winner", "Ruled out"]
 }
+
+test "a comma in a price is never a decimal point" {
+  tab = open_tab("/")
+  tab.type("Gleam & Co price", "400000,50")
+  tab.press("enter")
+  expect tab.value("Gleam & Co price") == "40,000,050"
+  expect scores(tab) == ["61.0", "53.1", "73.3", "–"] and places(tab)[2] == "Winner"
+  expect price_tags(tab)[1].starts_with("Would win at up to £1,232,698 ")
+  expect price_tags(tab)[2].starts_with("Still wins at up to £1,462,857 ")
+}

@@ -84,3 +84,22 @@ test "Escape closes the editor, and drops a name that hasn't been entered" {
   expect criteria(tab)[2] == "Green fleet" and tab.is_disabled("Undo")
   expect tab.is_focused("Edit criteria and requirements")
 }
+
+test "a new name waits for its own Enter, and Done drops it" {
+  tab = open_tab("/")
+  open_editor(tab)
+  tab.type("New criterion", "Noise")
+  tab.type("New requirement", "ISO 14001")
+  tab.click("Done")
+  expect criteria(tab).size == 4 and tab.is_disabled("Undo")
+  expect not tab.is_visible("Gleam & Co has ISO 14001")
+
+  open_editor(tab)
+  expect tab.value("New criterion") == "" and tab.value("New requirement") == ""
+  tab.type("New criterion", "Noise")
+  tab.type("New requirement", "ISO 14001")
+  tab.press("enter")
+  expect tab.value("New criterion") == "Noise" and tab.value("New requirement") == ""
+  tab.click("Done")
+  expect criteria(tab).size == 4 and tab.is_visible("Gleam & Co has ISO 14001")
+}

@@ -1,5 +1,5 @@
 import test_tabs { css, open_tab }
-import ./reading { open_rehearsal }
+import ./helpers/reading { open_rehearsal }
 import ./rules/samples
 import ./rules/weights { Weights }
 

@@ -1,8 +1,9 @@
 // Opens the page on rehearsals other than the sample, and holds it to what it says.
 import random
 import test_tabs { BrowserTab, css, open_tab }
-import ./reading { open_rehearsal, places, scores, winning_prices }
-import ./rules/model { Model, draw_contest, draw_tender }
+import ./helpers/generators { draw_contest, draw_tender }
+import ./helpers/reading { open_rehearsal, places, scores, winning_prices }
+import ./rules/model { Model }
 
 with test_tabs
 

@@ -1,6 +1,6 @@
 import test_tabs { css, open_tab }
-import ./editing { add_criterion, expect_refusal, remove, rename, set_minimum }
-import ./reading { criteria, locked, marks, note_says, percents, price_tags, scores }
+import ./helpers/editing { add_criterion, expect_refusal, remove, rename, set_minimum }
+import ./helpers/reading { criteria, locked, marks, note_says, percents, price_tags, scores }
 
 with test_tabs
 

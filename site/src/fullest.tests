@@ -1,7 +1,7 @@
 // The largest tender that the limits allow.
 import test_tabs { BrowserTab, css }
-import ./editing { list_field, open_editor }
-import ./reading { criteria, open_rehearsal, percents, places }
+import ./helpers/editing { list_field, open_editor }
+import ./helpers/reading { criteria, open_rehearsal, percents, places }
 import ./rules/naming { Item }
 import ./rules/rehearsal { Rehearsal }
 import ./rules/samples

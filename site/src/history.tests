@@ -1,8 +1,8 @@
 // Holds Undo and Redo to a plain list of what the buyer has seen.
 import random
 import test_tabs { BrowserTab, css, open_tab }
-import ./editing { use_weights }
-import ./reading
+import ./helpers/editing { use_weights }
+import ./helpers/reading
 import ./rules/scoring { Method }
 import ./rules/weights { Criterion }
 

@@ -1,8 +1,8 @@
 // She reads across the cards, so those that are side by side have to be level.
 import random { Rng }
 import test_tabs { BrowserTab, css, open_tab }
-import ./reading { open_rehearsal }
-import ./rules/model { draw_tender }
+import ./helpers/generators { draw_tender }
+import ./helpers/reading { open_rehearsal }
 import ./rules/naming { Item }
 
 with test_tabs

@@ -1,7 +1,7 @@
 // Undo and Redo bring back whole sets of weights, so no proof covers what they do to a locked one.
 import random
 import test_tabs { BrowserTab, css, open_tab }
-import ./reading { label, percents, places }
+import ./helpers/reading { label, percents, places }
 import ./rules/scoring { Method }
 import ./rules/weights { Criterion, Percent }
 

@@ -1,6 +1,6 @@
 import test_tabs { css, open_tab }
-import ./editing { set_minimum }
-import ./reading { note_says, places, price_tags, scores, winning_prices }
+import ./helpers/editing { set_minimum }
+import ./helpers/reading { note_says, places, price_tags, scores, winning_prices }
 
 with test_tabs
 

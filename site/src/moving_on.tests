@@ -1,9 +1,9 @@
 // She types in a box, and goes on to another control without pressing Enter.
 import random { Rng }
 import test_tabs { BrowserTab, css, open_tab }
-import ./editing { expect_refusal }
-import ./gestures { Gesture, open_phone, press, slide }
-import ./reading { label, locked, sample_criteria, scores, weights_in_use }
+import ./helpers/editing { expect_refusal }
+import ./helpers/gestures { Gesture, open_phone, press, slide }
+import ./helpers/reading { label, locked, sample_criteria, scores, weights_in_use }
 
 with test_tabs
 

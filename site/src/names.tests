@@ -1,9 +1,9 @@
 // Whatever she types, and whatever was saved, each name can be seen and told from the others.
 import json
 import test_tabs { BrowserTab, css, open_tab }
-import ./editing { add_criterion, expect_refusal, open_editor, rename_bidder, use_weights }
-import ./gestures { open_phone, slide }
-import ./reading { bidders, criteria, locked, open_saved, scores, weights_in_use }
+import ./helpers/editing { add_criterion, expect_refusal, open_editor, rename_bidder, use_weights }
+import ./helpers/gestures { open_phone, slide }
+import ./helpers/reading { bidders, criteria, locked, open_saved, scores, weights_in_use }
 import ./rules/samples
 
 with test_tabs

@@ -1,8 +1,8 @@
 // Two fingers on the screen at once.
 import random { Rng }
 import test_tabs { BrowserTab, css }
-import ./gestures { along, open_phone, slide }
-import ./reading { kept, marks, weights_in_use }
+import ./helpers/gestures { along, open_phone, slide }
+import ./helpers/reading { kept, marks, weights_in_use }
 
 with test_tabs
 

@@ -1,6 +1,6 @@
 import test_tabs { css, open_tab }
-import ./editing { add_requirement, remove, rename }
-import ./reading { note_says, places, price_tags, scores }
+import ./helpers/editing { add_requirement, remove, rename }
+import ./helpers/reading { note_says, places, price_tags, scores }
 
 with test_tabs
 

@@ -1,8 +1,8 @@
 // On a phone the sliders span the page, so a finger that scrolls it often lands on one.
 import random
 import test_tabs { BrowserTab, css }
-import ./gestures { along, open_phone, slide, swipe }
-import ./reading { kept, places, scores, weights_in_use }
+import ./helpers/gestures { along, open_phone, slide, swipe }
+import ./helpers/reading { kept, places, scores, weights_in_use }
 
 with test_tabs
 

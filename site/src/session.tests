@@ -1,7 +1,7 @@
 import json
 import test_tabs { css, open_tab }
-import ./editing
-import ./reading { open_saved, percents, places, scores }
+import ./helpers/editing
+import ./helpers/reading { open_saved, percents, places, scores }
 
 with test_tabs
 

@@ -1,6 +1,6 @@
 import json
 import random
-import ./model { draw_tender }
+import ../helpers/generators { draw_tender }
 
 // The page saved this, with two more bids.
 const saved_text = `{"scheme":{"weights":{"percents":[55,20,15,10],`

@@ -1,7 +1,7 @@
 import random
 import unicode
+import ../helpers/generators { draw_tender }
 import ./likeness { is_blank, likeness_key }
-import ./model { draw_tender }
 import ./naming { Item, Names, disguise }
 import ./bid { Quality, Requirement }
 import ./samples

@@ -1,7 +1,8 @@
 // Compares what the strips and the chart are given with the slow model.
 import random
+import ../helpers/generators { draw_tender }
 import ./curves { price_curves }
-import ./model { Model, draw_tender }
+import ./model { Model }
 import ./rehearsal { Rehearsal }
 import ./weights { Weights }
 

@@ -1,7 +1,9 @@
 import test_tabs { BrowserTab, css, open_tab }
-import ../editing { add_criterion, list_field, remove, use_weights }
-import ../gestures { Gesture, open_phone, slide }
-import ../reading { locked, note_says, percents, places, price_tags, scores, winning_prices }
+import ../helpers/editing { add_criterion, list_field, remove, use_weights }
+import ../helpers/gestures { Gesture, open_phone, slide }
+import ../helpers/reading {
+  locked, note_says, percents, places, price_tags, scores, winning_prices,
+}
 
 with test_tabs
 

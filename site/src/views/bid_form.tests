@@ -1,5 +1,5 @@
 import test_tabs { css, open_tab }
-import ../reading { places, price_tags, scores, winning_prices }
+import ../helpers/reading { places, price_tags, scores, winning_prices }
 
 with test_tabs
 

@@ -1,5 +1,5 @@
 import test_tabs { BrowserTab, css, open_tab }
-import ../reading { places, scores }
+import ../helpers/reading { places, scores }
 
 with test_tabs
 

@@ -1,5 +1,5 @@
 import test_tabs { css, open_tab }
-import ../reading { places, scores, winning_prices }
+import ../helpers/reading { places, scores, winning_prices }
 
 with test_tabs
 

@@ -1,9 +1,9 @@
 import random
 import test_tabs { BrowserTab, css, open_tab }
-import ../reading { open_rehearsal }
+import ../helpers/generators { draw_contest }
+import ../helpers/reading { open_rehearsal }
 import ../rules/bid { Price }
 import ../rules/curves { Point }
-import ../rules/model { draw_contest }
 import ../rules/samples
 
 fn line(tab: BrowserTab, color: Str) -> Text {

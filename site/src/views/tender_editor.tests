@@ -1,6 +1,6 @@
 import test_tabs { css, open_tab }
-import ../editing { expect_refusal, open_editor, rename }
-import ../reading { criteria, percents, price_tags, scores }
+import ../helpers/editing { expect_refusal, open_editor, rename }
+import ../helpers/reading { criteria, percents, price_tags, scores }
 
 with test_tabs
 

@@ -1,8 +1,8 @@
 // Another tab makes an edit while her typing is still waiting in its box.
 import test_tabs { BrowserTab, css, open_tab }
-import ../editing { remove, remove_bidder }
-import ../gestures { slide }
-import ../reading { bidders, weights_in_use }
+import ../helpers/editing { remove, remove_bidder }
+import ../helpers/gestures { slide }
+import ../helpers/reading { bidders, weights_in_use }
 
 with test_tabs
 

@@ -1,6 +1,6 @@
 import random
 import test_tabs { css, open_tab }
-import ../reading { percents, places, price_tags, scores, winning_prices }
+import ../helpers/reading { percents, places, price_tags, scores, winning_prices }
 
 with test_tabs
 

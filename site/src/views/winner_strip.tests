@@ -1,7 +1,7 @@
 import random
 import test_tabs { BrowserTab, css, open_tab }
-import ../reading { open_rehearsal, percents, places }
-import ../rules/model { draw_contest }
+import ../helpers/generators { draw_contest }
+import ../helpers/reading { open_rehearsal, percents, places }
 
 with test_tabs
 

@@ -1,7 +1,8 @@
 // The sums of money that councillors are told, on contests where some bids don't count.
 import random
+import ../helpers/generators { draw_contest, draw_tender }
 import ../rules/bid { Bid }
-import ../rules/model { Model, draw_contest, draw_tender }
+import ../rules/model { Model }
 import ../rules/rehearsal { Rehearsal }
 import ../rules/spoilers { find_spoiler }
 

@@ -1,9 +1,9 @@
 // Ways for the page tests to open a rehearsal, and to read its cards and weights.
 import json
 import test_tabs { BrowserTab, css, open_blank_tab }
-import ./rules/rehearsal { Rehearsal }
-import ./rules/samples
-import ./rules/weights { Criterion }
+import ../rules/rehearsal { Rehearsal }
+import ../rules/samples
+import ../rules/weights { Criterion }
 
 pub fn open_rehearsal(rehearsal: Rehearsal) -> BrowserTab { open_saved(json.encode(rehearsal)) }
 

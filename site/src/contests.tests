@@ -2,7 +2,7 @@
 import random
 import test_tabs { BrowserTab, css, open_tab }
 import ./helpers/generators { draw_contest, draw_tender }
-import ./helpers/reading { open_rehearsal, places, scores, winning_prices }
+import ./helpers/reading { open_rehearsal, places, pounds_in, scores, winning_prices }
 import ./rules/model { Model }
 
 with test_tabs
@@ -24,9 +24,8 @@ fn expect_true_price_tags(tab: BrowserTab) {
       "Any price" =>
         expect brief[at] == "Wins even at £50,000,000" and wins_with(tab, at, "50000000")
       else => {
-        amount = stated.replace("£", "").replace(",", "").to_int() else panic("it's a price")
         expect brief[at] == "Wins up to {stated}"
-        expect wins_with(tab, at, stated) and not wins_with(tab, at, "{amount + 1}")
+        expect wins_with(tab, at, stated) and not wins_with(tab, at, "{pounds_in(stated) + 1}")
       }
     }
   }

@@ -1,6 +1,7 @@
 // The largest tender that the limits allow.
 import test_tabs { BrowserTab, css }
 import ./helpers/editing { list_field, open_editor }
+import ./helpers/gestures { point_along }
 import ./helpers/reading { criteria, open_rehearsal, percents, places }
 import ./rules/naming { Item }
 import ./rules/rehearsal { Rehearsal }
@@ -102,11 +103,11 @@ test "the last weight's slider follows a drag" {
   slider = "{stems[0]}5 weight"
   tab.focus(slider)
   box = tab.bounding_box(slider)
-  tab.point_at(slider, 0.15 * box.width, 12.0)
+  point_along(tab, slider, 12)
   tab.pointer_down()
-  for (share, percent) in [(0.5, "50"), (0.99, "100"), (0.01, "0")] {
-    tab.point_at(slider, share * box.width, 12.0)
-    expect percents(tab)[6] == percent and tab.bounding_box(slider) == box
+  for percent in [50, 100, 0] {
+    point_along(tab, slider, percent)
+    expect percents(tab)[6] == "{percent}" and tab.bounding_box(slider) == box
   }
 }
 

@@ -2,20 +2,11 @@
 import random
 import test_tabs { BrowserTab, css, open_tab }
 import ./helpers/editing { use_weights }
-import ./helpers/reading
+import ./helpers/reading { seen }
 import ./rules/scoring { Method }
 import ./rules/weights { Criterion }
 
 with test_tabs
-
-// All that the edits below can change, as the page shows it.
-fn seen(tab: BrowserTab) -> List<Text> {
-  weights = reading.sample_criteria.map(it => tab.value("{reading.label(it)} weight"))
-  locks = reading.sample_criteria.filter_map(
-    it => tab.attribute("Lock {reading.label(it)}", "aria-pressed")
-  )
-  weights + locks + tab.texts(css(".rule, .mark")) + [tab.value("Brook & Sons price")]
-}
 
 // There are few values to choose from, so that many edits change nothing.
 fn make_an_edit(tab: BrowserTab, edit rng: random.Rng) {

@@ -1,33 +1,30 @@
 // Undo and Redo bring back whole sets of weights, so no proof covers what they do to a locked one.
 import random
 import test_tabs { BrowserTab, css, open_tab }
-import ./helpers/reading { label, percents, places }
+import ./helpers/gestures { point_along }
+import ./helpers/reading { criteria, label, locked, percents, places }
 import ./rules/scoring { Method }
 import ./rules/weights { Criterion, Percent }
 
 with test_tabs
 
-fn locks(tab: BrowserTab) -> List<Criterion> {
-  reading.sample_criteria.filter(it => tab.attribute("Lock {label(it)}", "aria-pressed") == "true")
-}
-
 test "pressing a strip, and undoing and redoing that, leave a locked weight alone" {
   tab = open_tab("/")
   tab.click("Lock Cleaning plan")
   tab.click("Fixed budget: try 50% on price, where Brook & Sons wins")
-  expect percents(tab) == ["50", "30", "10", "10"] and locks(tab) == [:cleaning]
+  expect percents(tab) == ["50", "30", "10", "10"] and locked(tab) == ["Cleaning plan"]
   expect places(tab)[2] == "Winner"
   tab.click("Undo")
-  expect percents(tab) == ["40", "30", "15", "15"] and locks(tab) == [:cleaning]
+  expect percents(tab) == ["40", "30", "15", "15"] and locked(tab) == ["Cleaning plan"]
   tab.click("Redo")
-  expect percents(tab) == ["50", "30", "10", "10"] and locks(tab) == [:cleaning]
+  expect percents(tab) == ["50", "30", "10", "10"] and locked(tab) == ["Cleaning plan"]
 }
 
 test "with price locked, pressing a strip only changes the method" {
   tab = open_tab("/")
   tab.click("Lock Price")
   tab.click("Fixed budget: try 40% on price, where Brook & Sons wins")
-  expect percents(tab) == ["40", "30", "15", "15"] and locks(tab) == [:price]
+  expect percents(tab) == ["40", "30", "15", "15"] and locked(tab) == ["Price"]
   expect tab.is_visible("Yearly budget")
 }
 
@@ -37,29 +34,28 @@ test "Undo releases a lock before it moves that weight, and Redo moves it before
   tab.type("Price weight", "60")
   tab.click("Lock Price")
   tab.press(undo)
-  expect percents(tab) == ["60", "20", "10", "10"] and locks(tab) == []
+  expect percents(tab) == ["60", "20", "10", "10"] and locked(tab) == []
   tab.press(undo)
-  expect percents(tab) == ["40", "30", "15", "15"] and locks(tab) == []
+  expect percents(tab) == ["40", "30", "15", "15"] and locked(tab) == []
   tab.press(redo)
-  expect percents(tab) == ["60", "20", "10", "10"] and locks(tab) == []
+  expect percents(tab) == ["60", "20", "10", "10"] and locked(tab) == []
   tab.press(redo)
-  expect percents(tab) == ["60", "20", "10", "10"] and locks(tab) == [:price]
+  expect percents(tab) == ["60", "20", "10", "10"] and locked(tab) == ["Price"]
 }
 
 test "a lock that's set in the middle of a drag is still a step of its own" {
   tab = open_tab("/")
-  width = tab.bounding_box("Price weight").width
-  tab.point_at("Price weight", 0.4 * width, 12.0)
+  point_along(tab, "Price weight", 40)
   tab.pointer_down()
-  tab.point_at("Price weight", 0.0, 12.0)
+  point_along(tab, "Price weight", 0)
   tab.fire_event("Lock Cleaning plan", "click")  // A second finger could do this.
-  tab.point_at("Price weight", width, 12.0)
+  point_along(tab, "Price weight", 100)
   tab.pointer_up()
-  expect percents(tab) == ["50", "50", "0", "0"] and locks(tab) == [:cleaning]
+  expect percents(tab) == ["50", "50", "0", "0"] and locked(tab) == ["Cleaning plan"]
   tab.click("Undo")
-  expect percents(tab) == ["0", "50", "25", "25"] and locks(tab) == [:cleaning]
+  expect percents(tab) == ["0", "50", "25", "25"] and locked(tab) == ["Cleaning plan"]
   tab.click("Undo")
-  expect percents(tab) == ["0", "50", "25", "25"] and locks(tab) == []
+  expect percents(tab) == ["0", "50", "25", "25"] and locked(tab) == []
 }
 
 test "Start over keeps the locked weights, and the rest share as they did at first" {
@@ -68,11 +64,11 @@ test "Start over keeps the locked weights, and the rest share as they did at fir
   for name in ["Price", "Local jobs"] { tab.click("Lock {name}") }
   tab.type("Green fleet weight", "25")
   tab.click("Start over")
-  expect percents(tab) == ["60", "20", "10", "10"] and locks(tab) == [:price, :jobs]
+  expect percents(tab) == ["60", "20", "10", "10"] and locked(tab) == ["Price", "Local jobs"]
   tab.click("Undo")
-  expect percents(tab) == ["60", "5", "25", "10"] and locks(tab) == [:price, :jobs]
+  expect percents(tab) == ["60", "5", "25", "10"] and locked(tab) == ["Price", "Local jobs"]
   tab.click("Redo")
-  expect percents(tab) == ["60", "20", "10", "10"] and locks(tab) == [:price, :jobs]
+  expect percents(tab) == ["60", "20", "10", "10"] and locked(tab) == ["Price", "Local jobs"]
 }
 
 test "a lock that's set in one tab holds in another" {
@@ -82,7 +78,7 @@ test "a lock that's set in one tab holds in another" {
   expect second.is_disabled("Undo")
   second.type("Price weight", "70")
   for tab in [first, second] {
-    expect percents(tab) == ["70", "20", "5", "5"] and locks(tab) == [:cleaning]
+    expect percents(tab) == ["70", "20", "5", "5"] and locked(tab) == ["Cleaning plan"]
   }
 }
 
@@ -130,13 +126,11 @@ test "whatever is pressed, a locked weight never moves" {
   tab = open_tab("/")
   for _ in 0..50 {
     step = draw_step(edit rng)
-    (was, locked) = (percents(tab), locks(tab))
+    (was, held) = (percents(tab), locked(tab))
     take_step(tab, step)
     now = percents(tab)
     expect now.sum(it => it.to_int() else panic("it's a number")) == 100
-    expect locked.all(it => now[Int(it)] == was[Int(it)])
-    if step is :slide(_, _) | :press_strip(_) | :start_over | :reload {
-      expect locks(tab) == locked
-    }
+    for at, name in criteria(tab) { expect not held.has(name) or now[at] == was[at] }
+    if step is :slide(_, _) | :press_strip(_) | :start_over | :reload { expect locked(tab) == held }
   }
 }

@@ -3,7 +3,7 @@ import random { Rng }
 import test_tabs { BrowserTab, css, open_tab }
 import ./helpers/editing { expect_refusal }
 import ./helpers/gestures { Gesture, open_phone, press, slide }
-import ./helpers/reading { label, locked, sample_criteria, scores, weights_in_use }
+import ./helpers/reading { label, locked, sample_criteria, seen, weights_in_use }
 
 with test_tabs
 
@@ -73,9 +73,9 @@ test "if that lock leaves the typed weight no room, the page says so" {
   expect_refusal(tab, "Price is still 40%. The locks leave it no room to move.")
 }
 
-fn seen(tab: BrowserTab) -> List<Text> {
-  prices = ["Brook & Sons price", "Yearly budget"].map(it => tab.value(it))
-  weights_in_use(tab) + prices + scores(tab) + tab.texts(css(".mark, .toast"))
+fn expect_alike(hasty: BrowserTab, careful: BrowserTab) {
+  expect seen(hasty) == seen(careful)
+  expect hasty.texts(css(".toast")) == careful.texts(css(".toast"))
 }
 
 fn draw_typing(edit rng: Rng) -> (Text, Text) {
@@ -120,7 +120,7 @@ test "whatever she types and however she goes on, it's as if she'd pressed Enter
       }
     }
 
-    expect seen(hasty) == seen(careful)
+    expect_alike(hasty, careful)
     for tab in [hasty, careful] {
       if tab.is_visible(css(".toast")) { tab.click(css(".toast button")) }
     }
@@ -131,7 +131,7 @@ test "whatever she types and however she goes on, it's as if she'd pressed Enter
     for tab in [hasty, careful] { tab.click("Undo") }
     expect hasty.is_enabled("Undo") == careful.is_enabled("Undo")
     if hasty.is_disabled("Undo") { break }
-    expect seen(hasty) == seen(careful)
+    expect_alike(hasty, careful)
   }
 }
 

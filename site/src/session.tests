@@ -1,6 +1,7 @@
 import json
 import test_tabs { css, open_tab }
 import ./helpers/editing
+import ./helpers/gestures { point_along }
 import ./helpers/reading { open_saved, percents, places, scores }
 
 with test_tabs
@@ -17,10 +18,9 @@ test "Undo takes back a whole burst of typing, and Redo restores it" {
 
 test "a drag that touches 100% keeps the proportions, and is one step" {
   tab = open_tab("/")
-  width = tab.bounding_box("Price weight").width
-  tab.point_at("Price weight", 0.4 * width, 12.0)
+  point_along(tab, "Price weight", 40)
   tab.pointer_down()
-  for share in [0.7, 1.0, 0.2, 0.0] { tab.point_at("Price weight", share * width, 12.0) }
+  for percent in [70, 100, 20, 0] { point_along(tab, "Price weight", percent) }
   tab.pointer_up()
   expect percents(tab) == ["0", "50", "25", "25"]
   tab.press("ctrl+z")
@@ -32,10 +32,9 @@ test "a drag that ends where it began is no step, and leaves Redo its work" {
   tab = open_tab("/")
   tab.type("Brook & Sons price", "700000")
   tab.click("Undo")
-  width = tab.bounding_box("Price weight").width
-  tab.point_at("Price weight", 0.407 * width, 12.0)
+  point_along(tab, "Price weight", 40)
   tab.pointer_down()
-  for share in [0.9, 0.407] { tab.point_at("Price weight", share * width, 12.0) }
+  for percent in [90, 40] { point_along(tab, "Price weight", percent) }
   tab.pointer_up()
   expect percents(tab) == ["40", "30", "15", "15"]
   expect tab.is_disabled("Undo")

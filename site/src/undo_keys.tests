@@ -2,7 +2,7 @@
 import random
 import test_tabs { BrowserTab, css, open_tab }
 import ./helpers/editing { list_field, open_editor }
-import ./helpers/reading { places, scores, weights_in_use }
+import ./helpers/reading { places, seen, weights_in_use }
 
 with test_tabs
 
@@ -58,9 +58,8 @@ test "in a price or the budget they undo and redo the whole figure, entered or n
 const weight_boxes: List<Text> = ["Price weight in percent", "Green fleet weight in percent"]
 const price_boxes: List<Text> = ["Gleam & Co price", "Yearly budget"]
 
-fn seen(tab: BrowserTab) -> List<Text> {
-  steps = ["Undo", "Redo"].filter(it => tab.is_enabled(it)).map(it => "{it}")
-  weights_in_use(tab) + price_boxes.map(it => tab.value(it)) + scores(tab) + steps
+fn seen_with_steps(tab: BrowserTab) -> (List<Text>, Bool, Bool) {
+  (seen(tab), tab.is_enabled("Undo"), tab.is_enabled("Redo"))
 }
 
 // It opens with the budget's box showing, and with nothing to undo.
@@ -94,7 +93,7 @@ test "whatever she has typed, the keys in a figure's box do what the buttons do"
       }
 
       if not is_dropped and buttons.is_enabled(button) { buttons.click(button) }
-      expect seen(keys) == seen(buttons)
+      expect seen_with_steps(keys) == seen_with_steps(buttons)
     }
   }
 }
@@ -114,12 +113,12 @@ test "however often they're pressed in another box, no figure changes" {
   tab = open_with_budget("tab")
   tab.type(box, typed)
   tab.press("enter")
-  was = seen(tab)
+  was = seen_with_steps(tab)
   tab.click("Enter all weights")
   if other is "Name of Local jobs" | "New requirement" { open_editor(tab) }
   tab.focus(other)
   for key in [undo, undo, redo, redo] {
     tab.press(key)
-    expect tab.is_focused(other) and seen(tab) == was
+    expect tab.is_focused(other) and seen_with_steps(tab) == was
   }
 }

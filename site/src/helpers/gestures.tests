@@ -18,6 +18,11 @@ pub fn along(tab: BrowserTab, slider: Str, percent: Int) -> F64 {
   thumb / 2.0 + (tab.bounding_box(slider).width - thumb) * F64(percent) / 100.0
 }
 
+// Takes the mouse to that place, which drags the thumb if its button is down.
+pub fn point_along(tab: BrowserTab, slider: Str, percent: Int) {
+  tab.point_at(slider, along(tab, slider, percent), 12.0)
+}
+
 // A tap or a click goes straight to `to`.
 pub fn slide(tab: BrowserTab, gesture: Gesture, slider: Str, from: Int, to: Int) {
   end = along(tab, slider, to)

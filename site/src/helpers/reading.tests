@@ -46,6 +46,22 @@ pub fn weights_in_use(tab: BrowserTab) -> List<Text> {
   boxes
 }
 
+// The rehearsal as the page shows it: the weights, locks, method, prices, marks and scores.
+pub fn seen(tab: BrowserTab) -> List<Text> {
+  price_boxes = bidders(tab).map(it => "{it} price")
+  budget_boxes: List<Text> = if tab.is_visible("Yearly budget") { ["Yearly budget"] } else { [] }
+  weights_in_use(tab)
+    + locked(tab)
+    + (price_boxes + budget_boxes).map(it => tab.value(it))
+    + tab.texts(css(".rule, .mark"))
+    + scores(tab)
+}
+
+// This is apart from the page's own way of reading a price, which it's used to check.
+pub fn pounds_in(stated: Str) -> Int {
+  stated.replace("£", "").replace(",", "").to_int() else panic("it's a sum of money")
+}
+
 // What's saved, and whether there's anything to undo and to redo.
 pub fn kept(tab: BrowserTab) -> (Text?, Bool, Bool) {
   (tab.stored(:local, "rehearsal"), tab.is_enabled("Undo"), tab.is_enabled("Redo"))

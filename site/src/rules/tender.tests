@@ -1,6 +1,7 @@
 // Holds runs of edits to a plain sheet, which has a row for each criterion and each requirement.
 import random { Rng }
 import ./scoring { Minimum }
+import ./weights { shown }
 
 type Row { name: Text, is_locked: Bool = false, minimum: Minimum? = none, entries: List<Int> }
 type Sheet { qualities: List<Row>, requirements: List<Row> }
@@ -127,6 +128,5 @@ test "to Start over, one that she added is her own even if it has a name from th
 
   draft.scheme.weights.toggle_lock(:own_1)
   start_over(edit draft)
-  weights = draft.scheme.weights
-  expect weights.criteria().map(it => Int(weights.percent(it))) == [47, 35, 0, 18]
+  expect shown(draft.scheme.weights) == [47, 35, 0, 18]
 }

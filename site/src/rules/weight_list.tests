@@ -1,10 +1,7 @@
 import random { Rng }
 import ./samples
 import ./tender
-
-fn shown(draft: Rehearsal) -> List<Int> {
-  draft.scheme.weights.criteria().map(it => Int(draft.scheme.weights.percent(it)))
-}
+import ./weights { shown }
 
 fn move_price(edit draft: Rehearsal, percent: Percent) {
   draft.scheme.weights = draft.scheme.weights.moved(:price, percent)
@@ -26,11 +23,11 @@ test "a list that matches the weights leaves even their proportions alone" {
   move_price(edit draft, 100)
   use_list(edit draft, "100 0 0 0")
   move_price(edit draft, 40)
-  expect shown(draft) == [40, 30, 15, 15]
+  expect shown(draft.scheme.weights) == [40, 30, 15, 15]
 }
 
 // Ids are reused, so that the tender's order often isn't theirs.
-fn draw_tender(edit rng: Rng) -> Rehearsal {
+fn draw_edited_sample(edit rng: Rng) -> Rehearsal {
   var draft = samples.opening()
   for number in 0..20 {
     qualities = copy draft.scheme.weights.qualities
@@ -51,8 +48,8 @@ fn draw_tender(edit rng: Rng) -> Rehearsal {
 
 test "any tender takes a list that makes 100%, unless it would move a locked weight" (seed: u32) {
   var rng = random.new(seed)
-  was = draw_tender(edit rng)
-  var wanted = shown(was)
+  was = draw_edited_sample(edit rng)
+  var wanted = shown(was.scheme.weights)
   for _ in 0..rng.below(8) {
     (giver, taker) = (rng.below(wanted.size), rng.below(wanted.size))
     points = rng.below(wanted[giver] + 1)
@@ -62,7 +59,7 @@ test "any tender takes a list that makes 100%, unless it would move a locked wei
 
   var is_allowed = true
   for at, criterion in was.scheme.weights.criteria() {
-    if was.scheme.weights.is_locked(criterion) and wanted[at] != shown(was)[at] {
+    if was.scheme.weights.is_locked(criterion) and wanted[at] != shown(was.scheme.weights)[at] {
       is_allowed = false
     }
   }
@@ -71,7 +68,7 @@ test "any tender takes a list that makes 100%, unless it would move a locked wei
   typed = wanted.map(it => "{it}").join(", ")
   if is_allowed {
     use_list(edit draft, typed)
-    expect shown(draft) == wanted
+    expect shown(draft.scheme.weights) == wanted
     draft.scheme.weights = was.scheme.weights
   } else {
     expect use_list(edit draft, typed) fails Refusal.would_move_locked(_)

@@ -22,7 +22,8 @@ pub fn draw_weights(edit rng: Rng, most_qualities: Int = max_qualities) -> Weigh
   Weights { qualities, percents, locks, moving: criteria.get(rng.below(10)), proportions }
 }
 
-fn shown(weights: Weights) -> List<Int> {
+// The weights in her tender's order.
+pub fn shown(weights: Weights) -> List<Int> {
   weights.criteria().map(criterion => Int(weights.percent(criterion)))
 }
 

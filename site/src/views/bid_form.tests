@@ -1,5 +1,5 @@
 import test_tabs { css, open_tab }
-import ../helpers/reading { places, price_tags, scores, winning_prices }
+import ../helpers/reading { places, pounds_in, price_tags, scores, winning_prices }
 
 with test_tabs
 
@@ -11,8 +11,7 @@ test "typing in a card's winning price puts it first, and a pound more doesn't" 
   expect places(tab)[at] == "Winner"
   expect price_tags(tab)[at] == "Still wins at up to {stated} A pound more and it loses"
 
-  amount = stated.replace("£", "").replace(",", "").to_int() else panic("it's a price")
-  tab.type("{name} price", "{amount + 1}")
+  tab.type("{name} price", "{pounds_in(stated) + 1}")
   expect places(tab)[at] == "2nd"
 }
 

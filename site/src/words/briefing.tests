@@ -1,6 +1,7 @@
 // The sums of money that councillors are told, on contests where some bids don't count.
 import random
 import ../helpers/generators { draw_contest, draw_tender }
+import ../helpers/reading { pounds_in }
 import ../rules/bid { Bid }
 import ../rules/model { Model }
 import ../rules/rehearsal { Rehearsal }
@@ -83,7 +84,7 @@ test "one more mark wins with the stated extra, and loses with a pound more" (se
     if stated.amount == "Any amount" {
       expect model.wins_at(0, 50_000_000)
     } else {
-      extra = stated.amount.replace("£", "").replace(",", "").to_int() else panic("it's a sum")
+      extra = pounds_in(stated.amount)
       for amount in [price + extra, price + extra + 1, 50_000_000] {
         typed = Price.of(amount) else continue
         expect model.wins_at(0, typed) == (typed <= price + extra)

@@ -1,7 +1,8 @@
 #!/usr/bin/env node
 // Undo keeps just the last 1,000 steps. A page test takes minutes over that many.
 import { deepEqual } from "node:assert/strict";
-import { labeled, run } from "./support/phone.mjs";
+import { labeled } from "./support/phone.mjs";
+import { run } from "./support/run.mjs";
 
 // Removes Penny Sweep, moves Price to 41% and 42% by turns, and counts how often Undo then works.
 async function countUndos(phone, moves) {

@@ -1,7 +1,10 @@
 #!/usr/bin/env node
 // Whatever is gliding, and whatever the finger that stops it lands on, nothing changes.
 import { deepEqual } from "node:assert/strict";
-import { labeled, run, sleep } from "./support/phone.mjs";
+import { setTimeout as sleep } from "node:timers/promises";
+import { hideScrollEnds, stopGlideOn, stopPanelGlideOn, stopZoomedGlideOn } from "./support/glides.mjs";
+import { labeled } from "./support/phone.mjs";
+import { run } from "./support/run.mjs";
 
 const mark = labeled("Gleam & Co mark for Cleaning plan");
 
@@ -58,28 +61,28 @@ async function expectTapToWork(phone, slider, percent, figure) {
 }
 
 const onEachControl = rest => phone =>
-  expectNoChange(phone, landings.map(it => [() => phone.stopGlideOn(it, 30), rest]));
+  expectNoChange(phone, landings.map(it => [() => stopGlideOn(phone, it, 30), rest]));
 
 await run({
   "on any control, if the finger lifts at once": onEachControl(0),
   "on any control, if it rests as long as a long press": onEachControl(700),
 
   async "in a browser that doesn't say when a scroll ends"(phone) {
-    await phone.hideScrollEnds();
-    await expectNoChange(phone, [[() => phone.stopGlideOn(mark, 30), 0]]);
+    await hideScrollEnds(phone);
+    await expectNoChange(phone, [[() => stopGlideOn(phone, mark, 30), 0]]);
     await expectTapToWork(phone, mark, 30, "3");
   },
 
   async "when she has zoomed in, and only her view of the page glides"(phone) {
     const slider = labeled("Cleaning plan weight");
-    await expectNoChange(phone, [[() => phone.stopZoomedGlideOn(slider, 10), 0]]);
+    await expectNoChange(phone, [[() => stopZoomedGlideOn(phone, slider, 10), 0]]);
     await expectTapToWork(phone, slider, 10, "10");
   },
 
   async "on a wide screen, where the weights scroll by themselves"(phone) {
     const slider = labeled("Cleaning plan weight");
     await phone.resize(1000, 400);
-    await expectNoChange(phone, [[() => phone.stopPanelGlideOn(".controls", slider, 80), 0]]);
+    await expectNoChange(phone, [[() => stopPanelGlideOn(phone, ".controls", slider, 80), 0]]);
     await expectTapToWork(phone, slider, 80, "80");
   },
 });

@@ -1,7 +1,11 @@
 #!/usr/bin/env node
-// She flicks the page, and stops it with a finger that lands on a slider.
+// She flicks the page, and stops it with a finger that lands on a slider. That isn't a tap, but it
+// may go on to drag, and her next tap counts.
 import { deepEqual } from "node:assert/strict";
-import { labeled, run, sleep } from "./support/phone.mjs";
+import { setTimeout as sleep } from "node:timers/promises";
+import { stopGlideOn } from "./support/glides.mjs";
+import { labeled } from "./support/phone.mjs";
+import { run } from "./support/run.mjs";
 
 const mark = labeled("Gleam & Co mark for Cleaning plan");
 const price = labeled("Price weight");
@@ -28,7 +32,7 @@ await run({
     await phone.frames(2);
     await phone.pressButton("Undo");
     for (const [slider, percent, rest] of [[mark, 50, 0], [mark, 50, 1000], [price, 80, 0]]) {
-      await phone.stopGlideOn(slider, percent);
+      await stopGlideOn(phone, slider, percent);
       await sleep(rest);
       await phone.lift();
       await expectOpening(phone);
@@ -39,7 +43,7 @@ await run({
   },
 
   async "a tap works once the page is at rest"(phone) {
-    await phone.stopGlideOn(mark, 50);
+    await stopGlideOn(phone, mark, 50);
     await phone.lift();
     await sleep(500);
     await expectOpening(phone);
@@ -48,7 +52,7 @@ await run({
   },
 
   async "the slider follows that finger if it goes on sideways"(phone) {
-    await phone.stopGlideOn(mark, 95);
+    await stopGlideOn(phone, mark, 95);
     await phone.dragTo(mark, 50);
     await phone.lift();
     await expectOneStepToFive(phone);
@@ -56,7 +60,7 @@ await run({
 
   async "the finger doesn't enter what she's typing"(phone) {
     await phone.type(priceBox, "60");
-    await phone.stopGlideOn(labeled("Brook & Sons mark for Green fleet"), 20);
+    await stopGlideOn(phone, labeled("Brook & Sons mark for Green fleet"), 20);
     await phone.lift();
     await expectOpening(phone);
     deepEqual(await phone.read(priceBox), ["60"]);

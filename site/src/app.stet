@@ -6,7 +6,8 @@ import ./views/briefing_panel { BriefingPanel }
 import ./views/findings { Findings }
 import ./views/method_panel { MethodPanel }
 import ./views/scoreboard { Scoreboard }
-import ./views/toolbar { Toolbar, confine_browser_undo, run_shortcut }
+import ./views/toolbar { Toolbar }
+import ./views/undo_keys { confine_browser_undo, run_shortcut }
 import ./views/weights_panel { WeightsPanel }
 import ./views/what_if { WhatIf }
 

@@ -1,7 +1,7 @@
 import ../rules/bid { Price }
 import ../rules/money { read_price }
-import ./toolbar { run_shortcut_in_figure }
 import ./typing { PriceDraft, price_advice }
+import ./undo_keys { run_shortcut_in_figure }
 
 // A field that reports its price at every key.
 pub view PriceField(label: Str, price: Price, on.change: Price) {

@@ -10,7 +10,7 @@ import ../state
 import ../words/refusals { reason }
 import ./criterion_icon { CriterionIcon }
 import ./refusing { explain }
-import ./toolbar { run_shortcut }
+import ./undo_keys { run_shortcut }
 
 pub view TenderEditor() {
   var is_open = false

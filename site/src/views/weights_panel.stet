@@ -6,8 +6,8 @@ import ./all_weights { AllWeights }
 import ./criterion_icon { CriterionIcon }
 import ./slider { Slider }
 import ./tender_editor { TenderEditor }
-import ./toolbar { run_shortcut_in_figure }
 import ./typing
+import ./undo_keys { run_shortcut_in_figure }
 
 live weights = state.current.scheme.weights
 

@@ -1,8 +1,8 @@
 // Ctrl+Z and Ctrl+Shift+Z, while she's in a box.
 import random
 import test_tabs { BrowserTab, css, open_tab }
-import ./helpers/editing { list_field, open_editor }
-import ./helpers/reading { places, seen, weights_in_use }
+import ../helpers/editing { list_field, open_editor }
+import ../helpers/reading { places, seen, weights_in_use }
 
 with test_tabs
 

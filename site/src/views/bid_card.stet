@@ -5,15 +5,13 @@ import ../rules/rehearsal { Outcome }
 import ../state
 import ../words/card
 import ./bid_form { BidForm }
+import ./draft_box { DraftBox }
 import ./sweeper { Sweeper }
-import ./typing
+import ./typing { BoxId }
 
 pub view BidCard(at: Int, outcome: Outcome) {
   live bid = outcome.bid
-  live name: Text = match typing.draft {
-    some(:name(title, typed)) if title == @bid.title() => typed
-    else => @bid.name
-  }
+  live name_box = BoxId.name(@bid.title())
 
   <article
     class="bid color-{@bid.color.name}"
@@ -25,18 +23,14 @@ pub view BidCard(at: Int, outcome: Outcome) {
       <span class="place">{card.place(outcome)}</span>
       <Sweeper outcome={outcome}/>
       <div class="identity">
-        <div class="whole-name" data-name={@name}>
-          <input
+        <div class="whole-name" data-name={typing.text_in(@name_box) else @bid.name}>
+          <DraftBox
             class="name"
             aria-label="Name of bidder {at + 1}"
             autocomplete="off"
             placeholder={@bid.title()}
-            value={@name}
-            on.input={typing.keep(:name(@bid.title(), value))}
-            on.change={typing.enter()}
-            on.blur={typing.enter()}
-            on.keydown.enter={typing.enter()}
-            on.keydown.escape={typing.drop()}
+            box={@name_box}
+            in_use={@bid.name}
           />
         </div>
         <p>{@bid.character}</p>

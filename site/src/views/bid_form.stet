@@ -14,11 +14,7 @@ pub view BidForm(at: Int, outcome: Outcome) {
 
   <div class="form">
     <Heading criterion={:price} outcome={outcome}/>
-    <PriceField
-      label="{@bid.title()} price"
-      price={@bid.price}
-      on.change={state.set_price(at, value)}
-    />
+    <PriceField box={:bid(@bid.title())} price={@bid.price}/>
     for quality in state.qualities {
       mark = @bid.mark(quality)
       minimum = state.current.scheme.minimum(quality)

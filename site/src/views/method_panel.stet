@@ -18,11 +18,7 @@ pub view MethodPanel() {
     if @chosen.method == :fixed_budget {
       <label>
         <span>"Yearly budget"</span>
-        <PriceField
-          label="Yearly budget"
-          price={@chosen.budget}
-          on.change={state.set_budget(value)}
-        />
+        <PriceField box={:budget} price={@chosen.budget}/>
       </label>
     }
     <p class="muted rule">{price_rule(@chosen)}</p>

@@ -1,5 +1,5 @@
 .price-field { position: relative; min-width: 0; }
-input { width: 100%; min-width: 0; font-weight: 700; }
+.amount { width: 100%; min-width: 0; font-weight: 700; }
 
 /* It floats, so that nothing moves under the pointer when a click elsewhere dismisses it. */
 small {

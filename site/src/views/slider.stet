@@ -49,7 +49,7 @@ pub view Slider(position: Int, top: Int, on.move: Int, ...input) {
     @stopped_glide = can_scroll and screen.is_gliding
 
     // The browser reports no move for a press on the thumb, but her typing could take that away.
-    if pointer.button == 0 and typing.draft is not none { move(position) }
+    if pointer.button == 0 and typing.is_waiting { move(position) }
   }
 
   fn follow(pointer: PointerEvent) {

@@ -15,16 +15,9 @@ var listener = shortcuts.Listener()
 
 pub fn run_shortcut(key: KeyEvent) {
   step = @listener.press(key, commands) else return
-  match typing.draft {
-    // A typed weight isn't a step until it's entered, but a price has been one since its first key.
-    some(:weight(_, _)) => if step == :undo { return typing.drop() } else { typing.enter() }
-    some(:price(_)) => typing.drop()
-    some(:name(_, _)) | none => {}
-  }
-
   match step {
-    :undo => session.undo()
-    :redo => session.redo()
+    :undo => typing.around_undo(() => session.undo())
+    :redo => typing.around_redo(() => session.redo())
   }
 }
 

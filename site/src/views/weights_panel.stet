@@ -4,10 +4,10 @@ import ../session
 import ../state
 import ./all_weights { AllWeights }
 import ./criterion_icon { CriterionIcon }
+import ./draft_box { DraftBox }
 import ./slider { Slider }
 import ./tender_editor { TenderEditor }
 import ./typing
-import ./undo_keys { run_shortcut_in_figure }
 
 live weights = state.current.scheme.weights
 
@@ -45,44 +45,24 @@ pub view Weight(criterion: Criterion) {
   live is_locked = @weights.is_locked(criterion)
   live is_stuck = not @weights.can_move(criterion)
 
-  live typed: Text? = match typing.draft {
-    some(:weight(it, text)) if it == criterion => text
-    else => none
-  }
-
-  // A weight that's typed in another box would move this one off the figure that she's locking, so
-  // that box keeps the focus, and its text, until the lock is set.
-  live locks_first = not @is_locked and @typed is none and typing.draft is some(:weight(_, _))
-
-  fn toggle_lock() {
-    if not @locks_first { typing.enter() }
-    session.toggle_lock(criterion)
-    typing.enter()
-  }
-
   <div class="weight criterion-{criterion.name}">
     <CriterionIcon criterion={criterion}/>
     <label for="percent-{criterion.name}" class.long={@name.char_count() > 24}>{@name}</label>
-    <input
+    <DraftBox
       id="percent-{criterion.name}"
       class="percent"
-      inputmode="numeric"
       aria-label="{@name} weight in percent"
       disabled={@is_stuck}
-      value={@typed else "{@percent}"}
-      on.input={typing.keep(:weight(criterion, value))}
-      on.change={typing.enter()}
-      on.blur={typing.enter()}
-      on.keydown={run_shortcut_in_figure(event)}
-      on.keydown.enter={typing.enter()}
+      box={:weight(criterion)}
+      in_use="{@percent}"
     />
     <span aria-hidden="true">"%"</span>
     <button
       class="icon ghost lock"
       aria-label="Lock {@name}"
       aria-pressed={@is_locked}
-      on.mousedown={if @locks_first { event.prevent_default() }}
-      on.click={toggle_lock()}
+      on.mousedown={typing.hold_for_lock(criterion, event)}
+      on.click={typing.around_lock(criterion, () => session.toggle_lock(criterion))}
     >
       <Icon name={if @is_locked { icons.lock } else { icons.lock_open }}/>
     </button>

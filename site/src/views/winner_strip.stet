@@ -40,7 +40,7 @@ pub view WinnerStrip(method: Method) {
           style.left="{width_of(stretch.from)}%"
           style.width="{width_of(stretch.to - stretch.from + 1)}%"
           // Leaving a box would enter it, and redraw the strip before the press was over.
-          on.mousedown={if typing.draft is not none { event.prevent_default() }}
+          on.mousedown={typing.hold_for_click(event)}
           on.click={try_weight(stretch.middle())}
         ></button>
       }

@@ -1,84 +1,59 @@
 import browser
 import ../session
 import ./screen
+import ./touch { Touch }
 import ./typing
-
-// The browser moves a slider as soon as a finger lands on it, before it knows whether that finger
-// will scroll the page. So the move waits, as `wanted`, until the finger lifts or goes sideways.
-type Touch = idle | undecided(x: F64, y: F64, wanted: Int?) | holding | scrolling
-
-// By the time that a finger has gone this many pixels, the browser has chosen whether to scroll.
-const slop = 16.0
 
 // A slider from 0 to `top`. Whatever she was typing is entered first, and her move is then one
 // step.
 pub view Slider(position: Int, top: Int, on.move: Int, ...input) {
-  var touch = Touch.idle
+  var touch = Touch()
 
-  // The step that's under way is this slider's.
-  var has_moved = false
-
-  // The finger landed to stop the page, so it may go on to drag, but it isn't a tap.
-  var stopped_glide = false
-
-  fn move(wanted: Int) {
-    match @touch {
-      // A second finger doesn't interrupt a drag, but two that are down beforehand are a pinch.
-      :holding if screen.has_several_fingers and not @has_moved => {}
-      :idle | :holding => {
-        typing.enter()
-        @has_moved = true
-        on.move(wanted)
-      }
-      :undecided(x, y, _) => @touch = :undecided(x, y, wanted)
-      :scrolling => {}
-    }
+  fn offer_move(wanted: Int) {
+    if not @touch.admit(wanted, screen.has_several_fingers) { return }
+    typing.enter()
+    on.move(wanted)
   }
 
   // The browser has moved the thumb already, which mustn't show a move that hasn't been made.
-  fn hear(wanted: Int, handle: EventHandle) {
-    move(wanted)
-    if @has_moved { return }
+  fn move_or_put_thumb_back(wanted: Int, handle: EventHandle) {
+    offer_move(wanted)
+    if @touch.has_moved { return }
     slider = browser.event_of(handle)?.target_element?.as<HTMLInputElement>() else return
     slider.value = "{position}"
   }
 
   fn press(pointer: PointerEvent) {
-    can_scroll = pointer.touch or pointer.pen
-    @touch = if can_scroll { :undecided(pointer.client_x, pointer.client_y, none) } else { :idle }
-    @stopped_glide = can_scroll and screen.is_gliding
+    if pointer.touch or pointer.pen {
+      @touch.land(pointer.client_x, pointer.client_y, stopped_glide: screen.is_gliding)
+    } else {
+      @touch.forget_finger()
+    }
 
     // The browser reports no move for a press on the thumb, but her typing could take that away.
-    if pointer.button == 0 and typing.is_waiting { move(position) }
+    if pointer.button == 0 and typing.is_waiting { offer_move(position) }
   }
 
   fn follow(pointer: PointerEvent) {
-    :undecided(x, y, _) = @touch else return
-    (across, down) = ((pointer.client_x - x).abs(), (pointer.client_y - y).abs())
-    if max(across, down) <= slop { return }
-    if across > down { take_hold() } else { @touch = :scrolling }
-  }
-
-  fn take_hold() {
-    :undecided(_, _, wanted) = @touch else return
-    @touch = :holding
-    if wanted is some(held) { move(held) }
+    if not @touch.is_undecided() { return }  // A passing mouse needn't redraw the slider.
+    if @touch.go_to(pointer.client_x, pointer.client_y) is some(held) { offer_move(held) }
   }
 
   fn release() {
-    if @stopped_glide { @touch = :scrolling } else { take_hold() }
+    if @touch.lift() is some(held) { offer_move(held) }
     end_step()
   }
 
   fn end_touch(handle: EventHandle) {
     lift = browser.event_of(handle)?.as<TouchEvent>() else return
-    if lift.target_touches.is_empty() { @touch = :idle }
+    if lift.target_touches.is_empty() { @touch.forget_finger() }
     end_step()
   }
 
+  // A slider that hasn't moved leaves the step alone, since it may be a price that she's typing.
   fn end_step() {
-    if @has_moved { session.settle() }
-    @has_moved = false
+    if @touch.has_moved { session.settle() }
+    @touch.end_step()
   }
 
   <input
@@ -87,20 +62,19 @@ pub view Slider(position: Int, top: Int, on.move: Int, ...input) {
     max={top}
     style.--filled="{100 * position / top}%"
     // The browser would take the thumb to a second finger, and drop the drag when that one lifts.
-    style.pointer-events={if @touch == :holding and @has_moved { "none" } else { "auto" }}
+    style.pointer-events={if @touch.is_dragging() { "none" } else { "auto" }}
     value={position}
-    on.input={hear(value, event.handle)}
+    on.input={move_or_put_thumb_back(value, event.handle)}
     on.change={end_step()}
     on.pointerdown={press(event)}
     on.pointermove={follow(event)}
     on.pointerup={release()}
-    on.pointercancel={@touch = :scrolling}
-    // A finger that lands while another is scrolling the page sends no pointer events.
-    on.touchstart={if @touch == :idle { @touch = :scrolling }}
+    on.pointercancel={@touch.interrupt()}
+    on.touchstart={@touch.ignore_unless_landed()}
     on.touchend={end_touch(event.handle)}
     on.touchcancel={end_touch(event.handle)}
     // A mouse or a pen may be interrupted too, with no end of a touch to follow.
-    on.keydown={@touch = :idle}
+    on.keydown={@touch.forget_finger()}
     ...
   />
 }

@@ -51,9 +51,11 @@ pub fn remove_requirement(requirement: Requirement) {
   change(it => tender.remove_requirement(edit it, requirement))
 }
 
-pub fn rename_item(item: Item, typed: Str) { change(it => tender.rename(edit it, item, typed)) }
+pub fn rename_item(item: Item, typed: Str) {
+  change(it => tender.rename_item(edit it, item, typed))
+}
 
-pub fn rename(at: Int, typed: Str) { change(it => bidders.rename(edit it.bids, at, typed)) }
+pub fn rename_bidder(at: Int, typed: Str) { change(it => bidders.rename(edit it.bids, at, typed)) }
 
 pub fn set_price(at: Int, price: Price) { adjust(it => it.bids[at].price = price) }
 

@@ -1,15 +1,18 @@
 // No two bidders go by the same name.
 import unicode
 import ./bid { Bid }
-import ./likeness { is_blank, likeness_key, max_name_length, numbered }
+import ./likeness { is_blank, likeness_key, max_name_length }
+import ./numbering { with_free_number }
 import ./refusal { Refusal }
 import ./rehearsal { Rehearsal, max_bids }
 
-fn name_key(bid: Bid) -> Text { likeness_key(bid.title()) }
+fn are_namesakes(a: Bid, b: Bid) -> Bool { likeness_key(a.title()) == likeness_key(b.title()) }
+
+fn has_namesake(others: [Bid], bid: Bid) -> Bool { others.any(it => are_namesakes(it, bid)) }
 
 pub spec fn are_told_apart(bids: [Bid]) -> Bool {
   every later in 0..bids.size {
-    every earlier in 0..later { name_key(bids[earlier]) != name_key(bids[later]) }
+    every earlier in 0..later { not are_namesakes(bids[earlier], bids[later]) }
   }
 }
 
@@ -20,17 +23,13 @@ spec fn differ_only_in_names(was: [Bid], now: [Bid]) -> Bool {
 
 // The bid as it is, unless another has its name. Then it has the first number that's free.
 fn apart_from(others: [Bid], bid: Bid) -> Bid {
-  claim every other in others { name_key(other) != name_key(result) }
+  claim every other in others { not are_namesakes(other, result) }
   claim result == Bid { ..bid, name: result.name }
-  claim result == bid or any other in others { name_key(other) == name_key(bid) }
+  claim result == bid or any other in others { are_namesakes(other, bid) }
 
-  var apart = copy bid, number = 1
-  while others.any(it => name_key(it) == name_key(apart)) {
-    number += 1
-    apart.name = numbered(bid.title(), number)
-  }
-
-  apart
+  if not has_namesake(others, bid) { return bid }
+  name = with_free_number(bid.title(), it => has_namesake(others, Bid { ..bid, name: it }))
+  Bid { ..bid, name }
 }
 
 pub fn add(edit draft: Rehearsal, bid: Bid) {
@@ -58,7 +57,7 @@ pub fn rename(edit bids: [Bid], at: Int, typed: Str) {
 
   renamed = Bid { ..bids[at], name: unicode.trim(typed) }
   if unicode.grapheme_count(renamed.name) > max_name_length { fail Refusal.bidder_name_length }
-  if others.first_where(it => name_key(it) == name_key(renamed)) is some(holder) {
+  if others.first_where(it => are_namesakes(it, renamed)) is some(holder) {
     fail Refusal.name_taken(holder.title())
   }
 
@@ -71,8 +70,6 @@ pub fn tell_apart(edit bids: [Bid]) {
   claim if are_told_apart(old bids) { bids == old bids }
 
   for at in 0..bids.size {
-    if bids[..at].any(it => name_key(it) == name_key(bids[at])) {
-      bids[at] = apart_from(bids, bids[at])
-    }
+    if has_namesake(bids[..at], bids[at]) { bids[at] = apart_from(bids, bids[at]) }
   }
 }

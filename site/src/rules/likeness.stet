@@ -1,4 +1,4 @@
-// When two names count as one, and how a repeat is told apart. Every kind of name follows this.
+// When two names count as one. Every kind of name follows this.
 import unicode
 
 // That's in characters as she would count them, so an accent never counts as another.
@@ -26,11 +26,6 @@ pub fn likeness_key(name: Str) -> Text {
     if is_visible(c) { seen.push_char(unicode.fold_char(c)) } else if is_space(c) { seen.push(' ') }
   }
 
+  // Unicode's key makes the two ways of typing an accent the same.
   unicode.name_key(unicode.words(seen).join(" "))
-}
-
-// Such as "Volt Clean (2)". A long name is shortened to make room for its number.
-pub fn numbered(name: Str, number: Int) -> Text {
-  suffix = " ({number})"
-  "{unicode.trim(unicode.first_graphemes(name, max_name_length - suffix.size))}{suffix}"
 }

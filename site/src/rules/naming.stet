@@ -2,7 +2,8 @@
 import json { Json }
 import unicode
 import ./bid { Quality, Requirement }
-import ./likeness { is_blank, likeness_key, max_name_length, numbered }
+import ./likeness { is_blank, likeness_key, max_name_length }
+import ./numbering { with_free_number }
 import ./refusal { Refusal }
 import ./weights { Criterion }
 
@@ -67,10 +68,10 @@ pub fn Names.tell_apart(edit self) {
   for item, given in copy @given {
     if not is_blank(given) and earlier.add(likeness_key(given)) { continue }
     stem: Text = if is_blank(given) { "Unnamed" } else { given }
-    var name = copy stem, number = 1
-    while @lookalike(item, name) is not none {
-      number += 1
-      name = numbered(stem, number)
+    name = if @lookalike(item, stem) is none {
+      stem
+    } else {
+      with_free_number(stem, it => @lookalike(item, it) is not none)
     }
 
     @set(item, name) catch _ { panic("it's visible, short enough and free") }

@@ -58,7 +58,7 @@ spec fn has_same_figures(was: Rehearsal, now: Rehearsal) -> Bool {
   }
 }
 
-pub fn rename(edit draft: Rehearsal, item: Item, typed: Str) {
+pub fn rename_item(edit draft: Rehearsal, item: Item, typed: Str) {
   claim if fails {
     identical(draft, old draft)
   } else {

@@ -35,7 +35,7 @@ fn add_or_rename(edit draft: Rehearsal, edit sheet: Sheet, edit rng: Rng) {
     }
     else => {
       at = rng.below(sheet.qualities.size)
-      rename(edit draft, :quality(draft.scheme.weights.qualities[at]), name)
+      rename_item(edit draft, :quality(draft.scheme.weights.qualities[at]), name)
       sheet.qualities[at].name = name
     }
   }

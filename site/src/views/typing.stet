@@ -80,7 +80,7 @@ fn enter_weight(criterion: Criterion, text: Str) {
 
 fn enter_name(bidder: Str, text: Str) {
   at = position_of(bidder) else return
-  state.rename(at, text) catch refused { explain(refused) }
+  state.rename_bidder(at, text) catch refused { explain(refused) }
 }
 
 // It's none if another tab has removed or renamed that bidder.

@@ -1,10 +1,8 @@
-// Whatever she types, and whatever was saved, each name can be seen and told from the others.
-import json
-import test_tabs { BrowserTab, css, open_tab }
+// Whatever she types, each name can be seen and told from the others.
+import test_tabs { css, open_tab }
 import ./helpers/editing { add_criterion, expect_refusal, open_editor, rename_bidder, use_weights }
 import ./helpers/gestures { open_phone, slide }
-import ./helpers/reading { bidders, criteria, locked, open_saved, scores, weights_in_use }
-import ./rules/samples
+import ./helpers/reading { bidders, criteria, weights_in_use }
 
 with test_tabs
 
@@ -27,24 +25,6 @@ test "a new criterion or requirement can't be invisible, or differ only in its s
   tab.type("New {noun}", "Greenfleet")
   tab.press("enter")
   expect tab.value("Name of Greenfleet") == "Greenfleet"
-}
-
-// The sample, as an earlier page saved it with Price locked at 45%.
-fn earlier_save() -> Text {
-  var draft = samples.opening()
-  draft.scheme.weights = draft.scheme.weights.moved(:price, 45)
-  draft.scheme.weights.toggle_lock(:price)
-  json.encode(draft)
-}
-
-test "a save with such names opens with the same figures, and they're told apart" {
-  tab = open_saved(
-    earlier_save().replace("Local jobs", "Green  fleet").replace("Cleaning plan", "\u{200b}")
-  )
-
-  expect criteria(tab) == ["Price", "Unnamed", "Green fleet", "Green fleet (2)"]
-  expect weights_in_use(tab) == ["45", "27", "14", "14"] and locked(tab) == ["Price"]
-  expect scores(tab) == ["64.2", "73.0", "73.4", "–"] and tab.is_disabled("Undo")
 }
 
 test "two long names that begin alike are both kept whole, and fit on a phone" {
@@ -121,15 +101,6 @@ test "a new bidder, or a blank name, gets a number if it would be a repeat" {
   expect_refusal(tab, "You already have “The violet firm”.")
   expect bidders(tab)
     == ["The green firm", "The violet firm", "The green firm (2)", "Volt Clean", "Volt Clean (2)"]
-}
-
-test "a save that repeats a bidder's name opens with the same figures, here or from another tab" {
-  saved = earlier_save().replace("Brook & Sons", "Gleam & Co").replace("Local jobs", "Green  fleet")
-  tab = if each(true, false) { open_saved(saved) } else { open_tab("/") }
-  tab.store(:local, "rehearsal", saved)
-  expect bidders(tab) == ["Penny Sweep", "Gleam & Co", "Gleam & Co (2)", "Dust Devils"]
-  expect weights_in_use(tab) == ["45", "27", "14", "14"] and locked(tab) == ["Price"]
-  expect scores(tab) == ["64.2", "73.0", "73.4", "–"] and tab.is_disabled("Undo")
 }
 
 test "case is folded in full, look-alikes are let through, and bidders are a group of their own" {

@@ -6,7 +6,7 @@ import extra/undo { History }
 import ./rules/bidders { are_told_apart }
 import ./rules/rehearsal { Rehearsal }
 import ./rules/samples
-import ./rules/saves { read_save }
+import ./rules/saves/loading { read_save }
 import ./rules/tender
 import ./rules/weights { Criterion, Weights }
 

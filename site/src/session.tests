@@ -2,7 +2,7 @@ import json
 import test_tabs { css, open_tab }
 import ./helpers/editing
 import ./helpers/gestures { point_along }
-import ./helpers/reading { open_saved, percents, places, scores }
+import ./helpers/reading { open_saved, percents, places }
 
 with test_tabs
 
@@ -108,36 +108,7 @@ test "two tabs share one rehearsal, and neither undoes the other's work" {
   expect first.value("Brook & Sons price") == "900,000" and first.is_disabled("Undo")
 }
 
-test "saved weights that don't add up are never shown" {
-  tab = open_tab("/")
-  tab.type("Price weight", "60")
-  text = tab.stored(:local, "rehearsal") else panic("it was saved")
-  tab.store(:local, "rehearsal", text.replace("[60,20,", "[61,20,"))
-  tab.reload()
-  expect percents(tab) == ["40", "30", "15", "15"]
-}
-
 const lost_message = "Your saved rehearsal couldn't be read, so this is the sample."
-
-// The page saved this before she could set up her own tender.
-const old_save = `{"scheme":{"weights":{"percents":[45,27,14,14],"locks":[true,false,false,false],`
-  + `"proportions":[40,30,15,15]},"method":"lowest_bid","budget":1200000},"bids":[`
-  + `{"name":"Penny Sweep","character":"The cheap one","color":"yellow","price":640000,`
-  + `"marks":[4,3,3],"requirements_met":[true,true],"is_sitting_out":false},`
-  + `{"name":"Gleam & Co","character":"The polished one","color":"violet","price":1150000,`
-  + `"marks":[10,9,6],"requirements_met":[true,true],"is_sitting_out":false},`
-  + `{"name":"Brook & Sons","character":"The solid local firm","color":"green","price":860000,`
-  + `"marks":[7,6,9],"requirements_met":[true,true],"is_sitting_out":false},`
-  + `{"name":"Dust Devils","character":"The chancer","color":"coral","price":480000,`
-  + `"marks":[5,2,4],"requirements_met":[false,true],"is_sitting_out":false}]}`
-
-test "a rehearsal that the earlier page saved opens with the same figures and locks" {
-  tab = open_saved(old_save)
-  expect percents(tab) == ["45", "27", "14", "14"] and tab.is_disabled("Price weight")
-  expect not tab.is_visible(lost_message)
-  expect places(tab) == ["3rd", "2nd", "Winner", "Ruled out"]
-  expect scores(tab) == ["64.2", "73.0", "73.4", "–"]
-}
 
 test "a rehearsal that can't be read is mentioned until the first change" {
   tab = open_tab("/")

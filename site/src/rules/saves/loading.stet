@@ -1,7 +1,7 @@
 // Reads a rehearsal that this page, or any earlier one, has saved.
 import json
-import ./bidders
-import ./rehearsal { Rehearsal }
+import ../bidders
+import ../rehearsal { Rehearsal }
 
 // An earlier page accepted names that this one refuses, so those are mended. No figure changes.
 pub fn read_save(text: Str) -> Rehearsal? {

@@ -2,8 +2,9 @@
 import json { Json }
 import unicode
 import ./likeness { is_blank }
-import ./old_saves { BidV1 }
 import ./weights { Criterion }
+
+part saves/bid
 
 // Prices are in whole pounds a year. The limit lets two scores be compared exactly in 64 bits.
 pub const max_price = 50_000_000
@@ -46,21 +47,6 @@ pub data Bid {
   requirements_met: [Bool; requirement_ids] = [true; requirement_ids],
   // The buyer has set this bid aside, to see what happens without it.
   is_sitting_out: Bool = false,
-}
-
-pub Bid is Json {
-  version = 2
-  fn upgrade(take old: BidV1) -> Bid {
-    Bid {
-      name: old.name,
-      character: old.character,
-      color: old.color,
-      price: old.price,
-      marks: sample_marks(old.marks),
-      requirements_met: sample_ticks(old.requirements_met),
-      is_sitting_out: old.is_sitting_out,
-    }
-  }
 }
 
 // These marks for the sample's criteria, and the starting mark for any of her own.

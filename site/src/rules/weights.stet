@@ -1,7 +1,8 @@
 // The scoring weights, and how the others give way when one of them moves.
 import json { Json }
 import ./bid { Quality }
-import ./old_saves { WeightsV1 }
+
+part saves/weights
 
 // A criterion's id, under which its weight, lock, name, minimum and marks are kept, so that none of
 // them shifts when another criterion goes. She may replace the sample's with six of her own.
@@ -37,19 +38,6 @@ pub type Weights {
     at = Int(quality.criterion)
     @qualities.has(quality) or (@percents[at] == 0 and not @locks[at])
   }
-
-pub Weights is Json {
-  version = 2
-  fn upgrade(take old: WeightsV1) -> Weights {
-    Weights {
-      qualities: [:cleaning, :fleet, :jobs],
-      percents: with_unused_ids(old.percents, 0),
-      locks: with_unused_ids(old.locks, false),
-      moving: old.moving,
-      proportions: with_unused_ids(old.proportions, 0),
-    }
-  }
-}
 
 fn with_unused_ids<T: Copy>(sample: [T; 4], unused: T) -> [T; criterion_ids] {
   [sample[0], sample[1], sample[2], sample[3], unused, unused, unused, unused, unused, unused]

@@ -1,4 +1,5 @@
-// Reads a rehearsal that this page, or any earlier one, has saved.
+// Reads a rehearsal that this page, or any earlier one, has saved. Decoding brings an earlier
+// version of a bid or of the weights up to date, by the upgrades that are beside this file.
 import json
 import ../bidders
 import ../rehearsal { Rehearsal }

@@ -4,6 +4,7 @@ import icons { Icon }
 import widgets/dialog
 import ../rules/bid { Quality }
 import ../rules/naming { Item }
+import ../rules/refusal { Refusal }
 import ../rules/scoring { Minimum, max_requirements }
 import ../rules/weights { max_qualities }
 import ../state
@@ -38,59 +39,75 @@ pub view TenderEditor() {
 }
 
 view Qualities() {
-  var typed = ""
-
-  fn add() {
-    state.add_quality(@typed) catch refused { return explain(refused) }
-    @typed = ""
-  }
-
-  <section aria-labelledby="qualities-title" tabindex="-1">
-    <h3 id="qualities-title">"Quality criteria"</h3>
-    <p class="muted">"Each is marked out of 10. A bid below a minimum mark is ruled out."</p>
+  <Section
+    kind={:qualities}
+    title="Quality criteria"
+    advice="Each is marked out of 10. A bid below a minimum mark is ruled out."
+    is_full={state.qualities.size >= max_qualities}
+  >
     for quality in state.qualities {
       <div class="item quality">
         <CriterionIcon criterion={quality.criterion}/>
         <NameField item={:quality(quality)}/>
         <MinimumField quality={quality}/>
-        <RemoveButton
-          item={:quality(quality)}
-          on.remove={state.remove_quality(quality) catch refused { explain(refused) }}
-        />
+        <RemoveButton item={:quality(quality)}/>
       </div>
     }
-    if state.qualities.size < max_qualities {
-      <AddForm noun="criterion" typed={edit @typed} on.add={add()}/>
-    } else {
-      <p class="muted" role="status">{reason(:no_room_for_quality)}</p>
-    }
-  </section>
+  </Section>
 }
 
 view Requirements() {
-  var typed = ""
-
-  fn add() {
-    state.add_requirement(@typed) catch refused { return explain(refused) }
-    @typed = ""
-  }
-
-  <section aria-labelledby="requirements-title" tabindex="-1">
-    <h3 id="requirements-title">"Mandatory requirements"</h3>
-    <p class="muted">"A bid that fails any of these is ruled out."</p>
+  <Section
+    kind={:requirements}
+    title="Mandatory requirements"
+    advice="A bid that fails any of these is ruled out."
+    is_full={state.requirements.size >= max_requirements}
+  >
     for requirement in state.requirements {
       <div class="item">
         <NameField item={:requirement(requirement)}/>
-        <RemoveButton
-          item={:requirement(requirement)}
-          on.remove={state.remove_requirement(requirement)}
-        />
+        <RemoveButton item={:requirement(requirement)}/>
       </div>
     }
-    if state.requirements.size < max_requirements {
-      <AddForm noun="requirement" typed={edit @typed} on.add={add()}/>
+  </Section>
+}
+
+table Kind     | title_id: Literal    | noun: Str     | no_room: Refusal {
+  qualities    | "qualities-title"    | "criterion"   | :no_room_for_quality
+  requirements | "requirements-title" | "requirement" | :no_room_for_requirement
+}
+
+// One of her two lists, and below its rows a box for adding to it.
+view Section(kind: Kind, title: Str, advice: Str, is_full: Bool, children: view()) {
+  var typed = ""
+
+  fn add() {
+    match kind {
+      :qualities => state.add_quality(@typed)
+      :requirements => state.add_requirement(@typed)
+    } catch refused {
+      return explain(refused)
+    }
+
+    @typed = ""
+  }
+
+  <section aria-labelledby={kind.title_id} tabindex="-1">
+    <h3 id={kind.title_id}>{title}</h3>
+    <p class="muted">{advice}</p>
+    children()
+    if is_full {
+      <p class="muted" role="status">{reason(kind.no_room)}</p>
     } else {
-      <p class="muted" role="status">{reason(:no_room_for_requirement)}</p>
+      <form class="item" on.submit={add()}>
+        <input
+          aria-label="New {kind.noun}"
+          placeholder="Name a new {kind.noun}"
+          autocomplete="off"
+          value={edit @typed}
+        />
+        <button class="small" aria-label="Add {kind.noun}"><Icon name={icons.plus}/>"Add"</button>
+      </form>
     }
   </section>
 }
@@ -130,20 +147,15 @@ view MinimumField(quality: Quality) {
   </select>
 }
 
-view RemoveButton(item: Item, on.remove) {
-  <button class="icon ghost" aria-label="Remove {state.names.name(item)}" on.click={on.remove()}>
+view RemoveButton(item: Item) {
+  fn remove() {
+    match item {
+      :quality(quality) => state.remove_quality(quality) catch refused { explain(refused) }
+      :requirement(requirement) => state.remove_requirement(requirement)
+    }
+  }
+
+  <button class="icon ghost" aria-label="Remove {state.names.name(item)}" on.click={remove()}>
     <Icon name={icons.trash_2}/>
   </button>
-}
-
-view AddForm(noun: Str, edit typed: Text, on.add) {
-  <form class="item" on.submit={on.add()}>
-    <input
-      aria-label="New {noun}"
-      placeholder="Name a new {noun}"
-      autocomplete="off"
-      value={edit @typed}
-    />
-    <button class="small" aria-label="Add {noun}"><Icon name={icons.plus}/>"Add"</button>
-  </form>
 }

@@ -3,6 +3,7 @@ import ../rules/likeness { max_name_length }
 import ../rules/refusal { Refusal }
 import ../rules/scoring { max_requirements }
 import ../rules/weights { max_qualities }
+import ./lists { listed }
 
 pub fn reason(refused: Refusal) -> Text {
   match refused {
@@ -44,9 +45,4 @@ fn what_to_unlock(all_of: [Text], one_of: [Text]) -> Text {
   }
 
   "To start over, {steps.join(". Also ")}."
-}
-
-fn listed(names: [Text], joiner: Str) -> Text {
-  (others, last) = (names[..names.size - 1], names[names.size - 1])
-  if others.is_empty() { last } else { "{others.join(", ")} {joiner} {last}" }
 }

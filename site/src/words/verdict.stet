@@ -5,6 +5,7 @@ import ../rules/ranking
 import ../rules/rehearsal { Outcome, Rehearsal }
 import ../rules/spoilers { Spoiler, decides, find_spoiler }
 import ./card
+import ./lists { listed }
 
 pub data Finding { headline: Text, detail: Text }
 
@@ -70,20 +71,19 @@ pub fn also_rans(outcomes: [Outcome], spoiler: Spoiler?) -> Finding {
 }
 
 fn warning(losers: [Bid], instead: Bid, winner: Str) -> Finding {
-  names = losers.map(it => it.title())
+  names = listed(losers.map(it => it.title()), "and")
   lowest = pounds(losers.map(it => it.price).min() else panic("a group is never empty"))
   effect = "{instead.title()} would win instead of {winner}."
   cause = "That's because every price is scored against"
-  (others, last) = (names[..names.size - 1], names[names.size - 1])
-  if others.is_empty() {
+  if losers.size == 1 {
     return Finding {
-      headline: "{last} loses, yet decides who wins",
+      headline: "{names} loses, yet decides who wins",
       detail: "Without it, {effect} {cause} its {lowest}.",
     }
   }
 
   Finding {
-    headline: "{others.join(", ")} and {last} lose, yet together decide who wins",
+    headline: "{names} lose, yet together decide who wins",
     detail: "Without them, {effect} {cause} the lowest of theirs, {lowest}.",
   }
 }

@@ -90,7 +90,7 @@ header {
 .price-tag button { grid-area: 2 / 1; }
 .price-tag:not(:has(button)) p { grid-row: 1 / 3; }
 
-/* This keeps room, below the tag's first two lines, for the reason that a lower mark would bring. */
+/* RoomForReasons lays these out where a reason would go, below the tag's first two lines. */
 .spacer { grid-area: 1 / 1 / 3; padding-top: calc(1lh + 1.3 * 1.4rem); visibility: hidden; }
 
 .excluded .price-tag { background: color-mix(in srgb, var(--track) 55%, var(--surface)); }

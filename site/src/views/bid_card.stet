@@ -85,11 +85,15 @@ view WinningPrice(outcome: Outcome, on.accept) {
         "Try this price"
       </button>
     }
-    for quality in state.qualities {
-      least = state.current.scheme.minimum(quality) else continue
-      <span class="spacer">
-        {card.below_minimum(state.names.name(:quality(quality)), 0, least)}
-      </span>
-    }
+    <RoomForReasons/>
   </div>
+}
+
+// A mark that's dragged below its minimum brings a reason into the price tag. If the tag grew to
+// fit it, the slider would move under her hand. So each such reason is laid out here, unseen.
+view RoomForReasons() {
+  for quality in state.qualities {
+    least = state.current.scheme.minimum(quality) else continue
+    <span class="spacer">{card.below_minimum(state.names.name(:quality(quality)), 0, least)}</span>
+  }
 }

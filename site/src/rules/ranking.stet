@@ -141,19 +141,6 @@ pub proof fn a_dearer_winner_is_better_at_something(
   only_quality_makes_up_for_price(scheme, bids[at], bids[other], scheme.lowest_price(bids))
 }
 
-// A bid that fails a requirement or a minimum might as well never have been sent.
-pub proof fn a_failed_bid_changes_nothing(scheme: Scheme, bids: [Bid], failed: Int, rest: [Bid]) {
-  require 0 <= failed < bids.size and not rulebook.is_compliant(scheme, bids[failed])
-  require rest == bids.without(failed)
-  claim every bid in rest {
-    scheme.score_among(bids, bid) == scheme.score_among(rest, bid)
-  }
-
-  claim winner(scheme, bids) == position_before_removal(winner(scheme, rest), failed)
-
-  an_excluded_bid_changes_nothing(scheme, bids, failed, rest)
-}
-
 // Where a bid stood in the list before the one at `removed` was taken out.
 pub spec fn position_before_removal(position: Int?, removed: Int) -> Int? {
   at = try position

@@ -142,7 +142,6 @@ pub proof fn a_dearer_winner_is_better_at_something(
 }
 
 // Where a bid stood in the list before the one at `removed` was taken out.
-pub spec fn position_before_removal(position: Int?, removed: Int) -> Int? {
-  at = try position
+pub spec fn position_before_removal(at: Int, removed: Int) -> Int {
   if at < removed { at } else { at + 1 }
 }

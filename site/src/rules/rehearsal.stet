@@ -2,7 +2,7 @@
 import json { Json }
 import ./bid { Bid, Price, Quality, Requirement }
 import ./naming { Names }
-import ./ranking { Standing }
+import ./ranking { Standing, position_before_removal }
 import ./rulebook
 import ./samples
 import ./scoring { Exclusion, Scheme, Score }
@@ -190,7 +190,7 @@ pub proof fn a_failed_bid_changes_no_other_card(all: Rehearsal, failed: Int, res
   claim rest.outcomes() == all.outcomes().without(failed)
 
   prove every at in 0..rest.bids.size {
-    rest.outcome(at) == all.outcome(if at < failed { at } else { at + 1 })
+    rest.outcome(at) == all.outcome(position_before_removal(at, failed))
   } by {
     one_card_is_unchanged(all, failed, rest, at)
   }

@@ -159,10 +159,10 @@ pub proof fn a_failed_bid_changes_no_warning(
 
   spec shown = find_spoiler(scheme, bids)
   spec otherwise = find_spoiler(scheme, rest)
-  claim shown?.instead == position_before_removal(otherwise?.instead, failed)
+  claim shown?.instead == otherwise.map(it => position_before_removal(it.instead, failed))
   claim if shown is some(named) and otherwise is some(same) {
     not named.losers.has(failed) and every at in 0..rest.size {
-      same.losers.has(at) == named.losers.has(if at < failed { at } else { at + 1 })
+      same.losers.has(at) == named.losers.has(position_before_removal(at, failed))
     }
   }
 

@@ -1,6 +1,6 @@
 // The highest price at which a bid would come first, if every other bid stayed as it is.
 import ./bid { Bid, Price, max_price }
-import ./ranking { Standing, is_first, standing, winner }
+import ./ranking { Standing, is_first, position_before_removal, standing, winner }
 import ./rulebook
 import ./scoring { Scheme, Tenths }
 

@@ -83,14 +83,14 @@ pub proof fn an_excluded_bid_changes_nothing(
   require 0 <= removed < bids.size and not scheme.admits(bids[removed])
   require rest == bids.without(removed)
   claim scheme.lowest_price(rest) == scheme.lowest_price(bids)
-  claim winner(scheme, bids) == position_before_removal(winner(scheme, rest), removed)
+  claim winner(scheme, bids) == winner(scheme, rest).map(at => position_before_removal(at, removed))
 
   // Whoever is first among the rest is still first, since every standing is as it was.
   prove scheme.lowest_price(rest) == scheme.lowest_price(bids)
 
   if winner(scheme, rest) is some(at) {
     prove is_first(scheme, rest, at)
-    prove is_first(scheme, bids, if at < removed { at } else { at + 1 })
+    prove is_first(scheme, bids, position_before_removal(at, removed))
   }
 }
 
@@ -104,7 +104,7 @@ pub proof fn an_excluded_bid_changes_no_place(
   require 0 <= removed < bids.size and not scheme.admits(bids[removed])
   require rest == bids.without(removed) and 0 <= at < rest.size
 
-  spec was_at = if at < removed { at } else { at + 1 }
+  spec was_at = position_before_removal(at, removed)
   claim place(scheme, rest, at) == place(scheme, bids, was_at)
 
   as_many_outrank_it(scheme, bids, removed, rest, at, bids.size)
@@ -122,7 +122,7 @@ proof fn as_many_outrank_it(
   require rest == bids.without(removed) and 0 <= at < rest.size and 0 <= count <= bids.size
   require scheme.lowest_price(rest) == scheme.lowest_price(bids)
 
-  spec was_at = if at < removed { at } else { at + 1 }
+  spec was_at = position_before_removal(at, removed)
   spec kept = if count <= removed { count } else { count - 1 }
   claim range_list(0, count).count(other => outranks(scheme, bids, other, was_at))
     == range_list(0, kept).count(other => outranks(scheme, rest, other, at))

@@ -12,7 +12,7 @@ proof fn one_card_is_unchanged(all: Rehearsal, failed: Int, rest: Rehearsal, at:
     and rest.bids == all.bids.without(failed)
   require 0 <= at < rest.bids.size
 
-  spec was_at = if at < failed { at } else { at + 1 }
+  spec was_at = position_before_removal(at, failed)
   claim rest.outcome(at) == all.outcome(was_at)
 
   ranking.an_excluded_bid_changes_nothing(all.scheme, all.bids, failed, rest.bids)
@@ -22,5 +22,13 @@ proof fn one_card_is_unchanged(all: Rehearsal, failed: Int, rest: Rehearsal, at:
     == all.scheme.score_among(all.bids, rest.bids[at])
   prove identical(rest.scheme, all.scheme) and identical(rest.bids[at], all.bids[was_at])
   prove rest.missed(rest.bids[at]) == all.missed(rest.bids[at])
-  prove rest.breakdown(rest.bids[at]) == all.breakdown(rest.bids[at])
+  one_score_has_one_breakdown(all, rest, rest.bids[at])
+}
+
+proof fn one_score_has_one_breakdown(all: Rehearsal, rest: Rehearsal, bid: Bid) {
+  require identical(rest.scheme, all.scheme) and all.bids.has(bid) and rest.bids.has(bid)
+  require rest.scheme.score_among(rest.bids, bid) == all.scheme.score_among(all.bids, bid)
+  claim rest.breakdown(bid) == all.breakdown(bid)
+
+  prove every it: Criterion { rest.breakdown(bid).get(it) == all.breakdown(bid).get(it) }
 }

@@ -39,7 +39,8 @@ proof fn an_excluded_bid_tips_nothing(
 
   spec with_it = sat_out(bids, cheaper_than(scheme, bids, price))
   spec without_it = sat_out(rest, cheaper_than(scheme, rest, price))
-  claim winner(scheme, with_it) == position_before_removal(winner(scheme, without_it), excluded)
+  claim winner(scheme, with_it)
+    == winner(scheme, without_it).map(at => position_before_removal(at, excluded))
   claim tips_at(scheme, bids, price) == tips_at(scheme, rest, price)
 
   ranking.an_excluded_bid_changes_nothing(scheme, bids, excluded, rest)

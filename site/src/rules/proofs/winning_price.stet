@@ -104,7 +104,7 @@ pub proof fn a_failed_bid_changes_no_winning_price(
   require 0 <= failed < bids.size and not rulebook.is_compliant(scheme, bids[failed])
   require rest == bids.without(failed) and 0 <= at < rest.size
 
-  spec was_at = if at < failed { at } else { at + 1 }
+  spec was_at = position_before_removal(at, failed)
   claim winning_price(scheme, rest, at) == winning_price(scheme, bids, was_at)
 
   prove every price: Price {

@@ -1,9 +1,29 @@
 import test_tabs { css, open_tab }
-import ./helpers/reading { open_rehearsal }
+import ./helpers/reading { open_rehearsal, price_tags, weights_in_use }
 import ./rules/samples
 import ./rules/weights { Weights }
 
 with test_tabs
+
+test "README.md's example shows the figures that it gives" {
+  tab = open_tab("/")
+  expect weights_in_use(tab)[0] == "40" and tab.is_visible("Gleam & Co wins at £1,150,000 a year")
+
+  tab.type("Price weight in percent", "50")
+  tab.press("enter")
+  expect weights_in_use(tab) == ["50", "25", "13", "12"]
+  expect tab.has_text(css(".result"), "Brook & Sons beats Gleam & Co by 73.3 points to 71.7.")
+  expect price_tags(tab)[1] == "Would win at up to £1,088,091 £61,909 below its bid"
+
+  tab.click("Try this price for Gleam & Co")
+  expect tab.is_visible("Gleam & Co wins at £1,088,091 a year")
+  expect tab.has_text(css(".result"), "would pay £448,091 more than the cheapest valid bid")
+  expect tab.texts(css(".also-rans h2, .also-rans p")) == [
+    "Penny Sweep loses, yet decides who wins",
+    "Without it, Brook & Sons would win instead of Gleam & Co. "
+      + "That's because every price is scored against its £640,000.",
+  ]
+}
 
 test "on a phone the page fits, and a scoreboard follows the sliders" {
   tab = open_tab("/")

@@ -1,4 +1,4 @@
-// Ways for the page tests to set up a tender. Each opens the editor, and closes it again.
+// Ways for the page tests to edit a rehearsal. Those that need the editor close it again.
 import test_tabs { BrowserTab, css }
 
 pub fn open_editor(tab: BrowserTab) { tab.click("Edit criteria and requirements") }

@@ -12,6 +12,7 @@ import ./typing { BoxId }
 pub view BidCard(at: Int, outcome: Outcome) {
   live bid = outcome.bid
   live name_box = BoxId.name(@bid.title())
+  live name: Text = typing.text_in(@name_box) else @bid.name
 
   <article
     class="bid color-{@bid.color.name}"
@@ -23,7 +24,7 @@ pub view BidCard(at: Int, outcome: Outcome) {
       <span class="place">{card.place(outcome)}</span>
       <Sweeper outcome={outcome}/>
       <div class="identity">
-        <div class="whole-name" data-name={typing.text_in(@name_box) else @bid.name}>
+        <div class="whole-name" data-name={@name}>
           <DraftBox
             class="name"
             aria-label="Name of bidder {at + 1}"
